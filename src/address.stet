@@ -1,0 +1,24 @@
+// Addresses are absolute URIs with no fragment. They're spelled as `url.resolve` spells them, so
+// that `../b/c.json` and `c.json` lead to one document.
+import url
+
+// What a reference names. The fragment is decoded, and is empty, a pointer or an anchor's name.
+pub data Target { address: Text, fragment: Text }
+
+// Reads a reference that stands in the document at `base`. Returns none if it isn't a URI.
+pub fn resolve(base: Str, reference: Str) -> Target? {
+  (before, after) = reference.cut('#')
+  written = after else ""
+
+  // People write names such as `50%` without escaping them, and that has only one meaning.
+  fragment = written.percent_decode() else written
+  if before.is_empty() { return Target { address: base, fragment } }
+  Target { address: try url.resolve(base, before), fragment }
+}
+
+// Reads an absolute URI. Returns none if it's relative, or isn't a URI.
+pub fn parse(uri: Str) -> Target? {
+  parts = try url.parse(try url.repair(uri))
+  if parts.raw_scheme is none { return none }
+  resolve("about:blank", uri)
+}
