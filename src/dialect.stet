@@ -1,0 +1,122 @@
+// What the bundler has to know about JSON Schema: where a schema keeps its subschemas, its
+// references and its names. It copies every other keyword without looking at it.
+import json { Tree }
+import ./pointer
+
+pub table Dialect | uri: Str                                       | definitions_keyword: Str {
+  draft4          | "http://json-schema.org/draft-04/schema#"      | "definitions"
+  draft6          | "http://json-schema.org/draft-06/schema#"      | "definitions"
+  draft7          | "http://json-schema.org/draft-07/schema#"      | "definitions"
+  draft2019       | "https://json-schema.org/draft/2019-09/schema" | "$defs"
+  draft2020       | "https://json-schema.org/draft/2020-12/schema" | "$defs"
+}
+
+// People write these addresses with either scheme, and with or without the `#`.
+fn essence(uri: Str) -> Str {
+  uri.trim_prefix("https://").trim_prefix("http://").trim_suffix("#")
+}
+
+pub fn from_uri(uri: Str) -> Dialect? {
+  Dialect.all.first_where(dialect => essence(dialect.uri) == essence(uri))
+}
+
+// Returns a schema's `$schema`, unless that's the old address that names no particular draft.
+pub fn declared_by(schema: Tree) -> Str? {
+  uri = try schema.get("$schema")?.as_text()
+  if essence(uri) == "json-schema.org/schema" { none } else { uri }
+}
+
+pub fn Dialect.id_keyword(self) -> Str {
+  if self is :draft4 { "id" } else { "$id" }
+}
+
+// Returns the URI that a schema gives itself. Up to draft 7, one beside a `$ref` doesn't count.
+pub fn Dialect.id_of(self, schema: Tree) -> Str? {
+  from schema
+
+  if self is :draft4 | :draft6 | :draft7 and schema.get("$ref") is not none { return none }
+  schema.get(@id_keyword())?.as_text()
+}
+
+type Role =
+  | schemas        // One subschema, or a list of them.
+  | named_schemas  // An object whose members are subschemas.
+  | definitions    // The same, but they only take effect through a reference.
+  | header         // A name or a dialect, which has no place inside the bundle.
+  | other
+
+// Every draft's keywords count in all of them, since many validators go on reading the older ones.
+// To one that doesn't, it makes no difference that a reference inside them was rewritten.
+fn Dialect.role(self, keyword: Str) -> Role {
+  match keyword {
+    "allOf" | "anyOf" | "oneOf" | "not" | "if" | "then" | "else" | "contentSchema" => :schemas
+    "items" | "prefixItems" | "additionalItems" | "unevaluatedItems" | "contains" => :schemas
+    "additionalProperties" | "unevaluatedProperties" | "propertyNames" => :schemas
+    "properties" | "patternProperties" | "dependentSchemas" | "dependencies" => :named_schemas
+    "$defs" | "definitions" => :definitions
+    "$schema" | "$anchor" | "$dynamicAnchor" | "$recursiveAnchor" => :header
+    else => if keyword == @id_keyword() { :header } else { :other }
+  }
+}
+
+fn Dialect.is_copied(self, keyword: Str) -> Bool { @role(keyword) is not :definitions | :header }
+
+// Whether a schema says nothing but `$ref`, so that its target can stand in its place.
+pub fn Dialect.is_bare_reference(self, schema: Tree) -> Bool {
+  :object(fields) = schema else return false
+  schema.get("$ref") is not none
+    and fields.names.all(name => name == "$ref" or not @is_copied(name))
+}
+
+// `at` points from the parent to the subschema.
+pub data Subschema { at: Text, schema: read Tree, is_definition: Bool }
+
+// Returns the values that stand where a schema's direct subschemas go.
+pub fn Dialect.subschemas(self, schema: Tree) -> List<Subschema> {
+  from schema
+
+  :object(fields) = schema else return []
+  var found = List<Subschema>()
+  for i, keyword in fields.names {
+    role = @role(keyword)
+    is_definition = role is :definitions
+    match fields.values[i] {
+      :list(items) if role is :schemas => for index, item in items {
+        found.push(Subschema { at: "/{keyword}/{index}", schema: item, is_definition })
+      }
+      :object(members) if role is :named_schemas | :definitions => for j, name in members.names {
+        at = pointer.child("/{keyword}", name)
+        found.push(Subschema { at, schema: members.values[j], is_definition })
+      }
+      :object(_) if role is :schemas =>
+        found.push(Subschema { at: "/{keyword}", schema: fields.values[i], is_definition })
+      else => {}
+    }
+  }
+
+  found
+}
+
+// Copies a schema, leaving out the definitions, ids, anchors and `$schema` at every level.
+pub fn Dialect.stripped(self, schema: Tree) -> Tree {
+  :object(fields) = schema else return schema
+  var kept = json.from_members([])
+  for i, keyword in fields.names {
+    if not @is_copied(keyword) { continue }
+    role = @role(keyword)
+    value = fields.values[i]
+    _ = kept.put(keyword, match value {
+      :list(items) if role is :schemas => :list(items.map(item => @stripped(item)))
+      :object(members) if role is :named_schemas => @each_stripped(members)
+      else => if role is :schemas { @stripped(value) } else { value }
+    })
+  }
+
+  kept
+}
+
+fn Dialect.each_stripped(self, members: json.Fields) -> Tree {
+  var kept = json.from_members([])
+  for i, name in members.names { _ = kept.put(name, @stripped(members.values[i])) }
+  kept
+}

@@ -1,0 +1,38 @@
+import ./helpers { tree }
+
+expect Dialect.all.all(dialect => from_uri(dialect.uri) == dialect)
+expect from_uri("https://json-schema.org/draft-07/schema") == :draft7
+expect from_uri("http://json-schema.org/draft-03/schema#") is none
+expect declared_by(tree(`{"$schema": "http://json-schema.org/schema#"}`)) is none
+
+test "each draft has its own rule for ids" {
+  expect Dialect.draft4.id_of(tree(`{"id": "a", "$id": "b"}`)) == "a"
+  expect Dialect.draft7.id_of(tree(`{"id": "a", "$id": "b"}`)) == "b"
+  expect Dialect.draft7.id_of(tree(`{"$id": "b", "$ref": "c"}`)) is none
+  expect Dialect.draft2019.id_of(tree(`{"$id": "b", "$ref": "c"}`)) == "b"
+}
+
+test "subschemas are found under keywords, and not in data" {
+  schema = tree(`
+    {"not": {}, "items": [{}], "properties": {"a/b": {}}, "$defs": {"c": {}},
+     "const": {"not": {}}, "enum": [{}], "x-extra": {}}
+    `)
+  found = Dialect.draft2020.subschemas(schema)
+  expect found.map(each => each.at) == ["/not", "/items/0", "/properties/a~1b", "/$defs/c"]
+  expect found.map(each => each.is_definition) == [false, false, false, true]
+}
+
+test "stripping leaves alone the properties and data that look like keywords" {
+  schema = tree(`
+    {"$id": "a", "$defs": {}, "allOf": [{"$anchor": "b"}], "const": {"$id": "c"},
+     "properties": {"$id": {"not": {"definitions": {}}}}, "dependencies": {"d": ["e"]}}
+    `)
+  expect Dialect.draft2020.stripped(schema) == tree(`
+    {"allOf": [{}], "const": {"$id": "c"},
+     "properties": {"$id": {"not": {}}}, "dependencies": {"d": ["e"]}}
+    `)
+}
+
+expect Dialect.draft2020.is_bare_reference(tree(`{"$id": "a", "$ref": "b", "$defs": {}}`))
+expect not Dialect.draft2020.is_bare_reference(tree(`{"$ref": "b", "title": "c"}`))
+expect not Dialect.draft2020.is_bare_reference(tree(`{}`))
