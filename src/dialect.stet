@@ -38,6 +38,18 @@ pub fn Dialect.id_of(self, schema: Tree) -> Str? {
   schema.get(@id_keyword())?.as_text()
 }
 
+// Returns the names by which a fragment can refer to a schema. Older drafts write `"$id": "#name"`.
+pub fn Dialect.anchors_of(self, schema: Tree) -> List<Text> {
+  var anchors = ["$anchor", "$dynamicAnchor"].filter_map(
+    word => schema.get(word)?.as_text().map(name => "{name}")
+  )
+  if @id_of(schema) is some(id) and id.cut('#').1 is some(fragment) {
+    anchors.push(fragment.percent_decode() else fragment)
+  }
+
+  anchors
+}
+
 type Role =
   | schemas        // One subschema, or a list of them.
   | named_schemas  // An object whose members are subschemas.

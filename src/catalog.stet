@@ -1,0 +1,145 @@
+// Keeps the documents that have been supplied, and says what a reference in them leads to. No
+// answer depends on the order in which they were added, except that the first is the root's.
+import json { Tree }
+import ./address { Target }
+import ./dialect { Dialect }
+import ./location { Location }
+import ./pointer
+import ./refusal { Refusal }
+import ./resources { Identity, Resource }
+
+// A place in a resource, and not in one that's embedded in it. So each schema has just one Place,
+// however a reference reaches it.
+pub data Place { resource: Size, pointer: Text = "" }
+
+pub type Catalog {
+  pub readonly dialect: Dialect,
+  // A resource's number is its position here.
+  resources: Map<Identity, Resource> = Map(),
+  // The resource at the top of each document.
+  documents: Map<Text, Size> = Map(),
+  // The resources that each URI names, as an address or as an id.
+  named: Map<Text, Set<Size>> = Map(),
+}
+
+pub fn Catalog.new(dialect: Dialect) -> Catalog { Catalog { dialect } }
+
+// Adds a document, and returns the place of its top. A refusal changes nothing.
+pub fn Catalog.add(edit self, address: Str, document: Tree) -> Place {
+  found = resources.find_all(address, document, @dialect)
+  if @documents.get(address) is some(earlier) {
+    top = found.last() else panic("a document's top is a resource")
+    if @resources.key_at(earlier) == top.identity(@dialect) { return Place { resource: earlier } }
+    fail Refusal { at: Location { document: address }, reason: :supplied_twice }
+  }
+
+  var numbers = List<Size>()
+  for resource in take found {
+    embedded = Map.of_pairs(resource.embedded.map((at, index) => (copy at, numbers[index])))
+    numbers.push(@register(Resource { ..resource, embedded }))
+  }
+
+  top = numbers[numbers.size - 1]
+  @documents[address] = top
+  @named.get_or_insert(address, Set()).add(top)
+  Place { resource: top }
+}
+
+// Copies of one resource get one number. Otherwise the names would depend on whether the caller
+// supplied a document before or after another one that embeds it.
+fn Catalog.register(edit self, take resource: Resource) -> Size {
+  identity = resource.identity(@dialect)
+  if @resources.position(identity) is some(number) {
+    kept = @resources.value_at(number).home
+    is_in_root = @documents.position(kept.document) == 0
+    if resource.home < kept and not is_in_root { @resources.value_at(number) = resource }
+    return number
+  }
+
+  number = @resources.size
+  @named.get_or_insert(resource.id, Set()).add(number)
+  _ = @resources.put(identity, resource)
+  number
+}
+
+fn Catalog.resource(self, place: Place) -> read Resource {
+  from self
+
+  @resources.value_at(place.resource)
+}
+
+// Returns the URI that references at this place are relative to.
+pub fn Catalog.base(self, place: Place) -> Str {
+  from self
+
+  @resource(place).id
+}
+
+pub fn Catalog.location(self, place: Place) -> Location {
+  @resource(place).home.below(place.pointer)
+}
+
+pub fn Catalog.schema(self, place: Place) -> read Tree {
+  from self
+
+  pointer.find(@resource(place).schema, place.pointer) else panic("a Place is made from a schema")
+}
+
+// Returns the place that `rest` points to from `parent`. It may be the top of an embedded resource,
+// but can't be further inside one.
+pub fn Catalog.below(self, parent: Place, rest: Str) -> Place {
+  at = parent.pointer + rest
+  if @resource(parent).embedded.get(at) is some(resource) { return Place { resource } }
+  Place { resource: parent.resource, pointer: at }
+}
+
+// Returns the schema that a reference at `source` names, or none if its document is missing.
+pub fn Catalog.find(self, source: Place, target: Target) -> Place? {
+  top = try @find_resource(source, target.address)
+  if @resource(top).other_dialect is some(uri) { fail @refusal(top, :other_dialect(uri)) }
+
+  is_pointer = target.fragment.is_empty() or target.fragment.starts_with("/")
+  found = if is_pointer {
+    @follow_pointer(top, target.fragment)
+  } else {
+    anchored = @resource(top).anchors.get(target.fragment)?.keys() else []
+    @only_one(source, anchored.map(at => Place { resource: top.resource, pointer: at }))
+  }
+
+  place = found else fail @refusal(source, :no_target("{target.address}#{target.fragment}"))
+  if @schema(place) is not :object(_) | :bool(_) { fail @refusal(source, :not_a_schema) }
+  place
+}
+
+fn Catalog.find_resource(self, source: Place, address: Str) -> Place? {
+  // Files often share an id that was pasted into each, and `#/…` still means the file it's in.
+  if address == @base(source) { return Place { resource: source.resource } }
+  @only_one(source, (try @named.get(address)).map(resource => Place { resource }))
+}
+
+fn Catalog.only_one(self, source: Place, candidates: [Place]) -> Place? {
+  if candidates.size <= 1 { return candidates.first() }
+  locations = candidates.map(place => @location(place)).sorted()
+  fail @refusal(source, :ambiguous(locations[0], locations[1]))
+}
+
+fn Catalog.follow_pointer(self, top: Place, path: Str) -> Place? {
+  var place = copy top, value: read Tree = @schema(top)
+  for step in pointer.steps(path) {
+    value = try pointer.step_into(value, step)
+    place = @below(place, pointer.child("", step))
+    @check_dialect(place, value)
+  }
+
+  place
+}
+
+// Refuses a schema that declares another dialect, where the same keywords can mean other things.
+pub fn Catalog.check_dialect(self, place: Place, schema: Tree) {
+  uri = dialect.declared_by(schema) else return
+  if dialect.from_uri(uri) != @dialect { fail @refusal(place, :other_dialect(uri)) }
+}
+
+pub fn Catalog.refusal(self, place: Place, take reason: refusal.Reason) -> Refusal {
+  Refusal { at: @location(place), reason }
+}

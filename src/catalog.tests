@@ -1,0 +1,86 @@
+import ./helpers { tree }
+
+const site = "https://x.test/"
+
+fn catalog_of(documents: [(Str, Str)], dialect: Dialect = :draft2020) -> Catalog {
+  var catalog = Catalog.new(dialect)
+  _ = catalog.add(site + "root", tree(`{"$defs": {"a": true}}`))
+  for (name, source) in documents { _ = catalog.add(site + name, tree(source)) }
+  catalog
+}
+
+// Says where a reference in the root document leads.
+fn Catalog.leads(self, reference: Str) -> Text {
+  target = address.resolve(site + "root", reference) else panic("a test's reference is a URI")
+  place = @find(Place { resource: 0 }, target) catch e { return "{e}".replace(site, "") }
+    else return "missing"
+  "{@location(place)}".replace(site, "")
+}
+
+test "a reference finds a schema by its address, id, pointer or anchor" {
+  catalog = catalog_of([
+    (
+      "a",
+      `
+        {"$id": "ids/a", "items": {"$anchor": "top"},
+         "$defs": {"b": {"$id": "b", "not": {"$anchor": "top"}}}, "x": {"y z": {}}}
+        `,
+    ),
+  ])
+  expect catalog.leads("#/$defs/a") == "root#/$defs/a"
+  expect catalog.leads(each("a", "a#", "ids/a", "./ids/../a")) == "a"
+  expect catalog.leads("a#top") == "a#/items"
+  expect catalog.leads(each("ids/b#top", "ids/b#/not", "a#/$defs/b/not")) == "a#/$defs/b/not"
+  expect catalog.leads("a#/x/y%20z") == "a#/x/y%20z"
+  expect catalog.leads("b") == "missing"
+}
+
+test "an older draft makes an anchor with its id" {
+  catalog = catalog_of([("a", `{"definitions": {"b": {"id": "#b"}, "c": {"id": "c#d"}}}`)], :draft4)
+  expect catalog.leads("a#b") == "a#/definitions/b"
+  expect catalog.leads(each("c", "c#d")) == "a#/definitions/c"
+}
+
+test "a reference to nothing, or to what isn't a schema, is refused" {
+  catalog = catalog_of([("a", `{"type": "string", "const": {"$anchor": "b"}}`)])
+  expect catalog.leads("a#/b") == "root: there's nothing at a#/b"
+  expect catalog.leads("a#b") == "root: there's nothing at a#b"
+  expect catalog.leads("a#/type") == "root: this reference leads to something that isn't a schema"
+}
+
+test "a name that two different schemas have is refused, whichever came first" {
+  a = ("a", `{"$id": "c", "not": {"$anchor": "d"}, "if": {"$anchor": "d"}}`)
+  b = ("b", `{"$id": "c"}`)
+  catalog = catalog_of(each([a, b], [b, a]))
+  expect catalog.leads("c") == "root: this could mean either a or b"
+  expect catalog.leads("a#d") == "root: this could mean either a#/if or a#/not"
+  expect catalog.leads("b") == "b"
+}
+
+test "copies of a resource are one schema, whichever came first" {
+  a = ("a", `{"not": {"$id": "b", "type": "string", "title": "B"}}`)
+  b = ("b", `{"title": "B", "type": "string"}`)
+  expect catalog_of(each([a, b], [b, a])).leads(each("b", "a#/not")) == "a#/not"
+}
+
+test "a schema in another dialect is refused, however it's reached" {
+  catalog = catalog_of([
+    ("a", `{"$schema": "urn:old", "not": {"$id": "b"}}`),
+    ("c", `{"not": {"$schema": "urn:old", "not": {}}}`),
+  ])
+
+  why = "a bundle has one dialect, and this schema is in another, urn:old"
+  expect catalog.leads("a") == "a: {why}"
+  expect catalog.leads("b") == "a#/not: {why}"
+  expect catalog.leads("c#/not/not") == "c#/not: {why}"
+}
+
+test "a document that's refused changes nothing" {
+  var catalog = catalog_of([("a", `{}`), ("a", `{}`)])
+  expect catalog.add(site + "a", tree(`{"$id": "b"}`)) fails Refusal { reason: :supplied_twice, .. }
+  expect catalog.add(
+    site + "c",
+    tree(`{"if": {"$id": "b"}, "not": {"$id": "http://["}}`),
+  ) fails Refusal { reason: :bad_uri("http://["), .. }
+  expect catalog.leads(each("b", "c")) == "missing"
+}

@@ -1,0 +1,75 @@
+// A resource is a schema with a URI of its own: the top of a document, or a subschema with an id.
+import json { Tree }
+import ./address
+import ./dialect { Dialect }
+import ./location { Location }
+import ./refusal { Refusal }
+
+pub data Resource {
+  id: Text,
+  home: Location,
+  schema: Tree,
+  // The `$schema` that it declares or inherits, if that isn't the bundle's.
+  other_dialect: Text?,
+  // The pointers that each anchor names. A valid schema has just one for each.
+  anchors: Map<Text, Set<Text>> = Map(),
+  // The number of the resource at each pointer, for those that are directly inside this one.
+  embedded: Map<Text, Size> = Map(),
+}
+
+// Two resources with one identity mean the same, wherever they were found.
+pub data Identity { id: Text, other_dialect: Text?, contents: Text }
+
+pub fn Resource.identity(self, dialect: Dialect) -> Identity {
+  var contents = copy @schema
+  _ = contents.remove("$schema")
+  _ = contents.remove(dialect.id_keyword())
+  contents.sort()
+  Identity { id: @id, other_dialect: @other_dialect, contents: contents.json() }
+}
+
+// Returns a document's resources, each after those that it embeds, which it numbers by their
+// positions in the list.
+pub fn find_all(address: Str, document: Tree, dialect: Dialect) -> List<Resource> {
+  var scan = Scan { dialect }
+  home = Location { document: address }
+  id = id_within(address, document, home, dialect)
+  _ = scan.add(Resource { id, home, schema: document, other_dialect: none }, document)
+  scan.found
+}
+
+// Returns the URI of the resource that a schema belongs to, which is `base` unless it begins one.
+fn id_within(base: Str, schema: Tree, at: Location, dialect: Dialect) -> Text {
+  written = dialect.id_of(schema) else return base
+  address.resolve(base, written)?.address else fail Refusal { at, reason: :bad_uri(written) }
+}
+
+type Scan { dialect: Dialect, found: List<Resource> = [] }
+
+fn Scan.add(edit self, take resource: Resource, schema: Tree) -> Size {
+  if dialect.declared_by(schema) is some(uri) {
+    resource.other_dialect = if dialect.from_uri(uri) == @dialect { none } else { uri }
+  }
+
+  @visit(edit resource, "", schema)
+  @found.push(resource)
+  @found.size - 1
+}
+
+fn Scan.visit(edit self, edit resource: Resource, at: Str, schema: Tree) {
+  for anchor in @dialect.anchors_of(schema) {
+    resource.anchors.get_or_insert(anchor, Set()).add(at)
+  }
+
+  for inner in @dialect.subschemas(schema) {
+    inner_at = at + inner.at
+    home = resource.home.below(inner_at)
+    id = id_within(resource.id, inner.schema, home, @dialect)
+    if id == resource.id {
+      @visit(edit resource, inner_at, inner.schema)
+    } else {
+      embedded = Resource { id, home, schema: inner.schema, other_dialect: resource.other_dialect }
+      resource.embedded[inner_at] = @add(embedded, inner.schema)
+    }
+  }
+}
