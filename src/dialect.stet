@@ -26,12 +26,12 @@ pub fn declared_by(schema: Tree) -> Str? {
   if essence(uri) == "json-schema.org/schema" { none } else { uri }
 }
 
-pub fn Dialect.id_keyword(self) -> Str {
+internal fn Dialect.id_keyword(self) -> Str {
   if self is :draft4 { "id" } else { "$id" }
 }
 
 // Returns the URI that a schema gives itself. Up to draft 7, one beside a `$ref` doesn't count.
-pub fn Dialect.id_of(self, schema: Tree) -> Str? {
+internal fn Dialect.id_of(self, schema: Tree) -> Str? {
   from schema
 
   if self is :draft4 | :draft6 | :draft7 and schema.get("$ref") is not none { return none }
@@ -39,7 +39,7 @@ pub fn Dialect.id_of(self, schema: Tree) -> Str? {
 }
 
 // Returns the names by which a fragment can refer to a schema. Older drafts write `"$id": "#name"`.
-pub fn Dialect.anchors_of(self, schema: Tree) -> List<Text> {
+internal fn Dialect.anchors_of(self, schema: Tree) -> List<Text> {
   var anchors = ["$anchor", "$dynamicAnchor"].filter_map(
     word => schema.get(word)?.as_text().map(name => "{name}")
   )
@@ -57,6 +57,10 @@ type Role =
   | header         // A name or a dialect, which has no place inside the bundle.
   | other
 
+pub const named_schema_keywords: List<Text> = [
+  "properties", "patternProperties", "dependentSchemas", "dependencies",
+]
+
 // Every draft's keywords count in all of them, since many validators go on reading the older ones.
 // To one that doesn't, it makes no difference that a reference inside them was rewritten.
 fn Dialect.role(self, keyword: Str) -> Role {
@@ -64,27 +68,28 @@ fn Dialect.role(self, keyword: Str) -> Role {
     "allOf" | "anyOf" | "oneOf" | "not" | "if" | "then" | "else" | "contentSchema" => :schemas
     "items" | "prefixItems" | "additionalItems" | "unevaluatedItems" | "contains" => :schemas
     "additionalProperties" | "unevaluatedProperties" | "propertyNames" => :schemas
-    "properties" | "patternProperties" | "dependentSchemas" | "dependencies" => :named_schemas
     "$defs" | "definitions" => :definitions
     "$schema" | "$anchor" | "$dynamicAnchor" | "$recursiveAnchor" => :header
-    else => if keyword == @id_keyword() { :header } else { :other }
+    _ if keyword == @id_keyword() => :header
+    _ if named_schema_keywords.has(keyword) => :named_schemas
+    else => :other
   }
 }
 
 fn Dialect.is_copied(self, keyword: Str) -> Bool { @role(keyword) is not :definitions | :header }
 
 // Whether a schema says nothing but `$ref`, so that its target can stand in its place.
-pub fn Dialect.is_bare_reference(self, schema: Tree) -> Bool {
+internal fn Dialect.is_bare_reference(self, schema: Tree) -> Bool {
   :object(fields) = schema else return false
   schema.get("$ref") is not none
     and fields.names.all(name => name == "$ref" or not @is_copied(name))
 }
 
 // `at` points from the parent to the subschema.
-pub data Subschema { at: Text, schema: read Tree, is_definition: Bool }
+internal data Subschema { at: Text, schema: read Tree, is_definition: Bool }
 
 // Returns the values that stand where a schema's direct subschemas go.
-pub fn Dialect.subschemas(self, schema: Tree) -> List<Subschema> {
+internal fn Dialect.subschemas(self, schema: Tree) -> List<Subschema> {
   from schema
 
   :object(fields) = schema else return []
@@ -110,7 +115,7 @@ pub fn Dialect.subschemas(self, schema: Tree) -> List<Subschema> {
 }
 
 // Copies a schema, leaving out the definitions, ids, anchors and `$schema` at every level.
-pub fn Dialect.stripped(self, schema: Tree) -> Tree {
+internal fn Dialect.stripped(self, schema: Tree) -> Tree {
   :object(fields) = schema else return schema
   var kept = json.from_members([])
   for i, keyword in fields.names {

@@ -12,6 +12,6 @@ pub Location is Shown {
 }
 
 // Returns the place that `rest`, a pointer, leads to from here.
-pub fn Location.below(self, rest: Str) -> Location {
+internal fn Location.below(self, rest: Str) -> Location {
   Location { document: @document, pointer: @pointer + rest }
 }

@@ -4,13 +4,17 @@ import ./location { Location }
 pub data Refusal { at: Location, reason: Reason }
 
 pub type Reason =
-  | bad_address  // A document's address is relative, or has a fragment.
-  | supplied_twice  // Another document was already supplied at this address.
-  | bad_uri(Text)  // A `$ref` or an `$id` isn't a URI.
-  | no_target(Text)  // The document that a reference names has no such pointer or anchor.
+  | bad_address                    // A document's address is relative, or has a fragment.
+  | supplied_twice                 // Another document was already supplied at this address.
+  | bad_uri(Text)                  // A `$ref` or an id isn't a URI.
+  | no_target(Text)                // A document lacks the pointer or anchor that a reference names.
   | ambiguous(Location, Location)  // Two different schemas have the name that a reference uses.
-  | not_a_schema  // A reference leads to something other than an object or a boolean.
-  | other_dialect(Text)  // This `$schema` isn't the bundle's.
+  | not_a_schema                   // A reference leads to neither an object nor a boolean.
+  | misplaced_reference            // A `$ref` stands among the names of properties.
+  | alias_loop                     // Aliases lead back to each other, and never to a schema.
+  | dynamic_reference              // A schema has a `$dynamicRef` or a `$recursiveRef`.
+  | unknown_dialect(Text)          // The root's `$schema` isn't one of the five drafts.
+  | other_dialect(Text)            // This `$schema` isn't the bundle's.
 
 pub Refusal is Shown {
   fn text(self) -> Text {
@@ -21,6 +25,10 @@ pub Refusal is Shown {
       :no_target(reference) => "there's nothing at {reference}"
       :ambiguous(first, second) => "this could mean either {first} or {second}"
       :not_a_schema => "this reference leads to something that isn't a schema"
+      :misplaced_reference => "a $ref can only stand where a schema does"
+      :alias_loop => "this alias leads back to itself, and never to a schema"
+      :dynamic_reference => "a dynamic reference might mean something else in a bundle"
+      :unknown_dialect(uri) => "{uri} isn't draft 4, 6, 7, 2019-09 or 2020-12 of JSON Schema"
       :other_dialect(uri) => "a bundle has one dialect, and this schema is in another, {uri}"
     }
 

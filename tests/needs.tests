@@ -1,0 +1,87 @@
+import bundler { Bundler, Refusal }
+import ./sites { bundler_of, site, tree }
+
+fn needed(started: Bundler) -> List<Text> {
+  started.needs().map(request => request.address.replace(site, ""))
+}
+
+fn refusal_of(documents: [(Str, Str)]) -> Text {
+  _ = bundler_of(documents).needs() catch e { return "{e}".replace(site, "") }
+  "none"
+}
+
+test "documents are asked for as references reach them, once each" {
+  var started = bundler_of([
+    (
+      "v1/order",
+      `
+        {"if": {"$ref": "user#/$defs/a"},
+         "allOf": [{"$ref": "../money"}, {"$ref": "user"}]}
+        `,
+    ),
+  ])
+  expect needed(started) == ["money", "v1/user"]
+  expect "{started.needs()[0].wanted_by}" == site + "v1/order#/allOf/0"
+
+  started.supply(site + "v1/user", tree(`{"$defs": {"a": {"$ref": "address"}}}`))
+  expect needed(started) == ["money", "v1/address"]
+
+  started.supply(site + "money", tree(`true`))
+  started.supply(site + "v1/address", tree(`{"items": {"$ref": "order"}}`))
+  expect needed(started).is_empty()
+}
+
+test "nothing is asked for on behalf of data or unused definitions" {
+  root = `
+    {"$defs": {"a": {"$ref": "a"}, "b": {"$dynamicRef": "#b"}}, "const": {"$ref": "b"},
+     "examples": [{"$ref": "c"}], "properties": {"$ref": {"default": {"$ref": "d"}}}}
+    `
+  expect needed(bundler_of([("root", root), ("unused", `{"$ref": "e"}`)])).is_empty()
+}
+
+test "a reference is relative to the nearest id" {
+  root = `{"$id": "a/", "not": {"$id": "b/", "items": {"$ref": "c"}}, "if": {"$ref": "d"}}`
+  expect needed(bundler_of([("root", root)])) == ["a/b/c", "a/d"]
+}
+
+test "a document that's known by its id isn't asked for" {
+  documents = [("root", `{"not": {"$ref": "urn:example:a"}}`), ("a", `{"$id": "urn:example:a"}`)]
+  expect needed(bundler_of(documents[..1])) == ["urn:example:a"]
+  expect needed(bundler_of(documents)).is_empty()
+}
+
+test "a fragment picks the root" {
+  expect needed(bundler_of([("a#/if", `{"if": {"$ref": "b"}, "then": {"$ref": "c"}}`)])) == ["b"]
+}
+
+test "a loop of aliases is refused" {
+  why = "this alias leads back to itself, and never to a schema"
+  expect refusal_of([("a", `{"$ref": "#"}`)]) == "a: {why}"
+  documents = [("a", `{"not": {"$ref": "b"}}`), ("b", `{"$ref": "c"}`), ("c", `{"$ref": "b"}`)]
+  expect refusal_of(documents) == "b: {why}"
+}
+
+test "what can't be bundled is refused, with its place" {
+  expect refusal_of([("a", `{"not": {"$ref": 5}}`)]) == "a#/not: 5 isn't a valid URI"
+  expect refusal_of([("a", `{"not": {"$ref": "http://["}}`)])
+    == "a#/not: http://[ isn't a valid URI"
+  expect refusal_of([("a", `{"properties": {"$ref": "b"}}`)])
+    == "a#/properties: a $ref can only stand where a schema does"
+  expect refusal_of([
+    ("a", each(`{"not": {"$dynamicRef": "#b"}}`, `{"not": {"$recursiveRef": "#"}}`)),
+  ]) == "a#/not: a dynamic reference might mean something else in a bundle"
+  expect refusal_of([("a", `{"$schema": "urn:mine"}`)])
+    == "a: urn:mine isn't draft 4, 6, 7, 2019-09 or 2020-12 of JSON Schema"
+  expect refusal_of([("a", `{"not": {"$schema": "urn:mine"}}`)])
+    == "a#/not: a bundle has one dialect, and this schema is in another, urn:mine"
+  expect refusal_of([("a", `[]`)]) == "a: this reference leads to something that isn't a schema"
+}
+
+test "an address has to be absolute, and name a whole document" {
+  expect Bundler.new("a.json", tree(`{}`)) fails Refusal { reason: :bad_address, .. }
+  var started = bundler_of([("a", `{}`)])
+  expect started.supply(each("b.json", "{site}b#c"), tree(`{}`)) fails Refusal {
+    reason: :bad_address,
+    ..,
+  }
+}
