@@ -1,0 +1,99 @@
+// Chooses the names of a bundle's definitions. A name that several want goes to none of them, and
+// each tries a longer one, so that nothing depends on which was found first.
+import ./location { Location }
+import ./pointer
+
+// What a definition's name is made from.
+pub data Subject {
+  // The URI of its resource, and its pointer in that.
+  id: Text,
+  pointer: Text,
+  location: Location,
+  is_in_root_document: Bool,
+}
+
+// Returns a name for each subject.
+pub fn choose(subjects: [Subject]) -> List<Text> {
+  var register = Register { names: List.filled(subjects.size, none) }
+  register.grant_uncontested(subjects.map(own_name))
+
+  words = subjects.map(words_of)
+  most_words = words.map(each => each.size).max() else 0
+  for count in 1..=most_words {
+    register.grant_uncontested(List.filled_by(words.size, i => {
+      if register.names[i] is not none or words[i].size < count { return none }
+      words[i].last_items(count).join("_")
+    }))
+  }
+
+  // Words don't tell the rest apart, so they're numbered in the order of their addresses.
+  var order = List.filled_by(subjects.size, i => i).filter(i => register.names[i] is none)
+  order.sort_by(
+    i => (subjects[i].id[..], subjects[i].pointer[..], subjects[i].location.document[..])
+  )
+  var tries = Map<Text, Int>()
+  for i in order {
+    word = words[i].last() else "schema"
+    while register.names[i] is none {
+      tries.increment(word)
+      register.grant_if_free(i, if tries[word] == 1 { word } else { "{word}_{tries[word]}" })
+    }
+  }
+
+  register.names.map(name => name else panic("each subject was numbered if it had no name"))
+}
+
+type Register { names: List<Text?>, owners: Map<Text, Int> = Map() }
+
+fn Register.grant_if_free(edit self, subject: Int, name: Str) {
+  if @owners.has(name) { return }
+  @owners[name] = subject
+  @names[subject] = name
+}
+
+fn Register.grant_uncontested(edit self, wishes: [Text?]) {
+  var demand = Map<Text, Int>()
+  for wish in wishes {
+    if wish is some(name) { demand.increment(name) }
+  }
+
+  for subject, wish in wishes {
+    if wish is some(name) and demand[name] == 1 { @grant_if_free(subject, name) }
+  }
+}
+
+// The root document's definitions get the first pick, so that they keep the names they have.
+fn own_name(subject: Subject) -> Text? {
+  if not subject.is_in_root_document { return none }
+  ["$defs" | "definitions", name] = pointer.steps(subject.location.pointer) else return none
+  name
+}
+
+const separators = ascii_set("/:")
+
+// Returns the words of a subject's URI and pointer, ending with the one that describes it best.
+fn words_of(subject: Subject) -> List<Text> {
+  var words = List<Text>()
+  for segment in subject.id.cut('?').0.split_in(separators) {
+    stem = without_extension(segment)
+    if not stem.is_empty() { words.push(stem.percent_decode() else stem) }
+  }
+
+  steps = pointer.steps(subject.pointer)
+  for i, step in steps {
+    if step is "$defs" | "definitions" | "properties" and i < steps.size - 1 { continue }
+
+    // An index alone would say nothing, so `anyOf/1` is one word.
+    if step.to_u64() is not none and words.pop() is some(list) {
+      words.push("{list}_{step}")
+    } else {
+      words.push(step)
+    }
+  }
+
+  words
+}
+
+fn without_extension(segment: Str) -> Str {
+  segment.trim_suffix(".json").trim_suffix(".yaml").trim_suffix(".yml").trim_suffix(".schema")
+}
