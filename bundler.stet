@@ -6,19 +6,21 @@ pub module
 
 import json { Tree }
 import ./src/address
+import ./src/bundle
 import ./src/catalog { Catalog, Place }
 import ./src/dialect
 import ./src/gather
 import ./src/location
 import ./src/refusal
 
+pub type Bundle = bundle.Bundle
 pub type Dialect = dialect.Dialect
 pub type Location = location.Location
 pub type Reason = refusal.Reason
 pub type Refusal = refusal.Refusal
 pub type Request = gather.Request
 
-pub type Bundler { catalog: Catalog, root: Place }
+pub type Bundler { catalog: Catalog, root: Place, id: Text? }
 
 // Starts from the schema at `root`, an absolute URI. `document` is the document at that address,
 // and a fragment such as `#/$defs/Order` picks one schema in it. The bundle is in the dialect that
@@ -36,7 +38,15 @@ pub fn Bundler.new(root: Str, document: Tree, default_dialect: Dialect = :draft2
 
   top = catalog.add(target.address, document)
   place = catalog.find(top, target) else panic("the root's document was just added")
-  Bundler { catalog, root: place }
+
+  // A part of a document mustn't pass for the whole of it.
+  id = if target.fragment.is_empty() {
+    document.get(catalog.dialect.id_keyword())?.as_text()
+  } else {
+    none
+  }
+
+  Bundler { catalog, root: place, id }
 }
 
 // Returns the documents that are needed next, in order of their addresses. Supplying them may bring
@@ -51,6 +61,16 @@ pub fn Bundler.supply(edit self, uri: Str, document: Tree) fails Refusal {
   target = address.parse(uri) else fail refuse(uri, :bad_address)
   if not target.fragment.is_empty() { fail refuse(uri, :bad_address) }
   _ = @catalog.add(target.address, document)
+}
+
+// Makes the bundle. It fails as `needs` does, or if any document is still needed.
+pub fn Bundler.bundle(self) -> Bundle fails Refusal {
+  gathered = gather.gather(@catalog, @root)
+  if gathered.requests.first() is some(request) {
+    fail Refusal { at: request.wanted_by, reason: :missing_document(request.address) }
+  }
+
+  bundle.write(@catalog, gathered.definitions, @id)
 }
 
 fn refuse(document: Str, take reason: Reason) -> Refusal {

@@ -51,8 +51,10 @@ fn Catalog.register(edit self, take resource: Resource) -> Size {
   identity = resource.identity(@dialect)
   if @resources.position(identity) is some(number) {
     kept = @resources.value_at(number).home
-    is_in_root = @documents.position(kept.document) == 0
-    if resource.home < kept and not is_in_root { @resources.value_at(number) = resource }
+    if resource.home < kept and not @is_root_document(kept.document) {
+      @resources.value_at(number) = resource
+    }
+
     return number
   }
 
@@ -61,6 +63,8 @@ fn Catalog.register(edit self, take resource: Resource) -> Size {
   _ = @resources.put(identity, resource)
   number
 }
+
+pub fn Catalog.is_root_document(self, address: Str) -> Bool { @documents.position(address) == 0 }
 
 fn Catalog.resource(self, place: Place) -> read Resource {
   from self

@@ -26,7 +26,7 @@ pub fn declared_by(schema: Tree) -> Str? {
   if essence(uri) == "json-schema.org/schema" { none } else { uri }
 }
 
-internal fn Dialect.id_keyword(self) -> Str {
+pub fn Dialect.id_keyword(self) -> Str {
   if self is :draft4 { "id" } else { "$id" }
 }
 

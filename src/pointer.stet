@@ -38,3 +38,9 @@ pub fn find(tree: Tree, pointer: Str) -> read Tree? {
   for step in steps(pointer) { found = try step_into(found, step) }
   found
 }
+
+// Replaces the value at a pointer, whose parent has to exist.
+pub fn put(edit tree: Tree, pointer: Str, take value: Tree) {
+  path = steps(pointer)
+  if not tree.put_at(path.map(step => step[..]), value) { panic("the parent exists") }
+}

@@ -6,6 +6,7 @@ pub data Refusal { at: Location, reason: Reason }
 pub type Reason =
   | bad_address                    // A document's address is relative, or has a fragment.
   | supplied_twice                 // Another document was already supplied at this address.
+  | missing_document(Text)         // The bundle was asked for while this document was still needed.
   | bad_uri(Text)                  // A `$ref` or an id isn't a URI.
   | no_target(Text)                // A document lacks the pointer or anchor that a reference names.
   | ambiguous(Location, Location)  // Two different schemas have the name that a reference uses.
@@ -21,6 +22,7 @@ pub Refusal is Shown {
     why = match @reason {
       :bad_address => "an address must be an absolute URI with no fragment, like file:///a/b.json"
       :supplied_twice => "a different document was already supplied at this address"
+      :missing_document(address) => "this needs {address}, which hasn't been supplied"
       :bad_uri(written) => "{written} isn't a valid URI"
       :no_target(reference) => "there's nothing at {reference}"
       :ambiguous(first, second) => "this could mean either {first} or {second}"

@@ -1,5 +1,5 @@
 // Helpers for tests whose documents are all on one site.
-import bundler { Bundler }
+import bundler { Bundle, Bundler }
 import json { Tree }
 
 pub const site = "https://x.test/"
@@ -11,4 +11,15 @@ pub fn bundler_of(documents: [(Str, Str)]) -> Bundler {
   var started = Bundler.new(site + documents[0].0, tree(documents[0].1))
   for (name, source) in documents[1..] { started.supply(site + name, tree(source)) }
   started
+}
+
+// Returns a bundle's schema without the `$schema` that every one has.
+pub fn body_of(bundle: Bundle) -> Tree {
+  var schema = copy bundle.schema
+  _ = schema.remove("$schema")
+  schema
+}
+
+pub fn origin(bundle: Bundle, at: Str) -> Text? {
+  bundle.origin_of(at).map(location => "{location}".replace(site, ""))
 }
