@@ -10,9 +10,13 @@ import ./src/bundle
 import ./src/catalog { Catalog, Place }
 import ./src/dialect
 import ./src/gather
+import ./src/inlining
 import ./src/location
 import ./src/refusal
 
+pub type Depth = inlining.Depth
+
+pub type Budget = inlining.Budget
 pub type Bundle = bundle.Bundle
 pub type Dialect = dialect.Dialect
 pub type Location = location.Location
@@ -64,13 +68,13 @@ pub fn Bundler.supply(edit self, uri: Str, document: Tree) fails Refusal {
 }
 
 // Makes the bundle. It fails as `needs` does, or if any document is still needed.
-pub fn Bundler.bundle(self) -> Bundle fails Refusal {
+pub fn Bundler.bundle(self, budget: Budget = Budget {}) -> Bundle fails Refusal {
   gathered = gather.gather(@catalog, @root)
   if gathered.requests.first() is some(request) {
     fail Refusal { at: request.wanted_by, reason: :missing_document(request.address) }
   }
 
-  bundle.write(@catalog, gathered.definitions, @id)
+  bundle.write(@catalog, gathered.definitions, @id, budget)
 }
 
 fn refuse(document: Str, take reason: Reason) -> Refusal {

@@ -1,7 +1,9 @@
 // Writes gathered definitions out as one schema, and records where each part came from.
 import json { Tree }
 import ./catalog { Catalog }
+import ./dialect { Dialect }
 import ./gather { Definition }
+import ./inlining { Budget, Extent, Outline, Plan }
 import ./location { Location }
 import ./names { Subject }
 import ./pointer
@@ -24,32 +26,34 @@ pub fn Bundle.origin_of(self, at: Str) -> Location? {
 }
 
 // `definitions` have to be complete. `id` is what the bundle calls itself.
-pub fn write(catalog: Catalog, definitions: [Definition], id: Text?) -> Bundle {
+pub fn write(catalog: Catalog, definitions: [Definition], id: Text?, budget: Budget) -> Bundle {
   dialect = catalog.dialect
-  names = name_all(catalog, definitions[1..])
-  homes = [""] + names.map(name => pointer.child("/{dialect.definitions_keyword}", name))
-  var writer = Writer {
-    catalog,
-    definitions,
-    references: homes.map(home => pointer.to_reference(home)),
-  }
 
+  // Names are chosen before inlining, so that they're the same under any budget.
+  names = [""] + name_all(catalog, definitions[1..])
+  homes = [""] + names[1..].map(name => pointer.child("/{dialect.definitions_keyword}", name))
+  references = homes.map(home => pointer.to_reference(home))
+  bodies = definitions.map(definition => body_of(catalog, definition, references))
+  plan = inlining.plan(
+    List.filled_by(definitions.size, i => Outline {
+      links: definitions[i].links,
+      extent: Extent { size: bodies[i].json().size, depth: depth_of(bodies[i]) },
+      reference_size: `{"$ref":}`.size + json.quote(references[i]).size,
+      label_size: json.quote(names[i]).size + ":,".size,
+      level: pointer.depth(homes[i]),
+    }),
+    budget,
+  )
+
+  var writer = Writer { catalog, definitions, bodies, plan }
   root = writer.write(0, "")
-  :object(body) = root else return Bundle { schema: root, origins: writer.origins, added: [] }
-
-  var kept = List<(Str, Tree)>()
-  for i, name in names { kept.push((name, writer.write(i + 1, homes[i + 1]))) }
-
-  // The dialect is always stated, since whoever gets the bundle may have another default.
-  var members: List<(Str, Tree)> = [("$schema", :text(dialect.uri))]
-  if id is some(uri) { members.push((dialect.id_keyword(), :text(uri))) }
-  for i, keyword in body.names { members.push((keyword, body.values[i])) }
-  if not kept.is_empty() {
-    members.push((dialect.definitions_keyword, json.from_members(kept)))
+  var listed = List<(Str, Tree)>()
+  for i in 1..definitions.size {
+    if plan.is_referred_to[i] { listed.push((names[i], writer.write(i, homes[i]))) }
   }
 
   added: List<Text> = ["/$schema", "/{dialect.id_keyword()}", "/{dialect.definitions_keyword}"]
-  Bundle { schema: json.from_members(members), origins: writer.origins, added }
+  Bundle { schema: assemble(dialect, id, root, listed), origins: writer.origins, added }
 }
 
 fn name_all(catalog: Catalog, definitions: [Definition]) -> List<Text> {
@@ -61,11 +65,29 @@ fn name_all(catalog: Catalog, definitions: [Definition]) -> List<Text> {
   }))
 }
 
+// Returns a definition with its references rewritten, and nothing inlined.
+fn body_of(catalog: Catalog, definition: Definition, references: [Text]) -> Tree {
+  var body = catalog.dialect.stripped(catalog.schema(definition.place))
+  for link in definition.links {
+    pointer.put(edit body, "{link.at}/$ref", :text(references[link.target]))
+  }
+
+  body
+}
+
+fn depth_of(tree: Tree) -> Int {
+  match tree {
+    :list(items) => 1 + (items.map(depth_of).max() else 0)
+    :object(fields) => 1 + (fields.values.map(depth_of).max() else 0)
+    else => 0
+  }
+}
+
 type Writer {
   catalog: read Catalog,
   definitions: [Definition],
-  // The `$ref` that leads to each definition in the bundle.
-  references: List<Text>,
+  bodies: [Tree],
+  plan: read Plan,
   origins: Map<Text, Location> = Map(),
 }
 
@@ -73,10 +95,26 @@ type Writer {
 fn Writer.write(edit self, number: Size, at: Str) -> Tree {
   definition = @definitions[number]
   @origins[at] = @catalog.location(definition.place)
-  var body = @catalog.dialect.stripped(@catalog.schema(definition.place))
+  var body = copy @bodies[number]
   for link in definition.links {
-    pointer.put(edit body, "{link.at}/$ref", :text(@references[link.target]))
+    if link.is_bare and @plan.is_inlined[link.target] {
+      pointer.put(edit body, link.at, @write(link.target, at + link.at))
+    }
   }
 
   body
+}
+
+fn assemble(dialect: Dialect, id: Text?, take root: Tree, take listed: List<(Str, Tree)>) -> Tree {
+  :object(body) = root else return root
+
+  // The dialect is always stated, since whoever gets the bundle may have another default.
+  var members: List<(Str, Tree)> = [("$schema", :text(dialect.uri))]
+  if id is some(uri) { members.push((dialect.id_keyword(), :text(uri))) }
+  for i, keyword in body.names { members.push((keyword, body.values[i])) }
+  if not listed.is_empty() {
+    members.push((dialect.definitions_keyword, json.from_members(listed)))
+  }
+
+  json.from_members(members)
 }

@@ -17,6 +17,8 @@ pub fn steps(pointer: Str) -> List<Text> {
   rest.split('/').map(step => step.replace("~1", "/").replace("~0", "~"))
 }
 
+pub fn depth(pointer: Str) -> Int { pointer.count("/") }
+
 // Returns the reference by which a document names this place in itself.
 pub fn to_reference(pointer: Str) -> Text { "#{pointer.percent_encode(fragment_characters)}" }
 

@@ -1,8 +1,10 @@
-import bundler { Bundle, Bundler, Refusal }
-import json { Tree }
+import bundler { Budget, Bundle, Bundler, Refusal }
 import ./sites { body_of, bundler_of, origin, site, tree }
 
-fn bundle_of(documents: [(Str, Str)]) -> Bundle { bundler_of(documents).bundle() }
+// Inlining is off here, so that each definition can be seen under its name.
+fn bundle_of(documents: [(Str, Str)]) -> Bundle {
+  bundler_of(documents).bundle(Budget { max_size: 0 })
+}
 
 test "only what the root reaches is copied, and clashing names are replaced" {
   bundle = bundle_of([

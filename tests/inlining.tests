@@ -1,0 +1,82 @@
+import bundler { Budget }
+import json { Tree }
+import ./sites { body_of, bundler_of, origin, tree }
+
+const unlimited = Budget { max_size: 1 << 56, max_growth: 1 << 56 }
+
+fn inlined(source: Str, budget: Budget = unlimited) -> Tree {
+  body_of(bundler_of([("a", source)]).bundle(budget))
+}
+
+// Makes a root that leads through `length` definitions, each of which refers `width` times to the
+// next.
+fn chain(length: Int, width: Int) -> Text {
+  definitions = List.filled_by(length, i => {
+    next = List.filled(width, `{"$ref": "#/$defs/d` + "{i + 1}" + `"}`).join(",")
+    "\"d{i}\": \{\"allOf\": [{next}]}"
+  })
+
+  `{"$ref": "#/$defs/d0", "$defs": {` + "{definitions.join(",")}, \"d{length}\": true}}"
+}
+
+test "small definitions are inlined, and can still be traced" {
+  bundle = bundler_of([
+    ("a", `{"if": {"$ref": "b"}, "then": {"$ref": "b"}}`),
+    (
+      "b",
+      `{"$id": "b", "items": {"$ref": "#c"}, "$defs": {"c": {"$anchor": "c", "type": "null"}}}`,
+    ),
+  ]).bundle()
+
+  expect body_of(bundle)
+    == tree(`{"if": {"items": {"type": "null"}}, "then": {"items": {"type": "null"}}}`)
+  expect origin(bundle, "/then/items/type") == "b#/$defs/c/type"
+  expect origin(bundle, "/if") == "b"
+}
+
+test "a reference with keywords beside it stays a reference" {
+  expect inlined(
+    `{"if": {"$ref": "#/$defs/b", "title": "c"}, "then": {"$ref": "#/$defs/b"}, "$defs": {"b": {}}}`
+  ) == tree(`{"if": {"$ref": "#/$defs/b", "title": "c"}, "then": {}, "$defs": {"b": {}}}`)
+}
+
+test "recursive definitions stay, and those above and below them are inlined" {
+  source = `
+    {"not": {"$ref": "#/$defs/above"}, "$defs": {"above": {"if": {"$ref": "#/$defs/b"}},
+     "b": {"items": {"$ref": "#/$defs/c"}},
+     "c": {"items": {"$ref": "#/$defs/b"}, "not": {"$ref": "#/$defs/below"}}, "below": false}}
+    `
+  expect inlined(source) == tree(`
+    {"not": {"if": {"$ref": "#/$defs/b"}},
+     "$defs": {"b": {"items": {"$ref": "#/$defs/c"}}, "c": {"items": {"$ref": "#/$defs/b"}, "not": false}}}
+    `)
+}
+
+test "a definition of exactly the largest size is inlined" {
+  source = `{"not": {"$ref": "#/$defs/b"}, "$defs": {"b": {"type": "null"}}}`
+  expect inlined(source, Budget { max_size: 15 }) == tree(`{"not": {"type": "null"}}`)
+  expect inlined(source, Budget { max_size: 14 }) == tree(source)
+}
+
+test "growth of exactly the budget is allowed" {
+  source = `
+    {"if": {"$ref": "#/$defs/b"}, "then": {"$ref": "#/$defs/b"}, "else": {"$ref": "#/$defs/c"},
+     "$defs": {"b": {"title": "a title that is a good deal longer than a reference to it"}, "c": {"not": {"$ref": "#/$defs/c"}}}}
+    `
+  growth = inlined(source).json().size - tree(source).json().size
+  expect growth > 0
+  expect inlined(source, Budget { max_growth: growth }) == inlined(source)
+  expect inlined(source, Budget { max_growth: growth - 1 }) == tree(source)
+}
+
+test "definitions that double at every step stay within the budget" {
+  source = chain(80, 2)
+  plain = inlined(source, Budget { max_size: 0 }).json().size
+  expect inlined(source, Budget { ..unlimited, max_growth: 10_000 }).json().size <= plain + 10_000
+}
+
+test "a long chain isn't nested deeper than json.parse reads" {
+  schema = inlined(chain(500, 1))
+  expect tree(schema.json()) == schema
+  expect not schema.is_within(1 << 20, 90)
+}
