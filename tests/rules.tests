@@ -1,0 +1,128 @@
+// Checks each rule in NOTES.md on random documents, against the graph that they were written from.
+import bundler { Budget, Bundle, Bundler, Location }
+import json { Tree }
+import random { Rng }
+import ./worlds { World, address_of, random_world, slots }
+
+const worlds_per_seed = 10
+
+fn random_budget(edit rng: Rng) -> Budget {
+  Budget {
+    max_size: rng.below(600),
+    max_growth: rng.below(3) * rng.below(200),
+    max_depth: 4 + rng.below(12),
+  }
+}
+
+fn with_all_documents(world: World) -> Bundler {
+  var started = Bundler.new(world.documents[0].0, world.documents[0].1)
+  for (address, document) in world.documents { started.supply(address, document) }
+  started
+}
+
+fn value_at(schema: Tree, pointer: Str) -> Tree {
+  var value = copy schema
+  for step in pointer.split('/').list()[1..] {
+    value = match value {
+      :list(items) => items[step.to_int() else panic("{pointer} dangles")]
+      else => value.get(step.replace("~1", "/").replace("~0", "~")) else panic("{pointer} dangles")
+    }
+  }
+
+  value
+}
+
+// Walks a bundle and its graph side by side, and records which node is at each pointer.
+fn walk(world: World, bundle: Bundle, at: Str, number: Int, edit seen: Map<Text, Int>) {
+  if seen.put(at, number) is some(earlier) {
+    expect earlier == number
+    return
+  }
+
+  node = world.nodes[number]
+  schema = value_at(bundle.schema, at)
+  expect schema.get("title")?.as_text() == "{number}"
+  expect bundle.origin_of("{at}/title")
+    == Location { document: address_of(node.file), pointer: "{node.pointer()}/title" }
+
+  for slot, edge in node.edges {
+    site = value_at(schema, slots[slot].0)
+    expect (site.get("minimum") is none) == edge.is_bare
+    next = if site.get("$ref")?.as_text() is some(reference) {
+      reference.strip_prefix("#")?.percent_decode() else panic("{reference} leaves the bundle")
+    } else {
+      at + slots[slot].0
+    }
+
+    walk(world, bundle, next, world.past_aliases(edge.target), edit seen)
+  }
+}
+
+fn nodes_in(world: World, bundle: Bundle) -> Map<Text, Int> {
+  var seen = Map<Text, Int>()
+  walk(world, bundle, "", world.past_aliases(0), edit seen)
+  seen
+}
+
+test "each reference leads where it did, and the bundle holds nothing else" (seed: u64) {
+  var rng = random.new(seed)
+  for _ in 0..worlds_per_seed {
+    world = random_world(edit rng)
+    bundle = with_all_documents(world).bundle(random_budget(edit rng))
+    seen = nodes_in(world, bundle)
+    text = bundle.schema.json()
+    expect text.count(`"title"`) == seen.size
+    expect Set.of(bundle.origins.keys()) == Set.of(seen.keys())
+    expect not text.contains("$id") and not text.contains("$anchor")
+  }
+}
+
+test "inlining keeps to its budget, renames nothing and leaves recursion alone" (seed: u64) {
+  var rng = random.new(seed)
+  for _ in 0..worlds_per_seed {
+    world = random_world(edit rng)
+    budget = random_budget(edit rng)
+    started = with_all_documents(world)
+    plain = started.bundle(Budget { max_size: 0 })
+    bundle = started.bundle(budget)
+
+    // With no inlining, a world's bundle is at most 5 levels deep.
+    expect bundle.schema.is_within(
+      plain.schema.json().size + budget.max_growth,
+      max(budget.max_depth, 5),
+    )
+
+    homes = nodes_in(world, plain)
+    for at, number in nodes_in(world, bundle) {
+      if homes.get(at) == number { continue }
+      expect at.count("/") > 2 or not at.starts_with("/$defs/")
+      expect not world.reached_from(number).has(number)
+      expect value_at(bundle.schema, at).json().size <= budget.max_size
+    }
+  }
+}
+
+test "just the documents that are reached are asked for, and their order changes nothing" (
+  seed: u64,
+) {
+  var rng = random.new(seed)
+  for _ in 0..worlds_per_seed {
+    world = random_world(edit rng)
+    documents = Map.of_pairs(world.documents)
+    var started = Bundler.new(world.documents[0].0, world.documents[0].1)
+    var supplied = Set.of([address_of(0)])
+    while rng.choice(started.needs()) is some(request) {
+      expect supplied.add(request.address)
+      started.supply(request.address, documents[request.address])
+    }
+
+    reached = world.reached_from(0).keys() + [0]
+    expect supplied == Set.of(reached.map(number => address_of(world.nodes[number].file)))
+
+    for budget in [Budget { max_size: 0 }, random_budget(edit rng)] {
+      expected = with_all_documents(world).bundle(budget)
+      bundle = started.bundle(budget)
+      expect bundle.schema == expected.schema and bundle.origins == expected.origins
+    }
+  }
+}
