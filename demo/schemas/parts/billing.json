@@ -1,0 +1,7 @@
+{
+  "$defs": {
+    "Price": { "$ref": "../money.json" },
+    "Address": { "properties": { "email": { "type": "string" } }, "required": ["email"] },
+    "Invoice": { "$ref": "never-needed.json" }
+  }
+}

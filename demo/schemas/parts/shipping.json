@@ -1,0 +1,7 @@
+{
+  "$defs": {
+    "Address": {
+      "properties": { "street": { "type": "string" }, "care_of": { "$ref": "#/$defs/Address" } }
+    }
+  }
+}

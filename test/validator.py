@@ -1,0 +1,142 @@
+#!/usr/bin/env python3
+"""Checks that someone else's validator, Python's jsonschema, gives the same verdicts for a bundle
+as for the documents that it was made from. The bundles come from the demo."""
+import json
+import os
+import posixpath
+import random
+import subprocess
+import sys
+import tempfile
+from pathlib import Path
+
+try:
+    import jsonschema
+    import referencing
+    import referencing.jsonschema
+except ImportError:
+    Path(os.environ["SKIP_FILE"]).write_text("Python's jsonschema isn't installed")
+    sys.exit(0)
+
+DRAFTS = [
+    jsonschema.Draft4Validator,
+    jsonschema.Draft6Validator,
+    jsonschema.Draft7Validator,
+    jsonschema.Draft201909Validator,
+    jsonschema.Draft202012Validator,
+]
+FILES = ["root.json", "v1/a.json", "v2/a.json"]
+NAMES = {"A": "A", "B": "B", "c/d e": "c~1d%20e"}
+PLACES = [(file, name) for file in FILES for name in [None, *NAMES]]
+LEAVES = [{}, {"type": "object"}, {"type": "array"}, {"minimum": 1}, {"required": ["a"]},
+          {"maxItems": 1}, {"enum": [0, {"$ref": "data"}]}]
+rng = random.Random(1)
+
+
+def random_schema(draft, place, depth, has_descended=False):
+    """A reference only goes back once it's inside the instance, or validating would never end."""
+    file, _ = PLACES[place]
+    targets = PLACES if has_descended else PLACES[place + 1:]
+    schema = {}
+    if targets and rng.random() < 0.6:
+        other, name = rng.choice(targets)
+        path = "" if other == file else posixpath.relpath(other, posixpath.dirname(file) or ".")
+        schema["$ref"] = f"{path}#/definitions/{NAMES[name]}" if name else f"{path}#"
+        if rng.random() < 0.6:
+            return schema
+    schema.update(rng.choice(LEAVES))
+
+    same = lambda: random_schema(draft, place, depth - 1, has_descended)
+    inner = lambda: random_schema(draft, place, depth - 1, True)
+    tuple_keyword = "prefixItems" if draft is DRAFTS[-1] else "items"
+    keywords = {
+        "allOf": lambda: [same()], "anyOf": lambda: [same(), same()],
+        "oneOf": lambda: [same(), same()], "not": same, "if": same, "then": same, "else": same,
+        "properties": lambda: {"a": inner(), "$ref": inner()},
+        "patternProperties": lambda: {"^b": inner()},
+        "dependencies": lambda: {"a": same(), "b": ["a"]},
+        "dependentSchemas": lambda: {"a": same()},
+        "additionalProperties": inner, "unevaluatedProperties": inner, "propertyNames": inner,
+        "items": inner, "additionalItems": inner, "unevaluatedItems": inner, "contains": inner,
+    }
+    for keyword in rng.sample(list(keywords), rng.randrange(3) if depth else 0):
+        schema[keyword] = keywords[keyword]()
+    if depth and rng.random() < 0.1:
+        schema[tuple_keyword] = [inner()]
+    return schema
+
+
+def random_instance(depth):
+    kind = rng.randrange(3) if depth else 0
+    if kind == 0:
+        return rng.choice([0, 2, "a", None, {"$ref": "data"}])
+    if kind == 1:
+        return [random_instance(depth - 1) for _ in range(rng.randrange(3))]
+    return {key: random_instance(depth - 1) for key in ["a", "b", "$ref"] if rng.random() < 0.5}
+
+
+def bundle_of(documents):
+    folder = Path(tempfile.mkdtemp(dir=scratch))
+    for file, document in documents.items():
+        (folder / file).parent.mkdir(exist_ok=True)
+        (folder / file).write_text(json.dumps(document))
+    run = subprocess.run([demo, folder, "root.json"], capture_output=True, text=True)
+    assert run.returncode == 0, (run.stderr, documents)
+    return json.loads(run.stdout)
+
+
+def compare(draft, documents, instances):
+    bundle = bundle_of(documents)
+    assert jsonschema.validators.validator_for(bundle) is draft
+    draft.check_schema(bundle)
+
+    specification = referencing.jsonschema.specification_with(uri_of(draft))
+    registry = referencing.Registry().with_resources(
+        (f"file:///{file}", specification.create_resource(document))
+        for file, document in documents.items())
+    before = draft({"$ref": "file:///root.json"}, registry=registry)
+    after = draft(bundle, registry=referencing.Registry())
+    for instance in instances:
+        if is_misjudged(draft, bundle, instance):
+            continue
+        verdict = before.is_valid(instance)
+        assert after.is_valid(instance) == verdict, (documents, bundle, instance)
+        verdicts[verdict] += 1
+
+
+def is_misjudged(draft, bundle, instance):
+    """In 2019-09, jsonschema takes the keywords of a subschema for the names of evaluated
+    properties. So {"unevaluatedProperties": {"type": "null"}} wrongly accepts {"type": 1}."""
+    return (draft is jsonschema.Draft201909Validator
+            and "unevaluatedProperties" in json.dumps(bundle) and "$ref" in json.dumps(instance))
+
+
+def uri_of(draft):
+    return draft.META_SCHEMA["$schema"]
+
+
+with tempfile.TemporaryDirectory() as scratch:
+    demo = f"{scratch}/demo"
+    subprocess.run(["stet", "build", "demo/main.stet", "-o", demo], check=True)
+    verdicts = {True: 0, False: 0}
+
+    for draft in DRAFTS * 60:
+        documents = {}
+        for place, (file, name) in enumerate(PLACES):
+            schema = random_schema(draft, place, 2)
+            if name:
+                documents[file]["definitions"][name] = schema
+            else:
+                documents[file] = {"$schema": uri_of(draft), **schema, "definitions": {}}
+        compare(draft, documents, [random_instance(3) for _ in range(30)])
+
+    # The older drafts' own schemas are real documents, with ids, recursion and unused parts.
+    for draft in DRAFTS[:3]:
+        root = {"$schema": uri_of(draft), "items": {"$ref": "meta.json"}}
+        schemas = [random_schema(draft, 0, 2) for _ in range(50)]
+        mistakes = [{"not": {"type": "nothing"}}, {"allOf": []}, {"maxItems": -1}]
+        compare(draft, {"root.json": root, "meta.json": draft.META_SCHEMA},
+                [[schema] for schema in schemas + mistakes])
+
+    print(verdicts)
+    assert min(verdicts.values()) > 2000, "the instances should be a mix of valid and invalid ones"
