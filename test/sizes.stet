@@ -1,0 +1,69 @@
+// Bundles inputs that are far larger than usual, each in a different way, and prints the times.
+import bundler { Budget, Bundle, Bundler }
+import json { Tree }
+
+const unlimited = Budget { max_size: 1 << 56, max_growth: 1 << 56, max_depth: 10_000 }
+
+fn tree(source: Str) -> Tree {
+  json.parse_with(source, json.Options { max_depth: 10_000 }).tree()
+}
+
+fn reference(to: Str) -> Text { json.object().put("$ref", to).finish() }
+
+fn all_of(schemas: [Text]) -> Text { "\{\"allOf\": [{schemas.join(",")}]}" }
+
+// Makes a document whose top is an alias for the first of `count` definitions.
+fn with_definitions(count: Int, definition: fn(Int) -> Text) -> Tree {
+  members = List.filled_by(count, i => "\"d{i}\": {definition(i)}").join(",")
+  tree("\{\"$ref\": \"#/$defs/d0\", \"$defs\": \{{members}, \"d{count}\": true}}")
+}
+
+fn next_definition(i: Int) -> Text { reference("#/$defs/d{i + 1}") }
+
+// Supplies each document when it's asked for, and checks how many parts the bundle has.
+fn run(title: Str, parts: Int, budget: Budget, document: fn(Int) -> Tree fails json.Error) {
+  start = Clock.monotonic()
+  var gatherer = Bundler.new("file:///0", document(0))
+  loop {
+    requests = gatherer.needs()
+    if requests.is_empty() { break }
+    for request in requests {
+      number = request.address.trim_prefix("file:///").to_int() else panic("files are numbered")
+      gatherer.supply(request.address, document(number))
+    }
+  }
+
+  found = gatherer.bundle(budget).origins.size
+  if found != parts { panic("{title}: expected {parts} parts, and found {found}") }
+  Console.print("{title}: {(Clock.monotonic() - start).ms()} ms")
+}
+
+fn main() {
+  run("30 documents of 1,000 definitions", 30_000, Budget {}, file => with_definitions(1000, i => {
+    all_of([if i < 999 { next_definition(i) } else { reference("{(file + 1) % 30}") }])
+  }))
+
+  run("20,000 documents with one clashing name", 20_001, Budget {}, file => if file == 0 {
+    tree(all_of(List.filled_by(20_000, i => reference("{i + 1}"))))
+  } else {
+    with_definitions(1, _ => `{"type": "null"}`)
+  })
+
+  run("1,000 documents, each asked for by the last", 1000, Budget {}, file => {
+    tree(all_of([reference("{(file + 1) % 1000}")]))
+  })
+
+  run("100,000 aliases in a row", 1, Budget {}, _ => with_definitions(100_000, next_definition))
+
+  run("100,000 definitions in a row", 100_001, Budget {}, _ => {
+    with_definitions(100_000, i => all_of([next_definition(i)]))
+  })
+
+  run("6,000 definitions inlined as deep as JSON goes", 6001, unlimited, _ => {
+    with_definitions(6000, i => all_of([next_definition(i)]))
+  })
+
+  run("a schema as deep as JSON goes", 1, Budget {}, _ => {
+    tree(`{"not":`.repeat(9999) + reference("#") + "}".repeat(9999))
+  })
+}
