@@ -45,15 +45,18 @@ pub fn write(catalog: Catalog, definitions: [Definition], id: Text?, budget: Bud
     budget,
   )
 
-  var writer = Writer { catalog, definitions, bodies, plan }
-  root = writer.write(0, "")
+  writer = Writer { catalog, definitions, bodies, plan }
+  var origins = Map<Text, Location>()
+  root = writer.write(0, "", edit origins)
   var listed = List<(Str, Tree)>()
   for i in 1..definitions.size {
-    if plan.is_referred_to[i] { listed.push((names[i], writer.write(i, homes[i]))) }
+    if plan.referred_to.has(i) {
+      listed.push((names[i], writer.write(i, homes[i], edit origins)))
+    }
   }
 
   added: List<Text> = ["/$schema", "/{dialect.id_keyword()}", "/{dialect.definitions_keyword}"]
-  Bundle { schema: assemble(dialect, id, root, listed), origins: writer.origins, added }
+  Bundle { schema: assemble(dialect, id, root, listed), origins, added }
 }
 
 fn name_all(catalog: Catalog, definitions: [Definition]) -> List<Text> {
@@ -83,23 +86,17 @@ fn depth_of(tree: Tree) -> Int {
   }
 }
 
-type Writer {
-  catalog: read Catalog,
-  definitions: [Definition],
-  bodies: [Tree],
-  plan: read Plan,
-  origins: Map<Text, Location> = Map(),
-}
+type Writer { catalog: read Catalog, definitions: [Definition], bodies: [Tree], plan: read Plan }
 
 // Returns a definition as it's to appear at the pointer `at`.
-fn Writer.write(edit self, number: Size, at: Str) -> Tree {
-  definition = @definitions[number]
-  @origins[at] = @catalog.location(definition.place)
+fn Writer.write(self, number: Size, at: Str, edit origins: Map<Text, Location>) -> Tree {
+  claim terminates
+  decreases @plan.ranks[number]
+
+  origins[at] = @catalog.location(@definitions[number].place)
   var body = copy @bodies[number]
-  for link in definition.links {
-    if link.is_bare and @plan.is_inlined[link.target] {
-      pointer.put(edit body, link.at, @write(link.target, at + link.at))
-    }
+  for link in @plan.replaced[number] {
+    pointer.put(edit body, link.at, @write(link.target, at + link.at, edit origins))
   }
 
   body

@@ -1,5 +1,5 @@
 // Decides which definitions to write in place of the references to them.
-import graph { Graph }
+import graph { Components, Graph }
 import ./gather { Link }
 import ./pointer
 
@@ -31,20 +31,89 @@ pub data Outline {
 }
 
 pub type Plan {
-  // Whether each definition takes the place of the bare references to it.
-  pub readonly is_inlined: List<Bool>,
-  // Whether any reference to it remains.
-  pub readonly is_referred_to: List<Bool>,
+  // The links in each definition that their targets take the place of.
+  pub readonly replaced: List<List<Link>>,
+  // The definitions that are still referred to after that.
+  pub readonly referred_to: Set<Size>,
+  pub readonly ranks: List<Size>,
+}
+  // Each step of inlining goes down in rank, so it can't go on without end.
+  claim @ranks.size == @replaced.size and every number, links in @replaced {
+    every link in links {
+      link.target < @ranks.size and @ranks[link.target] < @ranks[number]
+    }
+  }
+
+const above_all_labels: Size = 1 << 32
+
+pub fn plan(outlines: [Outline], budget: Budget) -> Plan {
+  require has_every_target(outlines)
+
+  claim result.replaced.size == outlines.size
+
+  // No reference is left without its definition.
+  claim every number, outline in outlines {
+    every link in outline.links {
+      result.replaced[number].has(link) or result.referred_to.has(link.target)
+    }
+  }
+
+  // The keywords beside a reference are never lost.
+  claim every number, links in result.replaced {
+    every link in links { link.is_bare and outlines[number].links.has(link) }
+  }
+
+  references = Graph.of(outlines, (edges, outline) => {
+    for link in outline.links { edges.add(link.target) }
+  })
+
+  components = references.strongly_connected_components()
+  is_inlined = choose(outlines, components, budget)
+  Plan {
+    replaced: outlines.map(outline => outline.links.filter(link => is_replaced(link, is_inlined))),
+    referred_to: targets_that_remain(outlines, is_inlined),
+    ranks: List.filled_by(outlines.size, i => if is_inlined[i] {
+      Size(components.labels[i])
+    } else {
+      above_all_labels
+    }),
+  }
+}
+
+fn has_every_target(outlines: [Outline]) -> Bool {
+  outlines.all(outline => outline.links.all(link => link.target < outlines.size))
+}
+
+fn is_replaced(link: Link, is_inlined: [Bool]) -> Bool { link.is_bare and is_inlined[link.target] }
+
+fn targets_that_remain(outlines: [Outline], is_inlined: [Bool]) -> Set<Size> {
+  proved require is_inlined.size == outlines.size and has_every_target(outlines)
+
+  claim every outline in outlines {
+    every link in outline.links { is_replaced(link, is_inlined) or result.has(link.target) }
+  }
+
+  var targets = Set<Size>()
+  for outline in outlines {
+    for link in outline.links {
+      if not is_replaced(link, is_inlined) { targets.add(link.target) }
+    }
+  }
+
+  targets
 }
 
 // Goes from the definitions that refer to nothing up to the root, and inlines each one that fits in
 // what's left of the budget. That way a definition's final size is known when its turn comes.
-pub fn plan(outlines: [Outline], budget: Budget) -> Plan {
-  components = Graph
-    .of(outlines, (edges, outline) => {
-      for link in outline.links { edges.add(link.target) }
-    })
-    .strongly_connected_components()
+fn choose(outlines: [Outline], components: Components, budget: Budget) -> List<Bool> {
+  proved require components.labels.size == outlines.size and has_every_target(outlines)
+
+  claim result.size == outlines.size
+  claim every number, outline in outlines {
+    if result[number] {
+      every link in outline.links { components.labels[link.target] < components.labels[number] }
+    }
+  }
 
   uses = uses_of(outlines)
   var extents = outlines.map(outline => outline.extent)
@@ -53,7 +122,7 @@ pub fn plan(outlines: [Outline], budget: Budget) -> Plan {
     outline = outlines[number]
     var extent = outline.extent
     for link in outline.links {
-      if not (link.is_bare and is_inlined[link.target]) { continue }
+      if not is_replaced(link, is_inlined) { continue }
       extent.size += extents[link.target].size - outlines[link.target].reference_size
       extent.depth = max(extent.depth, pointer.depth(link.at) + extents[link.target].depth)
     }
@@ -71,15 +140,13 @@ pub fn plan(outlines: [Outline], budget: Budget) -> Plan {
     }
   }
 
-  is_referred_to =
-    List.filled_by(uses.size, i => uses[i].has_others or (uses[i].bare > 0 and not is_inlined[i]))
-  Plan { is_inlined, is_referred_to }
+  is_inlined
 }
 
-// A link leads to a lower rank unless its target leads back, since the ranks number the graph's
+// A link leads to a lower label unless its target leads back, since the labels number the graph's
 // strongly connected components.
-fn is_recursive(outline: Outline, number: Size, ranks: [u32]) -> Bool {
-  outline.links.any(link => ranks[link.target] >= ranks[number])
+fn is_recursive(outline: Outline, number: Size, labels: [u32]) -> Bool {
+  outline.links.any(link => labels[link.target] >= labels[number])
 }
 
 // How many bare references a definition has, and how deep the deepest is. The others, which have

@@ -14,6 +14,11 @@ pub data Subject {
 
 // Returns a name for each subject.
 pub fn choose(subjects: [Subject]) -> List<Text> {
+  claim result.size == subjects.size
+  claim every i in 0..result.size {
+    every j in 0..i { result[i] != result[j] }
+  }
+
   var register = Register { names: List.filled(subjects.size, none) }
   register.grant_uncontested(subjects.map(own_name))
 
@@ -44,6 +49,10 @@ pub fn choose(subjects: [Subject]) -> List<Text> {
 }
 
 type Register { names: List<Text?>, owners: Map<Text, Int> = Map() }
+  // A name has only one owner, so no two subjects can have it.
+  claim every subject, name in @names {
+    if name is some(given) { @owners.get(given) == subject }
+  }
 
 fn Register.grant_if_free(edit self, subject: Int, name: Str) {
   if @owners.has(name) { return }
