@@ -96,6 +96,7 @@ fn Writer.write(self, number: Size, at: Str, edit origins: Map<Text, Location>) 
   origins[at] = @catalog.location(@definitions[number].place)
   var body = copy @bodies[number]
   for link in @plan.replaced[number] {
+    // allow(deep-input): each call nests the bundle deeper, which the budget limits.
     pointer.put(edit body, link.at, @write(link.target, at + link.at, edit origins))
   }
 

@@ -53,6 +53,8 @@ fn Search.find_links(edit self, place: Place, schema: Tree, at: Str, edit links:
 
   for inner in @catalog.dialect.subschemas(schema) {
     if inner.is_definition { continue }
+
+    // allow(may-not-terminate): each call is on a smaller part of the schema.
     @find_links(@catalog.below(place, inner.at), inner.schema, at + inner.at, edit links)
   }
 }

@@ -51,6 +51,7 @@ fn Scan.add(edit self, take resource: Resource, schema: Tree) -> Size {
     resource.other_dialect = if dialect.from_uri(uri) == @dialect { none } else { uri }
   }
 
+  // allow(may-not-terminate): it only comes back here for a smaller part of the schema.
   @visit(edit resource, "", schema)
   @found.push(resource)
   @found.size - 1
