@@ -1,2 +1,87 @@
 # bundler
-Gathers a JSON Schema that's spread over many documents into one self-contained schema.
+Gathers a JSON Schema that's spread over many documents into one self-contained schema. It asks you
+for each document that the root leads to, copies only the definitions that are reached, settles
+name clashes, inlines small definitions, and maps every part back to its source. It reads no files
+and calls no servers. It takes drafts 4, 6, 7, 2019-09 and 2020-12.
+
+## Using it
+Add this folder to your project with `stet add DIR schemas/bundler`.
+
+```stet
+import json { Tree }
+import schemas/bundler { Bundler }
+
+// Yours would read a file or call a server. Any format that gives a Tree will do.
+fn load(address: Str) -> Tree {
+  json.parse(match address {
+    "https://example.com/order.json" => `{"properties": {"total": {"$ref": "money.json"}}}`
+    "https://example.com/money.json" => `{"type": "integer"}`
+    else => panic("no such document")
+  }).tree()
+}
+
+fn main() {
+  root = "https://example.com/order.json"
+  var gatherer = Bundler.new(root, load(root))
+  loop {
+    requests = gatherer.needs()
+    if requests.is_empty() { break }
+    for request in requests { gatherer.supply(request.address, load(request.address)) }
+  }
+
+  bundle = gatherer.bundle()
+  Console.print(bundle.schema.json())
+  if bundle.origin_of("/properties/total/type") is some(origin) { Console.print("{origin}") }
+}
+```
+```
+{"$schema":"https://json-schema.org/draft/2020-12/schema","properties":{"total":{"type":"integer"}}}
+https://example.com/money.json#/type
+```
+
+A schema can name any address, so if you don't trust it, limit what `load` will fetch.
+demo/main.stet does that for a folder of files:
+
+    stet build demo/main.stet -o tmp/demo
+    tmp/demo demo/schemas order.json
+
+| Call | What it does |
+|-|-|
+| `Bundler.new(root, document, default_dialect)` | Starts from an absolute URI, such as `file:///a/order.json`. A fragment picks one schema in the document. If that declares no `$schema`, it's read as `default_dialect`, which is `:draft2020` unless you pass another. |
+| `needs()` | Lists the documents to supply next, each with a place that refers to it. It searches from the root each time, so supply them all before you ask again. |
+| `supply(uri, document)` | Adds a document, asked for or not. References can then name it by its address or by any `$id` in it. |
+| `bundle(budget)` | Returns the `schema`, and its `origins`: the source of the root, each definition and each inlined copy, by JSON Pointer. |
+| `bundle.origin_of(pointer)` | Returns the document and pointer that any value in the bundle was copied from. |
+
+Each of the first four can fail with a `Refusal`, which has a place and a reason, and prints as a
+sentence. Besides broken references, it refuses what might change its meaning in a bundle:
+`$dynamicRef` and `$recursiveRef`, a mix of drafts, a custom `$schema`, and a URI that two different
+schemas claim.
+
+**Names.** A definition is named after the last step of its pointer, or else its file. The root
+document's definitions keep their names. Others that clash take on as much of their addresses as
+tells them apart, as in `billing_Address` and `shipping_Address`, and are numbered as a last resort.
+
+**Inlining.** A definition replaces each `$ref` to it that has no other keywords beside it, if it
+isn't recursive and it fits the `Budget`. Sizes are in bytes of JSON with no whitespace.
+
+| Field | Default | Limits |
+|-|-|-|
+| `max_size` | 256 | The size of a definition that's inlined. `Budget { max_size: 0 }` turns inlining off. |
+| `max_growth` | 4096 | How much larger the bundle may be than with no inlining. |
+| `max_depth` | 100 | The levels of nesting that inlining may lead to. |
+
+## What's proved
+- No two definitions get the same name.
+- Writing out inlined definitions always comes to an end.
+- Of the references that were found, each is either inlined or has its definition kept, and only
+  those marked as having no other keywords are inlined. Finding, marking and rewriting them is only
+  tested.
+
+## What's only tested
+- On random documents, against the graphs that they were written from: each reference resolves
+  inside the bundle to what it did before, only what's reached is asked for or copied, no recursive
+  definition is inlined, the budget holds, the map is right, and the order of supply changes nothing.
+- Python's jsonschema gives the same verdicts for a bundle as for its sources, in all five drafts.
+  That test is skipped where it isn't installed.
+- 20,000 documents, 100,000 definitions and 10,000 levels of nesting each take about a second or less.
