@@ -91,6 +91,20 @@ test "files with the same pasted id keep their own definitions" {
     `)
 }
 
+test "files with the same pasted id are numbered by address, whichever is reached or supplied first" {
+  root = (
+    "root",
+    each(
+      `{"if": {"$ref": "a"}, "then": {"$ref": "b"}}`,
+      `{"if": {"$ref": "b"}, "then": {"$ref": "a"}}`,
+    ),
+  )
+  a = ("a", `{"$id": "urn:same", "type": "string"}`)
+  b = ("b", `{"$id": "urn:same", "type": "null"}`)
+  bundle = bundle_of(each([root, a, b], [root, b, a]))
+  expect origin(bundle, "/$defs/same") == "a" and origin(bundle, "/$defs/same_2") == "b"
+}
+
 test "the bundle is the same whether or not an embedded document was also supplied alone" {
   root = ("root", `{"if": {"$ref": "a"}, "then": {"$ref": "b"}}`)
   a = ("a", `{"not": {"$ref": "#/$defs/c"}, "$defs": {"c": {"$id": "b", "type": "null"}}}`)

@@ -61,6 +61,15 @@ test "a loop of aliases is refused" {
   expect refusal_of(documents) == "b: {why}"
 }
 
+test "an alias in another dialect is refused, even where only its anchor is named" {
+  root = `
+    {"not": {"$ref": "#b"},
+     "$defs": {"b": {"$anchor": "b", "$schema": "urn:mine", "$ref": "#/$defs/c"}, "c": {}}}
+    `
+  expect refusal_of([("a", root)])
+    == "a#/$defs/b: a bundle has one dialect, and this schema is in another, urn:mine"
+}
+
 test "what can't be bundled is refused, with its place" {
   expect refusal_of([("a", `{"not": {"$ref": 5}}`)]) == "a#/not: 5 isn't a valid URI"
   expect refusal_of([("a", `{"not": {"$ref": "http://["}}`)])
