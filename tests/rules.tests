@@ -2,7 +2,8 @@
 import bundler { Budget, Bundle, Bundler, Location }
 import json { Tree }
 import random { Rng }
-import ./worlds { World, address_of, random_world, slots }
+import ./keywords { slots }
+import ./worlds { World, address_of, random_world }
 
 const worlds_per_seed = 10
 
@@ -15,7 +16,7 @@ fn random_budget(edit rng: Rng) -> Budget {
 }
 
 fn with_all_documents(world: World) -> Bundler {
-  var started = Bundler.new(world.documents[0].0, world.documents[0].1)
+  var started = Bundler.new(world.root_uri(), world.documents[0].1)
   for (address, document) in world.documents { started.supply(address, document) }
   started
 }
@@ -43,15 +44,15 @@ fn walk(world: World, bundle: Bundle, at: Str, number: Int, edit seen: Map<Text,
   schema = value_at(bundle.schema, at)
   expect schema.get("title")?.as_text() == "{number}"
   expect bundle.origin_of("{at}/title")
-    == Location { document: address_of(node.file), pointer: "{node.pointer()}/title" }
+    == Location { document: address_of(node.file), pointer: "{world.pointer(node)}/title" }
 
-  for slot, edge in node.edges {
-    site = value_at(schema, slots[slot].0)
+  for edge in node.edges {
+    site = value_at(schema, slots[edge.slot].0)
     expect (site.get("minimum") is none) == edge.is_bare
     next = if site.get("$ref")?.as_text() is some(reference) {
       reference.strip_prefix("#")?.percent_decode() else panic("{reference} leaves the bundle")
     } else {
-      at + slots[slot].0
+      at + slots[edge.slot].0
     }
 
     walk(world, bundle, next, world.past_aliases(edge.target), edit seen)
@@ -60,7 +61,7 @@ fn walk(world: World, bundle: Bundle, at: Str, number: Int, edit seen: Map<Text,
 
 fn nodes_in(world: World, bundle: Bundle) -> Map<Text, Int> {
   var seen = Map<Text, Int>()
-  walk(world, bundle, "", world.past_aliases(0), edit seen)
+  walk(world, bundle, "", world.past_aliases(world.root), edit seen)
   seen
 }
 
@@ -70,10 +71,14 @@ test "each reference leads where it did, and the bundle holds nothing else" (see
     world = random_world(edit rng)
     bundle = with_all_documents(world).bundle(random_budget(edit rng))
     seen = nodes_in(world, bundle)
-    text = bundle.schema.json()
+    var schema = copy bundle.schema
+    id = schema.remove(world.id_keyword())
+    expect id == if world.root == 0 { world.documents[0].1.get(world.id_keyword()) } else { none }
+
+    text = schema.json()
     expect text.count(`"title"`) == seen.size
     expect Set.of(bundle.origins.keys()) == Set.of(seen.keys())
-    expect not text.contains("$id") and not text.contains("$anchor")
+    expect ["$id", `"id":"`, "$anchor", "Anchor"].all(name => not text.contains(name))
   }
 }
 
@@ -95,7 +100,7 @@ test "inlining keeps to its budget, renames nothing and leaves recursion alone" 
     homes = nodes_in(world, plain)
     for at, number in nodes_in(world, bundle) {
       if homes.get(at) == number { continue }
-      expect at.count("/") > 2 or not at.starts_with("/$defs/")
+      expect at.count("/") > 2 or not at.starts_with("/{world.list_keyword()}/")
       expect not world.reached_from(number).has(number)
       expect value_at(bundle.schema, at).json().size <= budget.max_size
     }
@@ -108,15 +113,15 @@ test "just the documents that are reached are asked for, and their order changes
   var rng = random.new(seed)
   for _ in 0..worlds_per_seed {
     world = random_world(edit rng)
-    documents = Map.of_pairs(world.documents)
-    var started = Bundler.new(world.documents[0].0, world.documents[0].1)
+    var started = Bundler.new(world.root_uri(), world.documents[0].1)
     var supplied = Set.of([address_of(0)])
     while rng.choice(started.needs()) is some(request) {
-      expect supplied.add(request.address)
-      started.supply(request.address, documents[request.address])
+      (address, document) = world.documents[world.file_named(request.address)]
+      expect supplied.add(address)
+      started.supply(address, document)
     }
 
-    reached = world.reached_from(0).keys() + [0]
+    reached = world.reached_from(world.root).keys() + [world.root]
     expect supplied == Set.of(reached.map(number => address_of(world.nodes[number].file)))
 
     for budget in [Budget { max_size: 0 }, random_budget(edit rng)] {

@@ -1,25 +1,20 @@
 // Makes a random graph of schemas, and then writes it out as documents. So a test knows where each
 // reference is meant to lead without resolving any.
+import bundler { Dialect }
 import json { Tree }
 import random { Rng }
+import ./keywords { slots }
 
 // File names and definition names repeat, so that they clash.
 const files: List<Text> = ["v1/root.json", "v1/a.json", "v2/a.json", "b.json", "v2/x/b.json"]
 const names: List<Text> = ["a", "b", "a_b", "c/~ é"]
 const escaped_names: List<Text> = ["a", "b", "a_b", "c~1~0 é"]
 
-// Each place that an edge can go: the pointer to it, and the member that puts it there.
-pub const slots: List<(Text, Text)> = [
-  ("/not", `"not": @`),
-  ("/anyOf/1", `"anyOf": [true, @]`),
-  ("/properties/$ref", `"properties": {"$ref": @}`),
-  ("/items/if", `"items": {"if": @}`),
-]
-
-pub data Edge { target: Int, is_bare: Bool }
+// `slot` says which keyword the reference is under.
+pub data Edge { slot: Int, target: Int, is_bare: Bool }
 
 // A node's title is its number, unless it's an alias, which has one bare edge and nothing else.
-// Node 0 is the root. A node with no name is the top of its file.
+// A node with no name is the top of its file.
 pub data Node {
   file: Int,
   name: Int?,
@@ -28,19 +23,51 @@ pub data Node {
   edges: List<Edge> = [],
 }
 
-pub data World { nodes: List<Node>, documents: List<(Text, Tree)> }
+// The root is a node in the first file.
+pub data World {
+  dialect: Dialect,
+  nodes: List<Node>,
+  root: Int,
+  documents: List<(Text, Tree)> = [],
+}
 
 pub fn address_of(file: Int) -> Text { "https://x.test/{files[file]}" }
 
-pub fn Node.pointer(self) -> Text {
-  if @name is some(name) { "/$defs/{escaped_names[name]}" } else { "" }
+fn World.is_older(self) -> Bool { @dialect is :draft4 | :draft6 | :draft7 }
+
+pub fn World.id_keyword(self) -> Str {
+  if @dialect is :draft4 { "id" } else { "$id" }
+}
+
+pub fn World.list_keyword(self) -> Str {
+  if @is_older() { "definitions" } else { "$defs" }
+}
+
+// In the older drafts, an id beside a `$ref` is written, but has no effect.
+fn World.goes_by_id(self, node: Node) -> Bool {
+  node.has_id and not (@is_older() and node.is_alias)
+}
+
+pub fn World.pointer(self, node: Node) -> Text {
+  if node.name is some(name) { "/{@list_keyword()}/{escaped_names[name]}" } else { "" }
+}
+
+pub fn World.root_uri(self) -> Text { "{address_of(0)}#{@pointer(@nodes[@root])}" }
+
+// Returns the file that has this address, or holds the node with this id.
+pub fn World.file_named(self, uri: Str) -> Int {
+  if uri.strip_prefix("https://x.test/ids/")?.to_int() is some(number) {
+    return @nodes[number].file
+  }
+
+  @documents.find_where(((address, _)) => address == uri) else panic("no file is called {uri}")
 }
 
 pub fn random_world(edit rng: Rng) -> World {
   var nodes = List<Node>()
   file_count = 1 + rng.below(files.size)
   for file in 0..file_count {
-    nodes.push(Node { file, name: none, has_id: false })
+    nodes.push(Node { file, name: none, has_id: rng.chance(0.3) })
     for name in 0..names.size {
       if rng.chance(0.6) { nodes.push(Node { file, name, has_id: rng.chance(0.2) }) }
     }
@@ -50,66 +77,102 @@ pub fn random_world(edit rng: Rng) -> World {
   for i in 0..nodes.size {
     later = nodes.size - i - 1
     nodes[i].is_alias = later > 0 and rng.chance(0.2)
-    for _ in 0..if nodes[i].is_alias { 1 } else { rng.below(slots.size + 1) } {
+    for slot in random_slots(if nodes[i].is_alias { 1 } else { rng.below(5) }, edit rng) {
       is_forward = nodes[i].is_alias or rng.chance(0.9)
       if is_forward and later == 0 { continue }
       target = if is_forward { i + 1 + rng.below(later) } else { rng.below(nodes.size) }
-      nodes[i].edges.push(Edge { target, is_bare: nodes[i].is_alias or rng.chance(0.8) })
+      nodes[i].edges.push(Edge { slot, target, is_bare: nodes[i].is_alias or rng.chance(0.8) })
     }
   }
 
-  var documents = List<(Text, Tree)>()
+  root = if rng.chance(0.5) { 0 } else { rng.below(nodes.count(node => node.file == 0)) }
+  var world = World { dialect: Dialect.all[rng.below(Dialect.all.size)], nodes, root }
   for i, node in nodes {
     if node.name is none {
-      documents.push((address_of(node.file), json.parse(written(nodes, i, edit rng)).tree()))
+      document = json.parse(world.written(i, edit rng)).tree()
+      world.documents.push((address_of(node.file), document))
     }
   }
 
-  World { nodes, documents }
+  world
 }
 
-fn written(nodes: [Node], number: Int, edit rng: Rng) -> Text {
-  node = nodes[number]
-  var members: List<Text> = ["\"$anchor\": \"n{number}\""]
-  if node.has_id { members.push("\"$id\": \"/ids/{number}\"") }
+// Picks slots that are under different keywords, so that they fit in one schema.
+fn random_slots(count: Int, edit rng: Rng) -> List<Int> {
+  var by_keyword = Map<Text, Int>()
+  while by_keyword.size < count {
+    slot = rng.below(slots.size)
+    by_keyword[slots[slot].1.cut(':').0] = slot
+  }
+
+  by_keyword.values()
+}
+
+fn World.written(self, number: Int, edit rng: Rng) -> Text {
+  node = @nodes[number]
+  id = if node.has_id { "/ids/{number}" } else { "" }
+  var members = List<Text>()
+  if @is_older() {
+    members.push("\"{@id_keyword()}\": \"{id}#n{number}\"")
+  } else {
+    anchor = if @dialect is :draft2020 and rng.chance(0.3) { "$dynamicAnchor" } else { "$anchor" }
+    members.push("\"{anchor}\": \"n{number}\"")
+    if node.has_id { members.push("\"$id\": \"{id}\"") }
+  }
+
+  if @dialect is :draft2019 and rng.chance(0.3) { members.push(`"$recursiveAnchor": true`) }
+  if number == 0 or (node.name is none and rng.chance(0.5)) {
+    members.push("\"$schema\": \"{@dialect.uri}\"")
+  }
+
   if not node.is_alias { members.push("\"title\": \"{number}\"") }
-  for slot, edge in node.edges {
-    reference = "\"$ref\": {json.quote(spelling(nodes, number, edge.target, edit rng))}"
+  for edge in node.edges {
+    reference = "\"$ref\": {json.quote(@spelling(number, edge.target, edit rng))}"
     beside = if edge.is_bare { "" } else { `, "minimum": 1` }
     members.push(
-      if node.is_alias { reference } else { slots[slot].1.replace("@", "\{{reference}{beside}}") }
+      if node.is_alias {
+        reference
+      } else {
+        slots[edge.slot].1.replace("@", "\{{reference}{beside}}")
+      }
     )
   }
 
   var definitions = List<Text>()
-  for i, other in nodes {
+  for i, other in @nodes {
     if node.name is none and other.file == node.file and other.name is some(name) {
-      definitions.push("{json.quote(names[name])}: {written(nodes, i, edit rng)}")
+      definitions.push("{json.quote(names[name])}: {@written(i, edit rng)}")
     }
   }
 
-  members.push("\"$defs\": \{{definitions.join(",")}}")
+  members.push("\"{@list_keyword()}\": \{{definitions.join(",")}}")
   "\{{members.join(",")}}"
 }
 
 // Picks one of the ways in which one node can refer to another.
-fn spelling(nodes: [Node], from: Int, to: Int, edit rng: Rng) -> Text {
-  source = nodes[from]
-  target = nodes[to]
+fn World.spelling(self, from: Int, to: Int, edit rng: Rng) -> Text {
+  source = @nodes[from]
+  target = @nodes[to]
+  if @goes_by_id(target) and rng.chance(0.5) {
+    return if rng.chance(0.5) { "/ids/{to}" } else { "/ids/{to}#n{to}" }
+  }
 
-  // An id is only used inside its own file, since a bundler couldn't ask for the file by it.
-  is_same_file = source.file == target.file
-  if target.has_id and is_same_file and rng.chance(0.5) { return "/ids/{to}#n{to}" }
-
-  depth = if source.has_id { 1 } else { files[source.file].count("/") }
-  document = match rng.below(3) {
-    0 if is_same_file and not source.has_id => ""
+  is_under_id = @goes_by_id(source) or @goes_by_id(@nodes[@top_of(source)])
+  depth = if is_under_id { 1 } else { files[source.file].count("/") }
+  document = match rng.below(4) {
+    0 if source.file == target.file and not @goes_by_id(source) => ""
     1 => address_of(target.file)
+    2 if @goes_by_id(@nodes[@top_of(target)]) => "/ids/{@top_of(target)}"
     else => "./" + "../".repeat(depth) + files[target.file]
   }
 
-  if not target.has_id and rng.chance(0.3) { return "{document}#n{to}" }
-  "{document}#{target.pointer().replace(" ", "%20")}"
+  has_anchor = not @goes_by_id(target) and not (@is_older() and target.is_alias)
+  if has_anchor and rng.chance(0.3) { return "{document}#n{to}" }
+  "{document}#{@pointer(target).replace(" ", "%20")}"
+}
+
+fn World.top_of(self, node: Node) -> Int {
+  @nodes.find_where(other => other.file == node.file) else panic("a node is in its own file")
 }
 
 pub fn World.past_aliases(self, start: Int) -> Int {
