@@ -4,6 +4,7 @@
 - **Which schemas?** The spec doesn't say. This takes JSON Schema, drafts 4, 6, 7, 2019-09 and 2020-12.
 - **What's an alias?** Both readings are followed: a definition that's only a `$ref`, and a second name given by `$id` or an anchor.
 - **Should dynamic references or mixed drafts be bundled?** Both are refused, because moving them into one document with one draft can change what they accept.
+- **Should an id stand for a document that hasn't been supplied?** It does, since an id such as `urn:a` can't be fetched. So if `a` has the id `b`, supplying `a` ends the request for `b`, and a different schema at the address `b` is never seen. Supplying all of `needs()` before asking again makes the outcome the same in every order.
 
 ## Rules that must always hold
 1. Every reference in my bundle resolves inside it.
@@ -12,6 +13,7 @@
 4. No two definitions get the same name, and the order in which I supply documents doesn't change any name.
 5. I'm asked only for documents that the root leads to, and only what it leads to is copied.
 6. The map takes each part of the bundle back to the place that it was copied from.
+7. The same documents give the same bundle or the same refusal, in any order. Two orders of answering my requests give the same schema, as JSON compares them, unless their documents, taken together, are refused because two different schemas claim one URI.
 
 ## Other rules
 - A document that declares no `$schema` is read in the root's draft. The bundle always declares its draft, unless it's just `true` or `false`.

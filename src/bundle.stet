@@ -60,11 +60,18 @@ pub fn write(catalog: Catalog, definitions: [Definition], id: Text?, budget: Bud
 }
 
 fn name_all(catalog: Catalog, definitions: [Definition]) -> List<Text> {
+  first_addresses = catalog.first_addresses()
   names.choose(definitions.map(definition => {
     place = definition.place
     location = catalog.location(place)
     is_in_root_document = catalog.is_root_document(location.document)
-    Subject { id: catalog.base(place), pointer: place.pointer, location, is_in_root_document }
+    Subject {
+      id: catalog.base(place),
+      pointer: place.pointer,
+      location,
+      is_in_root_document,
+      first_address: first_addresses[place.resource],
+    }
   }))
 }
 

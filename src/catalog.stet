@@ -20,6 +20,8 @@ pub type Catalog {
   documents: Map<Text, Size> = Map(),
   // The resources that each URI names, as an address or as an id.
   named: Map<Text, Set<Size>> = Map(),
+  // The documents that have a copy of each resource.
+  holders: Map<Size, List<Text>> = Map(),
 }
 
 pub fn Catalog.new(dialect: Dialect) -> Catalog { Catalog { dialect } }
@@ -39,6 +41,7 @@ pub fn Catalog.add(edit self, address: Str, document: Tree) -> Place {
     numbers.push(@register(Resource { ..resource, embedded }))
   }
 
+  for number in Set.of(numbers) { @holders.get_or_insert(number, []).push(address) }
   top = numbers[numbers.size - 1]
   @documents[address] = top
   @named.get_or_insert(address, Set()).add(top)
@@ -65,6 +68,22 @@ fn Catalog.register(edit self, take resource: Resource) -> Size {
 }
 
 pub fn Catalog.is_root_document(self, address: Str) -> Bool { @documents.position(address) == 0 }
+
+// Returns, for each resource, the first address of a document that has it. A document that only
+// repeats a part of another is passed over, since a caller who supplied that one first was never
+// asked for it.
+pub fn Catalog.first_addresses(self) -> List<Text> {
+  List.filled_by(@resources.size, number => {
+    @holders[number].filter(address => not @is_repeat(address)).min()
+      else panic("a repeat is a part of a document that isn't one")
+  })
+}
+
+// Whether this address would name the same schema if its document hadn't been supplied.
+fn Catalog.is_repeat(self, address: Str) -> Bool {
+  top = @documents[address]
+  @resources.value_at(top).id == address and @holders[top].size > 1
+}
 
 fn Catalog.resource(self, place: Place) -> read Resource {
   from self

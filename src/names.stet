@@ -10,6 +10,8 @@ pub data Subject {
   pointer: Text,
   location: Location,
   is_in_root_document: Bool,
+  // The first address of a document that has it, which orders those that share an id.
+  first_address: Text,
 }
 
 // Returns a name for each subject.
@@ -33,9 +35,7 @@ pub fn choose(subjects: [Subject]) -> List<Text> {
 
   // Words don't tell the rest apart, so they're numbered in the order of their addresses.
   var order = List.filled_by(subjects.size, i => i).filter(i => register.names[i] is none)
-  order.sort_by(
-    i => (subjects[i].id[..], subjects[i].pointer[..], subjects[i].location.document[..])
-  )
+  order.sort_by(i => (subjects[i].id[..], subjects[i].pointer[..], subjects[i].first_address[..]))
   var tries = Map<Text, Int>()
   for i in order {
     word = words[i].last() else "schema"

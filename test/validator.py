@@ -1,6 +1,7 @@
 #!/usr/bin/env python3
 """Checks that someone else's validator, Python's jsonschema, gives the same verdicts for a bundle
 as for the documents that it was made from. The bundles come from the demo."""
+import itertools
 import json
 import os
 import posixpath
@@ -33,28 +34,66 @@ LEAVES = [{}, {"type": "object"}, {"type": "array"}, {"minimum": 1}, {"required"
 rng = random.Random(1)
 
 
-def random_schema(draft, place, depth, has_descended=False):
+def has_id(place):
+    """One file's top and a definition in each file have an id, and the other places an anchor.
+    None has both, since jsonschema misreads an older draft's "id": "uri#anchor"."""
+    return place in (1, 4, 6, 11)
+
+
+def random_reference(source, target):
+    """The demo can't load a file by an id, so those are only used once their file is loaded."""
+    (file, own_name), (other, name) = PLACES[source], PLACES[target]
+    if has_id(target) and other in (file, FILES[0]) and rng.random() < 0.5:
+        return f"/ids/{target}"
+
+    if other == file and not (own_name and has_id(source)):
+        path = ""
+    elif has_id(source) or has_id(PLACES.index((file, None))):
+        path = f"/{other}"
+    else:
+        path = posixpath.relpath(other, posixpath.dirname(file) or ".")
+    if not has_id(target) and rng.random() < 0.3:
+        return f"{path}#n{target}"
+    return f"{path}#/definitions/{NAMES[name]}" if name else f"{path}#"
+
+
+def named(draft, place, schema):
+    uri = f"file:///ids/{place}" if has_id(place) else None
+    if draft in DRAFTS[:3]:
+        # These drafts ignore an id beside a $ref.
+        body = {"allOf": [schema]} if "$ref" in schema else schema
+        return {"id" if draft is DRAFTS[0] else "$id": uri or f"#n{place}", **body}
+    anchor = rng.choice(["$anchor", "$dynamicAnchor"]) if draft is DRAFTS[-1] else "$anchor"
+    return {"$id": uri, **schema} if uri else {anchor: f"n{place}", **schema}
+
+
+def pointer_to(source, target):
+    (file, _), (other, name) = PLACES[source], PLACES[target]
+    path = "" if other == file else posixpath.relpath(other, posixpath.dirname(file) or ".")
+    return f"{path}#/definitions/{NAMES[name]}" if name else f"{path}#"
+
+
+def random_schema(draft, place, depth, has_names=False, has_descended=False):
     """A reference only goes back once it's inside the instance, or validating would never end."""
-    file, _ = PLACES[place]
-    targets = PLACES if has_descended else PLACES[place + 1:]
+    targets = range(0 if has_descended else place + 1, len(PLACES))
     schema = {}
     if targets and rng.random() < 0.6:
-        other, name = rng.choice(targets)
-        path = "" if other == file else posixpath.relpath(other, posixpath.dirname(file) or ".")
-        schema["$ref"] = f"{path}#/definitions/{NAMES[name]}" if name else f"{path}#"
+        refer = random_reference if has_names else pointer_to
+        schema["$ref"] = refer(place, rng.choice(targets))
         if rng.random() < 0.6:
             return schema
     schema.update(rng.choice(LEAVES))
 
-    same = lambda: random_schema(draft, place, depth - 1, has_descended)
-    inner = lambda: random_schema(draft, place, depth - 1, True)
+    same = lambda: random_schema(draft, place, depth - 1, has_names, has_descended)
+    inner = lambda: random_schema(draft, place, depth - 1, has_names, True)
     tuple_keyword = "prefixItems" if draft is DRAFTS[-1] else "items"
     keywords = {
         "allOf": lambda: [same()], "anyOf": lambda: [same(), same()],
         "oneOf": lambda: [same(), same()], "not": same, "if": same, "then": same, "else": same,
         "properties": lambda: {"a": inner(), "$ref": inner()},
         "patternProperties": lambda: {"^b": inner()},
-        "dependencies": lambda: {"a": same(), "b": ["a"]},
+        # jsonschema crashes on a list after a schema here, when it looks for an id or an anchor.
+        "dependencies": lambda: {"a": same()} if has_names else {"a": same(), "b": ["a"]},
         "dependentSchemas": lambda: {"a": same()},
         "additionalProperties": inner, "unevaluatedProperties": inner, "propertyNames": inner,
         "items": inner, "additionalItems": inner, "unevaluatedItems": inner, "contains": inner,
@@ -120,10 +159,12 @@ with tempfile.TemporaryDirectory() as scratch:
     subprocess.run(["stet", "build", "demo/main.stet", "-o", demo], check=True)
     verdicts = {True: 0, False: 0}
 
-    for draft in DRAFTS * 60:
+    for has_names, draft in itertools.product([False, True], DRAFTS * 60):
         documents = {}
         for place, (file, name) in enumerate(PLACES):
-            schema = random_schema(draft, place, 2)
+            schema = random_schema(draft, place, 2, has_names)
+            if has_names:
+                schema = named(draft, place, schema)
             if name:
                 documents[file]["definitions"][name] = schema
             else:

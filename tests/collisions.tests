@@ -1,0 +1,129 @@
+// Documents whose ids collide with each other, and with other documents' addresses.
+import bundler { Budget, Bundle, Bundler, Refusal }
+import json { Tree }
+import random { Rng }
+import ./sites { body_of, bundler_of, site, tree }
+
+const no_inlining = Budget { max_size: 0 }
+
+test "an id stands for a document that isn't supplied, and is ambiguous once that is" {
+  root = ("root", `{"allOf": [{"$ref": "a"}, {"$ref": "b"}]}`)
+  a = ("a", `{"$id": "b", "type": "null"}`)
+  b = ("b", `{"type": "string"}`)
+  expect body_of(bundler_of([root, a]).bundle())
+    == tree(`{"allOf": [{"type": "null"}, {"type": "null"}]}`)
+  expect bundler_of([root, b]).needs().map(request => request.address) == [site + "a"]
+  expect outcome_of(bundler_of(each([root, a, b], [root, b, a])))
+    == "root#/allOf/1: this could mean either a or b"
+}
+
+test "a name doesn't depend on whether a document came before the one that embeds it" {
+  root = ("root", `{"allOf": [{"$ref": "b"}, {"$ref": "m"}, {"$ref": "n"}]}`)
+  b = ("b", `{"not": {"$ref": "#/$defs/c"}, "$defs": {"c": {"$id": "urn:same", "type": "null"}}}`)
+  m = ("m", `{"$id": "urn:same", "type": "string"}`)
+  n = (
+    "n",
+    `
+      {"$defs": {"b": {"$id": "b", "not": {"$ref": "#/$defs/c"},
+       "$defs": {"c": {"$id": "urn:same", "type": "null"}}}}}
+      `,
+  )
+
+  // Once n has come, b is no longer asked for.
+  expect bundler_of([root, b, m, n]).bundle(no_inlining).schema
+    == bundler_of([root, n, m]).bundle(no_inlining).schema
+}
+
+fn outcome_of(started: Bundler) -> Text {
+  bundle = started.bundle(no_inlining) catch e { return "{e}".replace(site, "") }
+  "{bundle.schema.json()} from {bundle.origins}"
+}
+
+const addresses: List<Text> = ["a", "b", "c", "d"]
+const ids: List<Text> = ["a", "b", "c", "d", "same", "same", "same", "same"]
+
+fn reference_to(uri: Str) -> Tree { json.from_members([("$ref", :text(uri))]) }
+
+// Makes a root and a document for each address. Each has a definition, which may be a copy of
+// another document.
+fn random_documents(edit rng: Rng) -> Map<Text, Tree> {
+  var documents = Map<Text, Tree>(), order = copy addresses
+  rng.shuffle(edit order)
+  for address in order {
+    var inner = tree("\{\"title\": \"{rng.below(2)}\"}")
+    if rng.chance(0.3) and rng.choice(documents.keys()) is some(other) {
+      inner = documents[other]
+      if inner.get("$id") is none { _ = inner.put("$id", :text(other)) }
+    } else if rng.chance(0.7) {
+      _ = inner.put("$id", :text(ids[rng.below(ids.size)]))
+    }
+
+    var document = json.from_members([("not", reference_to("#/$defs/e"))])
+    _ = document.put("$defs", json.from_members([("e", inner)]))
+    if rng.chance(0.2) { _ = document.put("$id", :text(ids[rng.below(ids.size)])) }
+    if rng.chance(0.3) {
+      _ = document.put("if", reference_to(addresses[rng.below(addresses.size)]))
+    }
+
+    documents[address] = document
+  }
+
+  rng.shuffle(edit order)
+  references = order[..2 + rng.below(3)].map(address => reference_to(address))
+  documents["root"] = json.from_members([("allOf", :list(references))])
+  documents
+}
+
+fn supplied_in(order: [Text], documents: Map<Text, Tree>) -> Bundler {
+  var started = Bundler.new(site + "root", documents["root"])
+  for address in order { started.supply(site + address, documents[address]) }
+  started
+}
+
+test "the same documents give the same bundle and map, or the same refusal, in any order" (
+  seed: u64,
+) {
+  var rng = random.new(seed)
+  for _ in 0..10 {
+    documents = random_documents(edit rng)
+    var order = addresses.filter(_ => rng.chance(0.9))
+    expected = outcome_of(supplied_in(order, documents))
+    rng.shuffle(edit order)
+    expect outcome_of(supplied_in(order, documents)) == expected
+  }
+}
+
+// Answers one request at a time, until there are none or two documents turn out to claim one URI.
+// Returns the addresses in the order that they were supplied.
+fn random_answers(documents: Map<Text, Tree>, edit rng: Rng) -> List<Text> {
+  var order = List<Text>()
+  loop {
+    started = supplied_in(order, documents)
+    requests = started.needs() catch Refusal { reason: :ambiguous(_, _), .. } { return order }
+    request = rng.choice(requests) else return order
+    order.push(request.address.trim_prefix(site))
+  }
+}
+
+fn schema_unless_ambiguous(started: Bundler) -> Tree? {
+  bundle = started.bundle(no_inlining) catch Refusal { reason: :ambiguous(_, _), .. } {
+    return none
+  }
+
+  bundle.schema
+}
+
+test "two orders of answering give one bundle, unless their documents together are ambiguous" (
+  seed: u64,
+) {
+  var rng = random.new(seed)
+  for _ in 0..20 {
+    documents = random_documents(edit rng)
+    first = random_answers(documents, edit rng)
+    second = random_answers(documents, edit rng)
+    expected = schema_unless_ambiguous(supplied_in(first + second, documents)) else continue
+    for order in [first, second] {
+      expect supplied_in(order, documents).bundle(no_inlining).schema == expected
+    }
+  }
+}
