@@ -1,9 +1,10 @@
 // Writes gathered definitions out as one schema, and records where each part came from.
 import json { Tree }
+import ./body { Body, Link, bare_size }
 import ./catalog { Catalog }
 import ./dialect { Dialect }
 import ./gather { Definition }
-import ./inlining { Budget, Extent, Outline, Plan }
+import ./inlining { Budget, Outline, Plan }
 import ./location { Location }
 import ./names { Subject }
 import ./pointer
@@ -33,19 +34,18 @@ pub fn write(catalog: Catalog, definitions: [Definition], id: Text?, budget: Bud
   names = [""] + name_all(catalog, definitions[1..])
   homes = [""] + names[1..].map(name => pointer.child("/{dialect.definitions_keyword}", name))
   references = homes.map(home => pointer.to_reference(home))
-  bodies = definitions.map(definition => body_of(catalog, definition, references))
   plan = inlining.plan(
     List.filled_by(definitions.size, i => Outline {
       links: definitions[i].links,
-      extent: Extent { size: bodies[i].json().size, depth: depth_of(bodies[i]) },
-      reference_size: `{"$ref":}`.size + json.quote(references[i]).size,
+      extent: definitions[i].body.extent(references),
+      reference_size: bare_size(references[i]),
       label_size: json.quote(names[i]).size + ":,".size,
       level: pointer.depth(homes[i]),
     }),
     budget,
   )
 
-  writer = Writer { catalog, definitions, bodies, plan }
+  writer = Writer { catalog, definitions, references, plan }
   var origins = Map<Text, Location>()
   root = writer.write(0, "", edit origins)
   var listed = List<(Str, Tree)>()
@@ -75,39 +75,53 @@ fn name_all(catalog: Catalog, definitions: [Definition]) -> List<Text> {
   }))
 }
 
-// Returns a definition with its references rewritten, and nothing inlined.
-fn body_of(catalog: Catalog, definition: Definition, references: [Text]) -> Tree {
-  var body = catalog.dialect.stripped(catalog.schema(definition.place))
-  for link in definition.links {
-    pointer.put(edit body, "{link.at}/$ref", :text(references[link.target]))
-  }
-
-  body
+type Writer {
+  catalog: read Catalog,
+  definitions: [Definition],
+  references: [Text],
+  plan: read Plan,
 }
-
-fn depth_of(tree: Tree) -> Int {
-  match tree {
-    :list(items) => 1 + (items.map(depth_of).max() else 0)
-    :object(fields) => 1 + (fields.values.map(depth_of).max() else 0)
-    else => 0
+  claim @plan.ranks.size == @definitions.size
+  claim every number, definition in @definitions {
+    every link in definition.links { @plan.provides_for(link, number) }
   }
-}
-
-type Writer { catalog: read Catalog, definitions: [Definition], bodies: [Tree], plan: read Plan }
 
 // Returns a definition as it's to appear at the pointer `at`.
 fn Writer.write(self, number: Size, at: Str, edit origins: Map<Text, Location>) -> Tree {
+  proved require number < @definitions.size
   claim terminates
-  decreases @plan.ranks[number]
+  decreases (@plan.ranks[number], @definitions[number].body.weight() + 1)
 
   origins[at] = @catalog.location(@definitions[number].place)
-  var body = copy @bodies[number]
-  for link in @plan.replaced[number] {
-    // allow(deep-input): each call nests the bundle deeper, which the budget limits.
-    pointer.put(edit body, link.at, @write(link.target, at + link.at, edit origins))
+  @write_part(number, @definitions[number].body, at, edit origins)
+}
+
+// `body` is a part of the definition `number`, and `at` is where the whole of that is to appear.
+fn Writer.write_part(
+  self,
+  number: Size,
+  body: Body,
+  at: Str,
+  edit origins: Map<Text, Location>,
+) -> Tree {
+  proved require number < @definitions.size
+  proved require every link: Link {
+    if body.has(link) { @plan.provides_for(link, number) }
   }
 
-  body
+  decreases (@plan.ranks[number], body.weight())
+
+  match body {
+    :verbatim(tree) => tree
+    // allow(deep-input): each call nests the bundle deeper, which the budget limits.
+    :link(link) if @plan.replaces(link) => @write(link.target, at + link.at, edit origins)
+    :link(link) if link.is_bare => json.from_members([("$ref", :text(@references[link.target]))])
+    :link(link) => :text(@references[link.target])
+    :list(items) => :list(items.map(item => @write_part(number, item, at, edit origins)))
+    :object(members) => json.from_members(
+      members.map(member => (member.name, @write_part(number, member.body, at, edit origins)))
+    )
+  }
 }
 
 fn assemble(dialect: Dialect, id: Text?, take root: Tree, take listed: List<(Str, Tree)>) -> Tree {

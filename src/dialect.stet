@@ -50,11 +50,14 @@ internal fn Dialect.anchors_of(self, schema: Tree) -> List<Text> {
   anchors
 }
 
-type Role =
+// What a value is, going by where it stands.
+pub type Role =
+  | schema
   | schemas        // One subschema, or a list of them.
   | named_schemas  // An object whose members are subschemas.
   | definitions    // The same, but they only take effect through a reference.
   | header         // A name or a dialect, which has no place inside the bundle.
+  | reference
   | other
 
 pub const named_schema_keywords: List<Text> = [
@@ -68,12 +71,18 @@ fn Dialect.role(self, keyword: Str) -> Role {
     "allOf" | "anyOf" | "oneOf" | "not" | "if" | "then" | "else" | "contentSchema" => :schemas
     "items" | "prefixItems" | "additionalItems" | "unevaluatedItems" | "contains" => :schemas
     "additionalProperties" | "unevaluatedProperties" | "propertyNames" => :schemas
+    "$ref" => :reference
     "$defs" | "definitions" => :definitions
     "$schema" | "$anchor" | "$dynamicAnchor" | "$recursiveAnchor" => :header
     _ if keyword == @id_keyword() => :header
     _ if named_schema_keywords.has(keyword) => :named_schemas
     else => :other
   }
+}
+
+// Returns the role of a member of an object that has the role `parent`.
+internal fn Dialect.member_role(self, parent: Role, name: Str) -> Role {
+  if parent is :named_schemas { :schema } else { @role(name) }
 }
 
 fn Dialect.is_copied(self, keyword: Str) -> Bool { @role(keyword) is not :definitions | :header }
@@ -112,28 +121,4 @@ internal fn Dialect.subschemas(self, schema: Tree) -> List<Subschema> {
   }
 
   found
-}
-
-// Copies a schema, leaving out the definitions, ids, anchors and `$schema` at every level.
-internal fn Dialect.stripped(self, schema: Tree) -> Tree {
-  :object(fields) = schema else return schema
-  var kept = json.from_members([])
-  for i, keyword in fields.names {
-    if not @is_copied(keyword) { continue }
-    role = @role(keyword)
-    value = fields.values[i]
-    _ = kept.put(keyword, match value {
-      :list(items) if role is :schemas => :list(items.map(item => @stripped(item)))
-      :object(members) if role is :named_schemas => @each_stripped(members)
-      else => if role is :schemas { @stripped(value) } else { value }
-    })
-  }
-
-  kept
-}
-
-fn Dialect.each_stripped(self, members: json.Fields) -> Tree {
-  var kept = json.from_members([])
-  for i, name in members.names { _ = kept.put(name, @stripped(members.values[i])) }
-  kept
 }

@@ -22,17 +22,6 @@ test "subschemas are found under keywords, and not in data" {
   expect found.map(each => each.is_definition) == [false, false, false, true]
 }
 
-test "stripping leaves alone the properties and data that look like keywords" {
-  schema = tree(`
-    {"$id": "a", "$defs": {}, "allOf": [{"$anchor": "b"}], "const": {"$id": "c"},
-     "properties": {"$id": {"not": {"definitions": {}}}}, "dependencies": {"d": ["e"]}}
-    `)
-  expect Dialect.draft2020.stripped(schema) == tree(`
-    {"allOf": [{}], "const": {"$id": "c"},
-     "properties": {"$id": {"not": {}}}, "dependencies": {"d": ["e"]}}
-    `)
-}
-
 expect Dialect.draft2020.is_bare_reference(tree(`{"$id": "a", "$ref": "b", "$defs": {}}`))
 expect not Dialect.draft2020.is_bare_reference(tree(`{"$ref": "b", "title": "c"}`))
 expect not Dialect.draft2020.is_bare_reference(tree(`{}`))

@@ -2,16 +2,21 @@
 // are still missing.
 import json { Tree }
 import ./address
+import ./body { Body, Link, Member }
 import ./catalog { Catalog, Place }
-import ./dialect
+import ./dialect { Role }
 import ./location { Location }
-
-// A `$ref` in a definition. `at` points to the schema that has it, and `target` is a definition's
-// number. It's bare if that schema says nothing else.
-pub data Link { at: Text, target: Size, is_bare: Bool }
+import ./pointer
 
 // The root, or a schema that a reference leads to. It's never just an alias for another.
-pub data Definition { place: Place, links: List<Link> = [] }
+pub type Definition {
+  pub readonly place: Place,
+  pub readonly body: Body,
+  pub readonly links: List<Link>,
+}
+  claim every link: Link {
+    if @body.has(link) { @links.has(link) }
+  }
 
 // A document that's needed, and one of the references to it.
 pub data Request { address: Text, wanted_by: Location }
@@ -20,43 +25,132 @@ pub data Request { address: Text, wanted_by: Location }
 pub data Gathered { definitions: List<Definition>, requests: List<Request> }
 
 pub fn gather(catalog: Catalog, root: Place) -> Gathered {
-  var search = Search { catalog }, done = 0
+  from catalog
+
+  var search = Search { catalog }, definitions = List<Definition>()
   _ = search.number(root)
-  while done < search.definitions.size {
-    place = copy search.definitions[done].place
+  while definitions.size < search.places.size {
+    place = copy search.places[definitions.size]
     var links = List<Link>()
-    search.find_links(place, catalog.schema(place), "", edit links)
-    search.definitions[done].links = links
-    done += 1
+    body = search.read(place, :schema, catalog.schema(place), "", edit links)
+    definitions.push(Definition { place, body, links })
   }
 
   requests = search.missing.map((address, wanted_by) => Request { address, wanted_by })
-  Gathered {
-    definitions: search.definitions,
-    requests: requests.sorted_by(each => each.address[..]),
-  }
+  Gathered { definitions, requests: requests.sorted_by(each => each.address[..]) }
 }
 
 type Search {
   catalog: read Catalog,
-  definitions: List<Definition> = [],
+  // Where each definition is, by its number.
+  places: List<Place> = [],
   // The definition that each place stands for. It's none for an alias into a missing document.
   numbers: Map<Place, Size?> = Map(),
   missing: Map<Text, Location> = Map(),
 }
 
-fn Search.find_links(edit self, place: Place, schema: Tree, at: Str, edit links: List<Link>) {
-  @check(place, schema)
-  if @referent(place, schema) is some(referent) and @number(referent) is some(target) {
-    links.push(Link { at, target, is_bare: @catalog.dialect.is_bare_reference(schema) })
+// Returns the body of the value at a place, and adds its links to `links`. `at` points to it from
+// the top of its definition.
+fn Search.read(
+  edit self,
+  place: Place,
+  role: Role,
+  value: Tree,
+  at: Str,
+  edit links: List<Link>,
+) -> Body {
+  from value
+  decreases (value.weight(), 1)
+
+  claim every link: Link {
+    if succeeds and (result.has(link) or (old links).has(link)) { links.has(link) }
   }
 
-  for inner in @catalog.dialect.subschemas(schema) {
-    if inner.is_definition { continue }
+  match value {
+    :list(items) if role is :schemas => {
+      var bodies = List<Body>()
+      for index, item in items {
+        invariant every link: Link {
+          if bodies.any(body => body.has(link)) or (old links).has(link) { links.has(link) }
+        }
 
-    // allow(may-not-terminate): each call is on a smaller part of the schema.
-    @find_links(@catalog.below(place, inner.at), inner.schema, at + inner.at, edit links)
+        step = pointer.to_item(index)
+        bodies.push(@read(@catalog.below(place, step), :schema, item, at + step, edit links))
+      }
+
+      :list(bodies)
+    }
+    :object(_) if role is :named_schemas =>
+      :object(@read_members(place, role, value, at, edit links))
+    :object(_) if role is :schema | :schemas => {
+      @check(place, value)
+      if @catalog.dialect.is_bare_reference(value) {
+        return @link(place, value, at, true, edit links)
+      }
+
+      :object(@read_members(place, role, value, at, edit links))
+    }
+    else => :verbatim(value)
   }
+}
+
+fn Search.read_members(
+  edit self,
+  place: Place,
+  role: Role,
+  value: Tree,
+  at: Str,
+  edit links: List<Link>,
+) -> List<Member> {
+  from value
+  decreases (value.weight(), 0)
+
+  claim every link: Link {
+    if succeeds and (result.any(member => member.body.has(link)) or (old links).has(link)) {
+      links.has(link)
+    }
+  }
+
+  :object(fields) = value else return []
+  var members = List<Member>()
+  for i, name in fields.names {
+    invariant every link: Link {
+      if members.any(member => member.body.has(link)) or (old links).has(link) { links.has(link) }
+    }
+
+    inner = @catalog.dialect.member_role(role, name)
+    body = match inner {
+      :definitions | :header => continue
+      :reference => @link(place, value, at, false, edit links)
+      :other => Body.verbatim(fields.values[i])
+      :schema | :schemas | :named_schemas => {
+        step = pointer.child("", name)
+        @read(@catalog.below(place, step), inner, fields.values[i], at + step, edit links)
+      }
+    }
+
+    members.push(Member { name, body })
+  }
+
+  members
+}
+
+// Follows a schema's `$ref`. If that has to wait for a document, the body is never written.
+fn Search.link(
+  edit self,
+  place: Place,
+  schema: Tree,
+  at: Str,
+  is_bare: Bool,
+  edit links: List<Link>,
+) -> Body {
+  from schema
+
+  referent = @referent(place, schema) else return :verbatim(schema)
+  target = @number(referent) else return :verbatim(schema)
+  link = Link { at, target, is_bare }
+  links.push(link)
+  :link(link)
 }
 
 // Returns the number of the definition at the end of any aliases, and adds it if it's new.
@@ -65,8 +159,8 @@ fn Search.number(edit self, start: Place) -> Size? {
   while not @numbers.has(place) {
     schema = @catalog.schema(place)
     if not @catalog.dialect.is_bare_reference(schema) {
-      @numbers[place] = @definitions.size
-      @definitions.push(Definition { place })
+      @numbers[place] = @places.size
+      @places.push(place)
       break
     }
 
@@ -99,14 +193,16 @@ fn Search.referent(edit self, place: Place, schema: Tree) -> Place? {
 fn Search.check(self, place: Place, schema: Tree) {
   @catalog.check_dialect(place, schema)
 
-  // Its target depends on the borders between documents, which a bundle doesn't have.
-  if schema.get("$dynamicRef") is not none or schema.get("$recursiveRef") is not none {
-    fail @catalog.refusal(place, :dynamic_reference)
-  }
+  :object(fields) = schema else return
+  for i, keyword in fields.names {
+    // Its target depends on the borders between documents, which a bundle doesn't have.
+    if keyword is "$dynamicRef" | "$recursiveRef" {
+      fail @catalog.refusal(place, :dynamic_reference)
+    }
 
-  // Some tools follow `"properties": {"$ref": "…"}`. If it were copied as data, it would dangle.
-  for keyword in dialect.named_schema_keywords {
-    if schema.get(keyword)?.get("$ref") is some(:text(_)) {
+    // Some tools follow `"properties": {"$ref": "…"}`. If it were copied as data, it would dangle.
+    if fields.values[i].get("$ref") is some(:text(_))
+        and dialect.named_schema_keywords.has(keyword) {
       fail @catalog.refusal(@catalog.below(place, "/{keyword}"), :misplaced_reference)
     }
   }

@@ -1,6 +1,6 @@
 // Decides which definitions to write in place of the references to them.
 import graph { Components, Graph }
-import ./gather { Link }
+import ./body { Extent, Link }
 import ./pointer
 
 // Sizes are in bytes of JSON with no whitespace.
@@ -17,8 +17,6 @@ pub data Budget {
 // The json module reads and edits nothing deeper than this.
 pub type Depth = Int where 0 <= it <= 10_000
 
-pub data Extent { size: Int, depth: Int }
-
 // What a definition looks like in a bundle with no inlining. The root is the first.
 pub data Outline {
   links: List<Link>,
@@ -31,36 +29,48 @@ pub data Outline {
 }
 
 pub type Plan {
-  // The links in each definition that their targets take the place of.
-  pub readonly replaced: List<List<Link>>,
-  // The definitions that are still referred to after that.
+  is_inlined: List<Bool>,
+  // The definitions that are still referred to after inlining.
   pub readonly referred_to: Set<Size>,
   pub readonly ranks: List<Size>,
 }
-  // Each step of inlining goes down in rank, so it can't go on without end.
-  claim @ranks.size == @replaced.size and every number, links in @replaced {
-    every link in links {
-      link.target < @ranks.size and @ranks[link.target] < @ranks[number]
+  claim @ranks.size == @is_inlined.size
+
+// Whether a link's target is written in its place.
+pub fn Plan.replaces(self, link: Link) -> Bool {
+  // The keywords beside a reference are never lost.
+  claim if result { link.is_bare }
+  claim result == @inlines(link)
+
+  is_replaced(link, @is_inlined)
+}
+
+pub spec fn Plan.inlines(self, link: Link) -> Bool {
+  link.is_bare and @is_inlined.get(link.target) == true
+}
+
+// Whether a link in the definition `number` can be written.
+pub spec fn Plan.provides_for(self, link: Link, number: Int) -> Bool {
+  0 <= number < @ranks.size
+    and link.target < @ranks.size
+    and if @inlines(link) {
+      @ranks[link.target] < @ranks[number]
+    } else {
+      @referred_to.has(link.target)
     }
-  }
+}
 
 const above_all_labels: Size = 1 << 32
 
 pub fn plan(outlines: [Outline], budget: Budget) -> Plan {
   require has_every_target(outlines)
 
-  claim result.replaced.size == outlines.size
+  claim result.ranks.size == outlines.size
 
-  // No reference is left without its definition.
+  // Each step of inlining goes down in rank, so it can't go on without end, and no other reference
+  // is left without its definition.
   claim every number, outline in outlines {
-    every link in outline.links {
-      result.replaced[number].has(link) or result.referred_to.has(link.target)
-    }
-  }
-
-  // The keywords beside a reference are never lost.
-  claim every number, links in result.replaced {
-    every link in links { link.is_bare and outlines[number].links.has(link) }
+    every link in outline.links { result.provides_for(link, number) }
   }
 
   references = Graph.of(outlines, (edges, outline) => {
@@ -70,7 +80,7 @@ pub fn plan(outlines: [Outline], budget: Budget) -> Plan {
   components = references.strongly_connected_components()
   is_inlined = choose(outlines, components, budget)
   Plan {
-    replaced: outlines.map(outline => outline.links.filter(link => is_replaced(link, is_inlined))),
+    is_inlined,
     referred_to: targets_that_remain(outlines, is_inlined),
     ranks: List.filled_by(outlines.size, i => if is_inlined[i] {
       Size(components.labels[i])

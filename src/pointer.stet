@@ -8,8 +8,12 @@ const fragment_characters =
 
 // Returns the pointer to the member `name` of what `parent` points to.
 pub fn child(parent: Str, name: Str) -> Text {
+  if not name.has('~') and not name.has('/') { return "{parent}/{name}" }
   "{parent}/{name.replace("~", "~0").replace("/", "~1")}"
 }
+
+// Returns the pointer from an array to one of its items.
+pub fn to_item(index: Int) -> Text { "/{index}" }
 
 // Returns the member names and indexes that a pointer passes through.
 pub fn steps(pointer: Str) -> List<Text> {
@@ -39,10 +43,4 @@ pub fn find(tree: Tree, pointer: Str) -> read Tree? {
   var found: read Tree = tree
   for step in steps(pointer) { found = try step_into(found, step) }
   found
-}
-
-// Replaces the value at a pointer, whose parent has to exist.
-pub fn put(edit tree: Tree, pointer: Str, take value: Tree) {
-  path = steps(pointer)
-  if not tree.put_at(path.map(step => step[..]), value) { panic("the parent exists") }
 }

@@ -1,5 +1,6 @@
 import bundler { Budget }
 import json { Tree }
+import ./keywords { slots }
 import ./sites { body_of, bundler_of, origin, tree }
 
 const unlimited = Budget { max_size: 1 << 56, max_growth: 1 << 56 }
@@ -56,6 +57,22 @@ test "a definition of exactly the largest size is inlined" {
   source = `{"not": {"$ref": "#/$defs/b"}, "$defs": {"b": {"type": "null"}}}`
   expect inlined(source, Budget { max_size: 15 }) == tree(`{"not": {"type": "null"}}`)
   expect inlined(source, Budget { max_size: 14 }) == tree(source)
+}
+
+test "any definition is measured to the byte and to the level" (sample: json.Sample, slot: u8) {
+  to_c = `"$ref": "#/$defs/c"`
+  c = "\"c\": \{\"not\": \{{to_c}}}"
+  inner = "\{{to_c}, \"if\": \{{to_c}}, " + `"anyOf": [], "a\"é": ` + "{sample.tree().json()}}"
+  b = tree("\{{slots[Int(slot) % slots.size].1.replace("@", inner)}}").json()
+  source = `{"not": {"$ref": "#/$defs/b"}, "$defs": {"b": ` + "{b}, {c}}}"
+  expected = tree("\{\"not\": {b}, \"$defs\": \{{c}}}")
+
+  var depth = 1
+  while not expected.is_within(1 << 30, depth) { depth += 1 }
+  exact = Budget { max_size: b.size, max_depth: depth }
+  expect inlined(source, exact) == expected
+  expect inlined(source, Budget { ..exact, max_size: b.size - 1 }) == tree(source)
+  expect inlined(source, Budget { ..exact, max_depth: depth - 1 }) == tree(source)
 }
 
 test "growth of exactly the budget is allowed" {

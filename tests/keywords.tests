@@ -83,6 +83,17 @@ test "data that looks like a schema is copied as it is" {
   }
 }
 
+test "properties and data that look like keywords are left alone" {
+  document = tree(`
+    {"not": {"$id": "b", "$defs": {}, "allOf": [{"$anchor": "b"}], "const": {"$id": "c"},
+     "properties": {"$id": {"not": {"definitions": {}}}}, "dependencies": {"d": ["e"]}}}
+    `)
+  expect body_of(Bundler.new(site + "a", document).bundle()) == tree(`
+    {"not": {"allOf": [{}], "const": {"$id": "c"},
+     "properties": {"$id": {"not": {}}}, "dependencies": {"d": ["e"]}}}
+    `)
+}
+
 test "a dynamic reference is refused under any keyword" {
   dynamic = each(`{"$dynamicRef": "#b"}`, `{"$recursiveRef": "#"}`)
   for (_, member) in slots {

@@ -1,0 +1,70 @@
+// A schema as it's to be copied: without its ids, anchors and definitions, and with a link in place
+// of each reference. It borrows its names and data from the document that it was read from.
+import json { Tree }
+
+// A `$ref` in a definition. `at` points to the schema that has it, and `target` is a definition's
+// number. It's bare if that schema says nothing else.
+pub data Link { at: Text, target: Size, is_bare: Bool }
+
+pub type Body =
+  | verbatim(read Tree)
+  | link(Link)  // A bare one stands for its whole schema, and any other for the value of `$ref`.
+  | list(List<Body>)
+  | object(List<Member>)
+
+pub data Member { name: Str, body: Body }
+
+pub spec fn Body.has(self, link: Link) -> Bool {
+  match self {
+    :verbatim(_) => false
+    :link(own) => own == link
+    :list(items) => any item in items { item.has(link) }
+    :object(members) => any member in members { member.body.has(link) }
+  }
+}
+
+pub spec fn Body.weight(self) -> Int {
+  claim result >= 1
+
+  match self {
+    :verbatim(_) | :link(_) => 1
+    :list(items) => 1 + items.sum(item => item.weight())
+    :object(members) => 1 + members.sum(member => member.body.weight())
+  }
+}
+
+// Bytes of JSON with no whitespace, and levels of nesting.
+pub data Extent { size: Int, depth: Int }
+
+// Measures a body as it's written with nothing inlined. `references` has one for each definition.
+pub fn Body.extent(self, references: [Text]) -> Extent {
+  match self {
+    :verbatim(tree) => Extent { size: tree.json().size, depth: depth_of(tree) }
+    :link(link) if link.is_bare => Extent { size: bare_size(references[link.target]), depth: 1 }
+    :link(link) => Extent { size: json.quote(references[link.target]).size, depth: 0 }
+    :list(items) => enclosing(items.map(item => item.extent(references)))
+    :object(members) => enclosing(members.map(member => {
+      value = member.body.extent(references)
+      Extent { ..value, size: json.quote(member.name).size + ":".size + value.size }
+    }))
+  }
+}
+
+// Returns the size of a schema that's only this reference.
+pub fn bare_size(reference: Str) -> Size { `{"$ref":}`.size + json.quote(reference).size }
+
+// Adds the brackets around some parts, and the commas between them.
+fn enclosing(parts: [Extent]) -> Extent {
+  Extent {
+    size: 2 + parts.sum(part => part.size) + max(parts.size - 1, 0),
+    depth: 1 + (parts.max_by(part => part.depth)?.depth else 0),
+  }
+}
+
+fn depth_of(tree: Tree) -> Int {
+  match tree {
+    :list(items) => 1 + (items.map(depth_of).max() else 0)
+    :object(fields) => 1 + (fields.values.map(depth_of).max() else 0)
+    else => 0
+  }
+}
