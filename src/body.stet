@@ -1,10 +1,15 @@
 // A schema as it's to be copied: without its ids, anchors and definitions, and with a link in place
 // of each reference. It borrows its names and data from the document that it was read from.
 import json { Tree }
+import ./catalog { Catalog, Place }
+import ./dialect { Role }
+import ./meaning {
+  is_alias, is_movable, place_of_item, place_of_member, referent_of, role_of, stands_for,
+}
 
 // A `$ref` in a definition. `at` points to the schema that has it, and `target` is a definition's
 // number. It's bare if that schema says nothing else.
-pub data Link { at: Text, target: Size, is_bare: Bool }
+pub data Link { at: Text, target: Size, is_bare: Bool, target_place: ProofOnly<Place> }
 
 pub type Body =
   | verbatim(read Tree)
@@ -66,5 +71,68 @@ fn depth_of(tree: Tree) -> Int {
     :list(items) => 1 + (items.map(depth_of).max() else 0)
     :object(fields) => 1 + (fields.values.map(depth_of).max() else 0)
     else => 0
+  }
+}
+
+// Whether a link leads where the `$ref` of this schema does, past any aliases.
+pub spec fn Link.is_read_from(self, catalog: Catalog, place: Place, schema: Tree) -> Bool {
+  referent_of(catalog, place, schema) is some(next) and stands_for(catalog, next, @target_place)
+}
+
+// Whether a body says all that the value at a place does, and no more.
+pub spec fn Body.is_read_from(
+  self,
+  catalog: Catalog,
+  place: Place,
+  role: Role,
+  value: Tree,
+) -> Bool {
+  decreases (value.weight(), 1)
+
+  match value {
+    :list(items) if role is :schemas => self is :list(bodies)
+      and bodies.size == items.size
+      and every i, item in items {
+        place_of_item(catalog, place, i) is some(inner)
+          and bodies[i].is_read_from(catalog, inner, :schema, item)
+      }
+    :object(fields) if role is :schema | :schemas | :named_schemas => {
+      if role is not :named_schemas {
+        if not is_movable(catalog, place, value) { return false }
+        if is_alias(catalog.dialect, value) {
+          return self is :link(link) and link.is_bare and link.is_read_from(catalog, place, value)
+        }
+      }
+
+      self is :object(members)
+        and members.all_distinct(member => member.name)
+        and (every member in members { member.is_read_from(catalog, place, role, value) })
+        and every name in fields.names {
+          role_of(catalog.dialect, role, name) is :definitions | :header
+            or any member in members { member.name == name }
+        }
+    }
+    else => self is :verbatim(tree) and tree == value
+  }
+}
+
+// `place` and `role` are those of the object.
+pub spec fn Member.is_read_from(
+  self,
+  catalog: Catalog,
+  place: Place,
+  role: Role,
+  object: Tree,
+) -> Bool {
+  decreases (object.weight(), 0)
+
+  value = object.member_named(@name) else return false
+  match role_of(catalog.dialect, role, @name) {
+    :definitions | :header => false
+    :reference =>
+      @body is :link(link) and not link.is_bare and link.is_read_from(catalog, place, object)
+    :other => @body is :verbatim(tree) and tree == value
+    inner_role => place_of_member(catalog, place, @name) is some(inner)
+      and @body.is_read_from(catalog, inner, inner_role, value)
   }
 }

@@ -1,6 +1,7 @@
 // What the bundler has to know about JSON Schema: where a schema keeps its subschemas, its
 // references and its names. It copies every other keyword without looking at it.
 import json { Tree }
+import ./meaning
 import ./pointer
 
 pub table Dialect | uri: Str                                       | definitions_keyword: Str {
@@ -67,6 +68,8 @@ pub const named_schema_keywords: List<Text> = [
 // Every draft's keywords count in all of them, since many validators go on reading the older ones.
 // To one that doesn't, it makes no difference that a reference inside them was rewritten.
 fn Dialect.role(self, keyword: Str) -> Role {
+  claim result == meaning.role_of(self, :schema, keyword)
+
   match keyword {
     "allOf" | "anyOf" | "oneOf" | "not" | "if" | "then" | "else" | "contentSchema" => :schemas
     "items" | "prefixItems" | "additionalItems" | "unevaluatedItems" | "contains" => :schemas
@@ -82,6 +85,8 @@ fn Dialect.role(self, keyword: Str) -> Role {
 
 // Returns the role of a member of an object that has the role `parent`.
 internal fn Dialect.member_role(self, parent: Role, name: Str) -> Role {
+  claim result == meaning.role_of(self, parent, name)
+
   if parent is :named_schemas { :schema } else { @role(name) }
 }
 
@@ -89,6 +94,8 @@ fn Dialect.is_copied(self, keyword: Str) -> Bool { @role(keyword) is not :defini
 
 // Whether a schema says nothing but `$ref`, so that its target can stand in its place.
 internal fn Dialect.is_bare_reference(self, schema: Tree) -> Bool {
+  claim result == meaning.is_alias(self, schema)
+
   :object(fields) = schema else return false
   schema.get("$ref") is not none
     and fields.names.all(name => name == "$ref" or not @is_copied(name))

@@ -6,6 +6,7 @@ import ./body { Body, Link, Member }
 import ./catalog { Catalog, Place }
 import ./dialect { Role }
 import ./location { Location }
+import ./meaning { is_movable, referent_of, schema_at, stands_for }
 import ./pointer
 
 // The root, or a schema that a reference leads to. It's never just an alias for another.
@@ -24,12 +25,52 @@ pub data Request { address: Text, wanted_by: Location }
 // If there are no requests, the definitions are complete, and the root is the first of them.
 pub data Gathered { definitions: List<Definition>, requests: List<Request> }
 
+pub spec fn Definition.is_read_from(self, catalog: Catalog) -> Bool {
+  schema_at(catalog, @place) is some(schema)
+    and @body.is_read_from(catalog, @place, :schema, schema)
+}
+
+// The first definition is the root, each says what its source does, and each link has its target.
+pub spec fn are_complete(definitions: [Definition], catalog: Catalog, root: Place) -> Bool {
+  definitions.size > 0
+    and stands_for(catalog, root, definitions[0].place)
+    and every definition in definitions {
+      definition.is_read_from(catalog) and every link in definition.links {
+        link.target < definitions.size and definitions[link.target].place == link.target_place
+      }
+    }
+}
+
+spec fn are_numbered(links: [Link], places: [Place]) -> Bool {
+  every link in links {
+    link.target < places.size and places[link.target] == link.target_place
+  }
+}
+
 pub fn gather(catalog: Catalog, root: Place) -> Gathered {
   from catalog
+
+  claim if succeeds and result.requests.is_empty() {
+    are_complete(result.definitions, catalog, root)
+  }
 
   var search = Search { catalog }, definitions = List<Definition>()
   _ = search.number(root)
   while definitions.size < search.places.size {
+    invariant identical(search.catalog, catalog) and search.is_sound()
+    invariant definitions.size <= search.places.size
+    invariant if search.missing.is_empty() {
+      search.places.size > 0 and stands_for(catalog, root, search.places[0])
+    }
+
+    invariant every number, definition in definitions {
+      definition.place == search.places[number] and are_numbered(definition.links, search.places)
+    }
+
+    invariant if search.missing.is_empty() {
+      every definition in definitions { definition.is_read_from(catalog) }
+    }
+
     place = copy search.places[definitions.size]
     var links = List<Link>()
     body = search.read(place, :schema, catalog.schema(place), "", edit links)
@@ -49,6 +90,25 @@ type Search {
   missing: Map<Text, Location> = Map(),
 }
 
+spec fn Search.is_sound(self) -> Bool {
+  every place: Place {
+    if @numbers.get(place) is some(number) { @is_number_of(place, number) }
+  }
+}
+
+spec fn Search.is_number_of(self, place: Place, found: Size?) -> Bool {
+  number = found else return not @missing.is_empty()
+  number < @places.size and stands_for(@catalog, place, @places[number])
+}
+
+// A search only ever adds to what it has found.
+spec fn Search.follows(self, earlier: Search) -> Bool {
+  @is_sound()
+    and identical(@catalog, earlier.catalog)
+    and earlier.places.is_prefix_of(@places)
+    and @missing.size >= earlier.missing.size
+}
+
 // Returns the body of the value at a place, and adds its links to `links`. `at` points to it from
 // the top of its definition.
 fn Search.read(
@@ -61,7 +121,10 @@ fn Search.read(
 ) -> Body {
   from value
   decreases (value.weight(), 1)
+  proved require @is_sound() and are_numbered(links, @places)
 
+  claim if succeeds { @follows(old self) and are_numbered(links, @places) }
+  claim if succeeds and @missing.is_empty() { result.is_read_from(@catalog, place, role, value) }
   claim every link: Link {
     if succeeds and (result.has(link) or (old links).has(link)) { links.has(link) }
   }
@@ -70,6 +133,14 @@ fn Search.read(
     :list(items) if role is :schemas => {
       var bodies = List<Body>()
       for index, item in items {
+        invariant @follows(old self) and are_numbered(links, @places) and bodies.size == index
+        invariant if @missing.is_empty() {
+          every i, body in bodies {
+            meaning.place_of_item(@catalog, place, i) is some(inner)
+              and body.is_read_from(@catalog, inner, :schema, items[i])
+          }
+        }
+
         invariant every link: Link {
           if bodies.any(body => body.has(link)) or (old links).has(link) { links.has(link) }
         }
@@ -104,6 +175,20 @@ fn Search.read_members(
 ) -> List<Member> {
   from value
   decreases (value.weight(), 0)
+  proved require @is_sound() and are_numbered(links, @places)
+
+  claim if succeeds { @follows(old self) and are_numbered(links, @places) }
+  claim if succeeds and @missing.is_empty() {
+    every member in result { member.is_read_from(@catalog, place, role, value) }
+  }
+
+  claim if succeeds { result.all_distinct(member => member.name) }
+  claim if succeeds and value is :object(fields) {
+    every name in fields.names {
+      meaning.role_of(@catalog.dialect, role, name) is :definitions | :header
+        or any member in result { member.name == name }
+    }
+  }
 
   claim every link: Link {
     if succeeds and (result.any(member => member.body.has(link)) or (old links).has(link)) {
@@ -114,6 +199,21 @@ fn Search.read_members(
   :object(fields) = value else return []
   var members = List<Member>()
   for i, name in fields.names {
+    invariant @follows(old self) and are_numbered(links, @places)
+    invariant if @missing.is_empty() {
+      every member in members { member.is_read_from(@catalog, place, role, value) }
+    }
+
+    invariant members.all_distinct(member => member.name)
+    invariant every member in members {
+      any j in 0..i { fields.names[j] == member.name }
+    }
+
+    invariant every j in 0..i {
+      meaning.role_of(@catalog.dialect, role, fields.names[j]) is :definitions | :header
+        or any member in members { member.name == fields.names[j] }
+    }
+
     invariant every link: Link {
       if members.any(member => member.body.has(link)) or (old links).has(link) { links.has(link) }
     }
@@ -145,20 +245,43 @@ fn Search.link(
   edit links: List<Link>,
 ) -> Body {
   from schema
+  proved require schema.member_named("$ref") is not none
+  proved require @is_sound() and are_numbered(links, @places)
+
+  claim if succeeds { @follows(old self) and are_numbered(links, @places) }
+  claim if succeeds and @missing.is_empty() {
+    result is :link(link) and link.is_bare == is_bare and link.is_read_from(@catalog, place, schema)
+  }
 
   referent = @referent(place, schema) else return :verbatim(schema)
   target = @number(referent) else return :verbatim(schema)
-  link = Link { at, target, is_bare }
+  link = Link { at, target, is_bare, target_place: proof_only(@places[target]) }
   links.push(link)
   :link(link)
 }
 
 // Returns the number of the definition at the end of any aliases, and adds it if it's new.
 fn Search.number(edit self, start: Place) -> Size? {
+  proved require @is_sound()
+
+  claim if succeeds { @follows(old self) and @is_number_of(start, result) }
+  claim if succeeds { @places.size <= old @places.size + 1 }
+
   var aliases = Set<Place>(), place = copy start
   while not @numbers.has(place) {
+    invariant @follows(old self) and @places.size == old @places.size
+    invariant place == start or aliases.has(start)
+    invariant every alias: Place {
+      every end: Place {
+        if aliases.has(alias) and stands_for(@catalog, place, end) {
+          stands_for(@catalog, alias, end)
+        }
+      }
+    }
+
     schema = @catalog.schema(place)
     if not @catalog.dialect.is_bare_reference(schema) {
+      proof meaning.stands_for_itself(@catalog, place)
       @numbers[place] = @places.size
       @places.push(place)
       break
@@ -166,16 +289,33 @@ fn Search.number(edit self, start: Place) -> Size? {
 
     @check(place, schema)
     if not aliases.add(place) { fail @catalog.refusal(place, :alias_loop) }
-    if @referent(place, schema) is some(next) { place = next } else { @numbers[place] = none }
+    if @referent(place, schema) is some(next) {
+      proof meaning.alias_stands_for_the_same(@catalog, place, next)
+      place = next
+    } else {
+      @numbers[place] = none
+    }
   }
 
   number = @numbers[place]
-  for alias in aliases { @numbers[alias] = number }
+  for alias in aliases {
+    invariant @is_sound()
+
+    @numbers[alias] = number
+  }
+
   number
 }
 
 // Returns where a schema's `$ref` leads, or none if it has none or has to wait for a document.
 fn Search.referent(edit self, place: Place, schema: Tree) -> Place? {
+  claim identical(self, Search { ..old self, missing: @missing })
+    and @missing.size >= old @missing.size
+  claim if succeeds { result == referent_of(@catalog, place, schema) }
+  claim if succeeds and result is none {
+    schema.member_named("$ref") is none or not @missing.is_empty()
+  }
+
   value = try schema.get("$ref")
   written = value.as_text() else fail @catalog.refusal(place, :bad_uri(value.json()))
   target = address.resolve(@catalog.base(place), written)
@@ -191,6 +331,8 @@ fn Search.referent(edit self, place: Place, schema: Tree) -> Place? {
 
 // Refuses a schema that couldn't be relied on to mean the same in a bundle.
 fn Search.check(self, place: Place, schema: Tree) {
+  claim if succeeds { is_movable(@catalog, place, schema) }
+
   @catalog.check_dialect(place, schema)
 
   :object(fields) = schema else return
