@@ -12,6 +12,7 @@ import ./src/dialect
 import ./src/gather
 import ./src/inlining
 import ./src/location
+import ./src/promise
 import ./src/refusal
 
 pub type Depth = inlining.Depth
@@ -69,6 +70,9 @@ pub fn Bundler.supply(edit self, uri: Str, document: Tree) fails Refusal {
 
 // Makes the bundle. It fails as `needs` does, or if any document is still needed.
 pub fn Bundler.bundle(self, budget: Budget = Budget {}) -> Bundle fails Refusal {
+  // It says what the root does, and each reference in it leads to a copy of what it led to before.
+  claim if succeeds { promise.is_faithful(result.schema, @catalog, @root) }
+
   gathered = gather.gather(@catalog, @root)
   if gathered.requests.first() is some(request) {
     fail Refusal { at: request.wanted_by, reason: :missing_document(request.address) }

@@ -3,9 +3,7 @@
 import json { Tree }
 import ./catalog { Catalog, Place }
 import ./dialect { Role }
-import ./meaning {
-  is_alias, is_movable, place_of_item, place_of_member, referent_of, role_of, stands_for,
-}
+import ./meaning { is_alias, is_movable, place_of_item, place_of_member, role_of, leads_to }
 
 // A `$ref` in a definition. `at` points to the schema that has it, and `target` is a definition's
 // number. It's bare if that schema says nothing else.
@@ -76,7 +74,7 @@ fn depth_of(tree: Tree) -> Int {
 
 // Whether a link leads where the `$ref` of this schema does, past any aliases.
 pub spec fn Link.is_read_from(self, catalog: Catalog, place: Place, schema: Tree) -> Bool {
-  referent_of(catalog, place, schema) is some(next) and stands_for(catalog, next, @target_place)
+  leads_to(catalog, place, schema, @target_place)
 }
 
 // Whether a body says all that the value at a place does, and no more.

@@ -1,13 +1,17 @@
 // Writes gathered definitions out as one schema, and records where each part came from.
+part proofs/bundle
+
 import json { Tree }
-import ./body { Body, Link, bare_size }
-import ./catalog { Catalog }
-import ./dialect { Dialect }
+import ./body { Body, Link, Member, bare_size }
+import ./catalog { Catalog, Place }
+import ./dialect { Dialect, Role }
 import ./gather { Definition }
 import ./inlining { Budget, Outline, Plan }
 import ./location { Location }
+import ./meaning
 import ./names { Subject }
 import ./pointer
+import ./promise { Source, Sources, definition_in, is_added, names_definition }
 
 pub type Bundle {
   pub readonly schema: Tree,
@@ -28,6 +32,14 @@ pub fn Bundle.origin_of(self, at: Str) -> Location? {
 
 // `definitions` have to be complete. `id` is what the bundle calls itself.
 pub fn write(catalog: Catalog, definitions: [Definition], id: Text?, budget: Budget) -> Bundle {
+  proved require gather.are_complete(definitions, catalog)
+
+  claim every root: Place {
+    if meaning.stands_for(catalog, root, definitions[0].place) {
+      promise.is_faithful(result.schema, catalog, root)
+    }
+  }
+
   dialect = catalog.dialect
 
   // Names are chosen before inlining, so that they're the same under any budget.
@@ -45,18 +57,40 @@ pub fn write(catalog: Catalog, definitions: [Definition], id: Text?, budget: Bud
     budget,
   )
 
-  writer = Writer { catalog, definitions, references, plan }
+  spec sources = sources_of(catalog, definitions, names, plan.referred_to)
+  prove references[0] == "#"
+  prove every i in 1..definitions.size { names_definition(references[i], dialect, names[i]) } by {
+    pointer.name_reads_back(names[i])
+  }
+
+  writer = Writer { catalog, definitions, references, plan, sources: proof_only(sources) }
   var origins = Map<Text, Location>()
-  root = writer.write(0, "", edit origins)
-  var listed = List<(Str, Tree)>()
+  top = writer.write(0, "", edit origins)
+  var listed = json.from_members([])
   for i in 1..definitions.size {
+    invariant listed is :object(_)
+    invariant every j in 1..i {
+      if plan.referred_to.has(j) {
+        listed.member_named(names[j]) is some(copied)
+          and sources.is_copy_of(definitions[j].place, copied)
+      }
+    }
+
+    invariant every name: Text {
+      listed.member_named(name) is none
+        or any j in 1..i { plan.referred_to.has(j) and names[j] == name }
+    }
+
     if plan.referred_to.has(i) {
-      listed.push((names[i], writer.write(i, homes[i], edit origins)))
+      _ = listed.put(names[i], writer.write(i, homes[i], edit origins))
     }
   }
 
+  schema = assemble(dialect, id, top, listed)
+  prove sources.explain(schema, top)
+
   added: List<Text> = ["/$schema", "/{dialect.id_keyword()}", "/{dialect.definitions_keyword}"]
-  Bundle { schema: assemble(dialect, id, root, listed), origins, added }
+  Bundle { schema, origins, added }
 }
 
 fn name_all(catalog: Catalog, definitions: [Definition]) -> List<Text> {
@@ -80,7 +114,14 @@ type Writer {
   definitions: [Definition],
   references: [Text],
   plan: read Plan,
+  sources: ProofOnly<Sources>,
 }
+  claim gather.are_complete(@definitions, @sources.catalog)
+  claim @references.size == @definitions.size and every number, definition in @definitions {
+    if @plan.referred_to.has(number) {
+      @sources.is_reference_to(definition.place, @references[number])
+    }
+  }
   claim @plan.ranks.size == @definitions.size
   claim every number, definition in @definitions {
     every link in definition.links { @plan.provides_for(link, number) }
@@ -89,11 +130,14 @@ type Writer {
 // Returns a definition as it's to appear at the pointer `at`.
 fn Writer.write(self, number: Size, at: Str, edit origins: Map<Text, Location>) -> Tree {
   proved require number < @definitions.size
+  claim @sources.is_copy_of(@definitions[number].place, result)
   claim terminates
   decreases (@plan.ranks[number], @definitions[number].body.weight() + 1)
 
   origins[at] = @catalog.location(@definitions[number].place)
-  @write_part(number, @definitions[number].body, at, edit origins)
+  tree = @write_part(number, @definitions[number].body, at, edit origins)
+  proof definition_is_copied(tree, @definitions[number], @sources)
+  tree
 }
 
 // `body` is a part of the definition `number`, and `at` is where the whole of that is to appear.
@@ -106,34 +150,81 @@ fn Writer.write_part(
 ) -> Tree {
   proved require number < @definitions.size
   proved require every link: Link {
-    if body.has(link) { @plan.provides_for(link, number) }
+    if body.has(link) { @definitions[number].links.has(link) }
   }
 
   decreases (@plan.ranks[number], body.weight())
 
-  match body {
-    :verbatim(tree) => tree
+  claim is_written_from(result, body, @sources)
+
+  tree: Tree = match body {
+    :verbatim(value) => value
     // allow(deep-input): each call nests the bundle deeper, which the budget limits.
     :link(link) if @plan.replaces(link) => @write(link.target, at + link.at, edit origins)
     :link(link) if link.is_bare => json.from_members([("$ref", :text(@references[link.target]))])
     :link(link) => :text(@references[link.target])
-    :list(items) => :list(items.map(item => @write_part(number, item, at, edit origins)))
-    :object(members) => json.from_members(
-      members.map(member => (member.name, @write_part(number, member.body, at, edit origins)))
-    )
+    :list(bodies) => {
+      var items = List<Tree>()
+      for index, item in bodies {
+        invariant items.size == index
+          and every i in 0..index { is_written_from(items[i], bodies[i], @sources) }
+
+        items.push(@write_part(number, item, at, edit origins))
+      }
+
+      :list(items)
+    }
+    :object(members) => {
+      var pairs = List<(Str, Tree)>()
+      for index, member in members {
+        invariant pairs.size == index and every i in 0..index {
+          pairs[i].0 == members[i].name and is_written_from(pairs[i].1, members[i].body, @sources)
+        }
+
+        pairs.push((member.name, @write_part(number, member.body, at, edit origins)))
+      }
+
+      json.from_members(pairs)
+    }
   }
+
+  proof built_is_written(tree, body, @sources)
+  tree
 }
 
-fn assemble(dialect: Dialect, id: Text?, take root: Tree, take listed: List<(Str, Tree)>) -> Tree {
-  :object(body) = root else return root
-
-  // The dialect is always stated, since whoever gets the bundle may have another default.
-  var members: List<(Str, Tree)> = [("$schema", :text(dialect.uri))]
-  if id is some(uri) { members.push((dialect.id_keyword(), :text(uri))) }
-  for i, keyword in body.names { members.push((keyword, body.values[i])) }
-  if not listed.is_empty() {
-    members.push((dialect.definitions_keyword, json.from_members(listed)))
+fn assemble(dialect: Dialect, id: Text?, top: Tree, take listed: Tree) -> Tree {
+  proved require every name: Text {
+    if is_added(dialect, name) { top.member_named(name) is none }
   }
 
-  json.from_members(members)
+  claim if top is :object(_) {
+    result.member_named("$schema") is some(:text(uri)) and uri == dialect.uri and every name: Text {
+      (is_added(dialect, name) or result.member_named(name) == top.member_named(name))
+        and definition_in(result, dialect, name) == (old listed).member_named(name)
+    }
+  } else {
+    result == top
+  }
+
+  :object(fields) = top else return top
+
+  // The dialect is always stated, since whoever gets the bundle may have another default.
+  var schema = json.from_members([("$schema", :text(dialect.uri))])
+  if id is some(uri) { _ = schema.put(dialect.id_keyword(), :text(uri)) }
+  spec headers = schema
+  for i, keyword in fields.names {
+    invariant schema is :object(_) and every name: Text {
+      schema.member_named(name)
+        == if fields.names[..i].has(name) {
+          top.member_named(name)
+        } else {
+          headers.member_named(name)
+        }
+    }
+
+    _ = schema.put(keyword, fields.values[i])
+  }
+
+  if listed != json.from_members([]) { _ = schema.put(dialect.definitions_keyword, listed) }
+  schema
 }

@@ -118,6 +118,10 @@ pub fn Catalog.below(self, parent: Place, rest: Str) -> Place {
 
 // Returns the schema that a reference at `source` names, or none if its document is missing.
 pub fn Catalog.find(self, source: Place, target: Target) -> Place? {
+  claim if succeeds and result is some(place) {
+    @schema(place) returns _ and @schema(place) is :object(_) | :bool(_)
+  }
+
   top = try @find_resource(source, target.address)
   if @resource(top).other_dialect is some(uri) { fail @refusal(top, :other_dialect(uri)) }
 

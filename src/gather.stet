@@ -30,15 +30,13 @@ pub spec fn Definition.is_read_from(self, catalog: Catalog) -> Bool {
     and @body.is_read_from(catalog, @place, :schema, schema)
 }
 
-// The first definition is the root, each says what its source does, and each link has its target.
-pub spec fn are_complete(definitions: [Definition], catalog: Catalog, root: Place) -> Bool {
-  definitions.size > 0
-    and stands_for(catalog, root, definitions[0].place)
-    and every definition in definitions {
-      definition.is_read_from(catalog) and every link in definition.links {
-        link.target < definitions.size and definitions[link.target].place == link.target_place
-      }
+// Each definition says what its source does, and each link has its target.
+pub spec fn are_complete(definitions: [Definition], catalog: Catalog) -> Bool {
+  definitions.size > 0 and every definition in definitions {
+    definition.is_read_from(catalog) and every link in definition.links {
+      link.target < definitions.size and definitions[link.target].place == link.target_place
     }
+  }
 }
 
 spec fn are_numbered(links: [Link], places: [Place]) -> Bool {
@@ -51,7 +49,8 @@ pub fn gather(catalog: Catalog, root: Place) -> Gathered {
   from catalog
 
   claim if succeeds and result.requests.is_empty() {
-    are_complete(result.definitions, catalog, root)
+    are_complete(result.definitions, catalog)
+      and stands_for(catalog, root, result.definitions[0].place)
   }
 
   var search = Search { catalog }, definitions = List<Definition>()

@@ -64,12 +64,17 @@ pub spec fn place_of_member(catalog: Catalog, parent: Place, name: Str) -> Place
   }
 }
 
+pub spec fn has_schema(catalog: Catalog, place: Place) -> Bool {
+  schema_at(catalog, place) is some(:object(_) | :bool(_))
+}
+
 // The place that the `$ref` of a schema at `place` names.
 pub spec fn referent_of(catalog: Catalog, place: Place, schema: Tree) -> Place? {
   if schema.member_named("$ref") is some(:text(written))
       and catalog.base(place) returns _
       and address.resolve(catalog.base(place), written) is some(target)
-      and catalog.find(place, target) returns found {
+      and catalog.find(place, target) returns some(found)
+      and has_schema(catalog, found) {
     found
   } else {
     none
@@ -87,17 +92,29 @@ pub spec fn is_no_alias(catalog: Catalog, place: Place) -> Bool {
   schema_at(catalog, place) is some(schema) and not is_alias(catalog.dialect, schema)
 }
 
+// Whether the `$ref` of a schema at `place` leads to `end`, past any aliases.
+pub spec fn leads_to(catalog: Catalog, place: Place, schema: Tree, end: Place) -> Bool {
+  referent_of(catalog, place, schema) is some(next) and stands_for(catalog, next, end)
+}
+
 spec data Steps { count: Int }
 
 // Whether `end` is the first schema that isn't an alias, on the way from `start`.
 pub spec fn stands_for(catalog: Catalog, start: Place, end: Place) -> Bool {
   opaque
 
+  claim if result {
+    is_no_alias(catalog, end) and (start == end or has_schema(catalog, end))
+  }
+
   any steps: Steps { stands_within(catalog, start, end, steps.count) }
 }
 
 spec fn stands_within(catalog: Catalog, start: Place, end: Place, steps: Int) -> Bool {
   decreases steps
+  claim if result {
+    is_no_alias(catalog, end) and (start == end or has_schema(catalog, end))
+  }
 
   if steps <= 0 { return start == end and is_no_alias(catalog, end) }
   alias_target(catalog, start) is some(next) and stands_within(catalog, next, end, steps - 1)
@@ -128,4 +145,11 @@ pub proof fn alias_stands_for_the_same(catalog: Catalog, alias: Place, next: Pla
   } by {
     stands_after(catalog, alias, end, Steps { count: max(steps.count, 0) + 1 })
   }
+}
+
+pub proof fn alias_has_only_a_reference(dialect: Dialect, role: Role, schema: Tree, name: Str) {
+  require is_alias(dialect, schema), role is not :named_schemas
+  claim (name == "$ref") == (role_of(dialect, role, name) is :reference)
+  claim role_of(dialect, role, name) is :definitions | :header
+    or (name == "$ref") == (schema.member_named(name) is not none)
 }
