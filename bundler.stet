@@ -70,6 +70,11 @@ pub fn Bundler.supply(edit self, uri: Str, document: Tree) fails Refusal {
 
 // Makes the bundle. It fails as `needs` does, or if any document is still needed.
 pub fn Bundler.bundle(self, budget: Budget = Budget {}) -> Bundle fails Refusal {
+  // Every reference in it resolves inside it.
+  claim if succeeds { promise.is_self_contained(result.schema, @catalog.dialect) } by {
+    promise.faithful_is_self_contained(result.schema, @catalog, @root)
+  }
+
   // It says what the root does, and each reference in it leads to a copy of what it led to before.
   claim if succeeds { promise.is_faithful(result.schema, @catalog, @root) }
 

@@ -1,4 +1,6 @@
 // What's promised of a bundle, in the terms that the claims use. None of it runs.
+part proofs/promise
+
 import json { Tree }
 import ./catalog { Catalog, Place }
 import ./dialect { Dialect, Role }
@@ -6,6 +8,54 @@ import ./meaning {
   is_alias, is_movable, leads_to, place_of_item, place_of_member, role_of, schema_at, stands_for,
 }
 import ./pointer
+
+// Whether each reference in a bundle, under any keyword, points to its top or one of its
+// definitions. This looks only at the bundle, and at nothing that it was made from.
+pub spec fn is_self_contained(bundle: Tree, dialect: Dialect) -> Bool {
+  every name: Text {
+    (is_added(dialect, name) or member_stays_inside(bundle, dialect, :schema, bundle, name))
+      and if definition_in(bundle, dialect, name) is some(schema) {
+        stays_inside(bundle, dialect, :schema, schema)
+      }
+  }
+}
+
+spec fn stays_inside(bundle: Tree, dialect: Dialect, role: Role, value: Tree) -> Bool {
+  decreases (value.weight(), 1)
+
+  match value {
+    :list(items) if role is :schemas => every item in items {
+      stays_inside(bundle, dialect, :schema, item)
+    }
+    :object(_) if role is :schema | :schemas | :named_schemas => every name: Text {
+      member_stays_inside(bundle, dialect, role, value, name)
+    }
+    else => true
+  }
+}
+
+spec fn member_stays_inside(
+  bundle: Tree,
+  dialect: Dialect,
+  role: Role,
+  object: Tree,
+  name: Str,
+) -> Bool {
+  decreases (object.weight(), 0)
+
+  value = object.member_named(name) else return true
+  match role_of(dialect, role, name) {
+    :reference => value is :text(reference)
+      and (reference == "#" or any target: Text {
+        names_definition(reference, dialect, target)
+          and definition_in(bundle, dialect, target) is not none
+      })
+    // An id would change what `#` means below it.
+    :header | :definitions => false
+    :other => name is not "$dynamicRef" | "$recursiveRef"
+    inner_role => stays_inside(bundle, dialect, inner_role, value)
+  }
+}
 
 // Whether a bundle is a copy of the schema at `root`, in which each reference leads to a copy of
 // what it led to before.
