@@ -1,4 +1,6 @@
 // Decides which definitions to write in place of the references to them.
+part proofs/inlining
+
 import graph { Components, Graph }
 import ./body { Extent, Link }
 import ./pointer
@@ -60,6 +62,65 @@ pub spec fn Plan.provides_for(self, link: Link, number: Int) -> Bool {
     }
 }
 
+// What a plan does to the bundle's size and depth. Each list has an entry for each definition.
+spec data Account {
+  // The bytes that are added where it takes the place of a bare reference.
+  gains: List<Int>,
+  // The bytes that are saved by leaving it out of the list of definitions.
+  savings: List<Int>,
+  // Its depth if it's inlined, counting what's inlined in it.
+  depths: List<Int>,
+}
+
+spec fn gain_of(links: [Link], gains: [Int]) -> Int {
+  links.sum(link => if link.is_bare { gains.get(link.target) else 0 } else { 0 })
+}
+
+spec fn total_gain(outlines: [Outline], gains: [Int]) -> Int {
+  outlines.sum(outline => gain_of(outline.links, gains))
+}
+
+spec fn Account.growth(self, outlines: [Outline]) -> Int {
+  total_gain(outlines, @gains) - @savings.sum()
+}
+
+// Whether each entry is right, and what's inlined is neither too large nor too deep.
+spec fn Account.fits(self, outlines: [Outline], is_inlined: [Bool], budget: Budget) -> Bool {
+  outlines.size == is_inlined.size == @gains.size == @savings.size == @depths.size
+    and (every number, outline in outlines {
+      size = outline.extent.size + gain_of(outline.links, @gains)
+      if is_inlined[number] {
+        size <= budget.max_size
+          and @gains[number] == size - outline.reference_size
+          and (@savings[number] == 0 or @savings[number] == outline.label_size + size)
+          and outline.extent.depth <= @depths[number]
+      } else {
+        @gains[number] == 0 and @savings[number] == 0
+      }
+    })
+    and every number, outline in outlines {
+      every link in outline.links {
+        link.target < outlines.size
+          and if link.is_bare and is_inlined[link.target] {
+            depth = pointer.depth(link.at) + @depths[link.target]
+            outline.level + depth <= budget.max_depth
+              and (not is_inlined[number] or depth <= @depths[number])
+          } else {
+            @savings[link.target] == 0
+          }
+      }
+    }
+}
+
+// The root is never inlined, since it can't be left out.
+spec fn is_within_budget(outlines: [Outline], is_inlined: [Bool], budget: Budget) -> Bool {
+  opaque
+
+  is_inlined.first() != true and any account: Account {
+    account.fits(outlines, is_inlined, budget) and account.growth(outlines) <= budget.max_growth
+  }
+}
+
 const above_all_labels: Size = 1 << 32
 
 pub fn plan(outlines: [Outline], budget: Budget) -> Plan {
@@ -72,6 +133,8 @@ pub fn plan(outlines: [Outline], budget: Budget) -> Plan {
   claim every number, outline in outlines {
     every link in outline.links { result.provides_for(link, number) }
   }
+
+  claim is_within_budget(outlines, result.is_inlined, budget)
 
   references = Graph.of(outlines, (edges, outline) => {
     for link in outline.links { edges.add(link.target) }
@@ -125,32 +188,96 @@ fn choose(outlines: [Outline], components: Components, budget: Budget) -> List<B
     }
   }
 
+  claim is_within_budget(outlines, result, budget)
+
   uses = uses_of(outlines)
   var extents = outlines.map(outline => outline.extent)
   var is_inlined = List.filled(outlines.size, false), growth: i128 = 0
-  for number in components.order {
-    outline = outlines[number]
-    var extent = outline.extent
-    for link in outline.links {
-      if not is_replaced(link, is_inlined) { continue }
-      extent.size += extents[link.target].size - outlines[link.target].reference_size
-      extent.depth = max(extent.depth, pointer.depth(link.at) + extents[link.target].depth)
+  var order = List.filled_by(outlines.size, i => Size(i))
+  order.sort_by_int(number => Int(components.labels[number]))
+
+  spec var account = Account.empty(outlines.size)
+  proof nothing_inlined(outlines)
+  for done, number in order {
+    invariant is_inlined.size == outlines.size == extents.size and is_inlined.first() != true
+    invariant account.fits(outlines, is_inlined, budget)
+    invariant account.growth(outlines) == growth <= budget.max_growth
+    invariant every i in done..order.size { not is_inlined[order[i]] }
+    invariant every n, outline in outlines {
+      if is_inlined[n] {
+        account.gains[n] == extents[n].size - outline.reference_size
+          and account.depths[n] == extents[n].depth
+          and (every link in outline.links {
+            components.labels[link.target] < components.labels[n]
+          })
+          and every i in done..order.size { components.labels[n] <= components.labels[order[i]] }
+      }
     }
 
-    extents[number] = extent
-    if is_recursive(outline, number, components.labels) { continue }
+    outline = outlines[number]
+    if number == 0 or is_recursive(outline, number, components.labels) { continue }
+
+    extent = extent_with_inlined(outline, outlines, extents, is_inlined)
+    prove extent.size == outline.extent.size + gain_of(outline.links, account.gains) by {
+      sum_same(
+        outline.links,
+        link => gain_at(link, outlines, extents, is_inlined),
+        link => if link.is_bare { account.gains.get(link.target) else 0 } else { 0 },
+      )
+    }
 
     cost = cost_of_inlining(outline, extent, uses[number])
     if uses[number].bare > 0
         and extent.size <= budget.max_size
         and uses[number].deepest + extent.depth <= budget.max_depth
         and growth + cost <= budget.max_growth {
+      spec gain = extent.size - outline.reference_size
+      proof one_gain(outlines, account.gains, number, gain)
+      prove every n, other in outlines {
+        if n == number or is_inlined[n] {
+          gain_of(other.links, account.gains.with_item_at(number, gain))
+            == gain_of(other.links, account.gains)
+        }
+      } by {
+        no_link_no_gain(other.links, account.gains, number, gain)
+      }
+
+      spec account = account.with_inlined(number, outline, extent, uses[number])
+
       is_inlined[number] = true
+      extents[number] = extent
       growth += cost
     }
   }
 
   is_inlined
+}
+
+fn extent_with_inlined(
+  outline: Outline,
+  outlines: [Outline],
+  extents: [Extent],
+  is_inlined: [Bool],
+) -> Extent {
+  proved require outlines.size == extents.size == is_inlined.size
+  proved require every link in outline.links { link.target < outlines.size }
+
+  claim result.size
+    == outline.extent.size + outline.links.sum(link => gain_at(link, outlines, extents, is_inlined))
+  claim outline.extent.depth <= result.depth and every link in outline.links {
+    if is_replaced(link, is_inlined) {
+      pointer.depth(link.at) + extents[link.target].depth <= result.depth
+    }
+  }
+
+  var extent = outline.extent
+  for link in outline.links {
+    if not is_replaced(link, is_inlined) { continue }
+    extent.size += extents[link.target].size - outlines[link.target].reference_size
+    extent.depth = max(extent.depth, pointer.depth(link.at) + extents[link.target].depth)
+  }
+
+  extent
 }
 
 // A link leads to a lower label unless its target leads back, since the labels number the graph's
@@ -164,9 +291,32 @@ fn is_recursive(outline: Outline, number: Size, labels: [u32]) -> Bool {
 data Uses { bare: Size = 0, deepest: Int = 0, has_others: Bool = false }
 
 fn uses_of(outlines: [Outline]) -> List<Uses> {
+  proved require has_every_target(outlines)
+
+  claim result.size == outlines.size
+  claim every n, counted in result { counted.bare == bare_uses(outlines, n) }
+  claim every outline in outlines {
+    every link in outline.links { is_counted(link, outline.level, result) }
+  }
+
   var uses = List.filled(outlines.size, Uses {})
-  for outline in outlines {
-    for link in outline.links {
+  for i, outline in outlines {
+    invariant every n, counted in uses { counted.bare == bare_uses(outlines[..i], n) }
+    invariant every earlier in outlines[..i] {
+      every link in earlier.links { is_counted(link, earlier.level, uses) }
+    }
+
+    for j, link in outline.links {
+      invariant every n, counted in uses {
+        counted.bare == bare_uses(outlines[..i], n) + bare_links(outline.links[..j], n)
+      }
+
+      invariant every earlier in outlines[..i] {
+        every each in earlier.links { is_counted(each, earlier.level, uses) }
+      }
+
+      invariant every each in outline.links[..j] { is_counted(each, outline.level, uses) }
+
       edit target = uses[link.target]
       if link.is_bare {
         target.bare += 1
