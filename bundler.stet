@@ -63,6 +63,8 @@ pub fn Bundler.needs(self) -> List<Request> fails Refusal {
 // Adds the document at `uri`, whether or not it's been asked for. References can also name it by
 // any id that it declares. A refusal changes nothing.
 pub fn Bundler.supply(edit self, uri: Str, document: Tree) fails Refusal {
+  claim if fails { identical(self, old self) }
+
   target = address.parse(uri) else fail refuse(uri, :bad_address)
   if not target.fragment.is_empty() { fail refuse(uri, :bad_address) }
   _ = @catalog.add(target.address, document)

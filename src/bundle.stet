@@ -94,7 +94,7 @@ pub fn write(catalog: Catalog, definitions: [Definition], id: Text?, budget: Bud
 }
 
 fn name_all(catalog: Catalog, definitions: [Definition]) -> List<Text> {
-  first_addresses = catalog.first_addresses()
+  first_homes = catalog.first_homes()
   names.choose(definitions.map(definition => {
     place = definition.place
     location = catalog.location(place)
@@ -104,7 +104,7 @@ fn name_all(catalog: Catalog, definitions: [Definition]) -> List<Text> {
       pointer: place.pointer,
       location,
       is_in_root_document,
-      first_address: first_addresses[place.resource],
+      first_home: first_homes[place.resource],
     }
   }))
 }

@@ -20,14 +20,32 @@ pub type Catalog {
   documents: Map<Text, Size> = Map(),
   // The resources that each URI names, as an address or as an id.
   named: Map<Text, Set<Size>> = Map(),
-  // The documents that have a copy of each resource.
-  holders: Map<Size, List<Text>> = Map(),
+  // Where the copies of each resource are.
+  homes: Map<Size, List<Location>> = Map(),
 }
 
 pub fn Catalog.new(dialect: Dialect) -> Catalog { Catalog { dialect } }
 
+spec fn Catalog.names(self, uri: Str, resource: Size) -> Bool {
+  @named.get(uri) is some(claimants) and claimants.has(resource)
+}
+
+spec fn Catalog.keeps_names_of(self, earlier: Catalog) -> Bool {
+  every uri: Text {
+    every resource: Size {
+      if earlier.names(uri, resource) { @names(uri, resource) }
+    }
+  }
+}
+
 // Adds a document, and returns the place of its top. A refusal changes nothing.
 pub fn Catalog.add(edit self, address: Str, document: Tree) -> Place {
+  claim if fails { identical(self, old self) }
+
+  // A later document never takes a URI away from an earlier one.
+  claim @keeps_names_of(old self)
+  claim if succeeds and not (old @documents).has(address) { @names(address, result.resource) }
+
   found = resources.find_all(address, document, @dialect)
   if @documents.get(address) is some(earlier) {
     top = found.last() else panic("a document's top is a resource")
@@ -38,10 +56,12 @@ pub fn Catalog.add(edit self, address: Str, document: Tree) -> Place {
   var numbers = List<Size>()
   for resource in take found {
     embedded = Map.of_pairs(resource.embedded.map((at, index) => (copy at, numbers[index])))
-    numbers.push(@register(Resource { ..resource, embedded }))
+    home = resource.home
+    number = @register(Resource { ..resource, embedded })
+    @homes.get_or_insert(number, []).push(home)
+    numbers.push(number)
   }
 
-  for number in Set.of(numbers) { @holders.get_or_insert(number, []).push(address) }
   top = numbers[numbers.size - 1]
   @documents[address] = top
   @named.get_or_insert(address, Set()).add(top)
@@ -69,12 +89,11 @@ fn Catalog.register(edit self, take resource: Resource) -> Size {
 
 pub fn Catalog.is_root_document(self, address: Str) -> Bool { @documents.position(address) == 0 }
 
-// Returns, for each resource, the first address of a document that has it. A document that only
-// repeats a part of another is passed over, since a caller who supplied that one first was never
-// asked for it.
-pub fn Catalog.first_addresses(self) -> List<Text> {
+// Returns the first place that has a copy of each resource. A document that only repeats a part of
+// another is passed over, since a caller who supplied that one first was never asked for it.
+pub fn Catalog.first_homes(self) -> List<Location> {
   List.filled_by(@resources.size, number => {
-    @holders[number].filter(address => not @is_repeat(address)).min()
+    @homes[number].filter(home => not @is_repeat(home.document)).min()
       else panic("a repeat is a part of a document that isn't one")
   })
 }
@@ -82,7 +101,7 @@ pub fn Catalog.first_addresses(self) -> List<Text> {
 // Whether this address would name the same schema if its document hadn't been supplied.
 fn Catalog.is_repeat(self, address: Str) -> Bool {
   top = @documents[address]
-  @resources.value_at(top).id == address and @holders[top].size > 1
+  @resources.value_at(top).id == address and @homes[top].size > 1
 }
 
 fn Catalog.resource(self, place: Place) -> read Resource {
@@ -139,6 +158,11 @@ pub fn Catalog.find(self, source: Place, target: Target) -> Place? {
 }
 
 fn Catalog.find_resource(self, source: Place, address: Str) -> Place? {
+  // It never picks between two resources that claim a URI, so it can't matter which came first.
+  claim if succeeds and address != @base(source) {
+    every resource: Size { @names(address, resource) == (result?.resource == resource) }
+  }
+
   // Files often share an id that was pasted into each, and `#/…` still means the file it's in.
   if address == @base(source) { return Place { resource: source.resource } }
   @only_one(source, (try @named.get(address)).map(resource => Place { resource }))

@@ -8,14 +8,61 @@ pub data Subject {
   // The URI of its resource, and its pointer in that.
   id: Text,
   pointer: Text,
+  // The first place that has a copy of its resource, which orders those that share an id.
+  first_home: Location,
   location: Location,
   is_in_root_document: Bool,
-  // The first address of a document that has it, which orders those that share an id.
-  first_address: Text,
 }
+
+Subject is Ordered
 
 // Returns a name for each subject.
 pub fn choose(subjects: [Subject]) -> List<Text> {
+  claim result.size == subjects.size
+  claim every i in 0..result.size {
+    every j in 0..i { result[i] != result[j] }
+  }
+
+  claim choose_in_order(subjects.sorted()) returns _
+  claim every i, subject in subjects {
+    any rank in 0..subjects.size {
+      subjects.sorted()[rank] == subject and result[i] == choose_in_order(subjects.sorted())[rank]
+    }
+  }
+
+  var order = List.filled_by(subjects.size, i => i)
+  order.sort_with((a, b) => subjects[a] < subjects[b])
+  sorted = order.map(i => subjects[i])
+  prove is_permutation(sorted, subjects)
+  prove sorted == subjects.sorted()
+
+  chosen = choose_in_order(sorted)
+  var ranks = List.filled(subjects.size, 0)
+  for rank, i in order {
+    invariant every earlier in 0..rank { ranks[order[earlier]] == earlier }
+
+    ranks[i] = rank
+  }
+
+  prove every i in 0..subjects.size {
+    order.has(i) and 0 <= ranks[i] < order.size and order[ranks[i]] == i
+  }
+
+  ranks.map(rank => chosen[rank])
+}
+
+// A subject gets the same name, whatever order the subjects were found in.
+pub proof fn order_changes_no_name(a: [Subject], b: [Subject], i: Size, j: Size) {
+  require is_permutation(a, b), a.all_distinct(subject => subject)
+  require i < a.size, j < b.size, a[i] == b[j]
+
+  claim if choose(a) returns first and choose(b) returns second { first[i] == second[j] }
+
+  prove identical(a.sorted(), b.sorted())
+  prove a.sorted().all_distinct(subject => subject)
+}
+
+fn choose_in_order(subjects: [Subject]) -> List<Text> {
   claim result.size == subjects.size
   claim every i in 0..result.size {
     every j in 0..i { result[i] != result[j] }
@@ -34,10 +81,8 @@ pub fn choose(subjects: [Subject]) -> List<Text> {
   }
 
   // Words don't tell the rest apart, so they're numbered in the order of their addresses.
-  var order = List.filled_by(subjects.size, i => i).filter(i => register.names[i] is none)
-  order.sort_by(i => (subjects[i].id[..], subjects[i].pointer[..], subjects[i].first_address[..]))
   var tries = Map<Text, Int>()
-  for i in order {
+  for i in 0..subjects.size {
     word = words[i].last() else "schema"
     while register.names[i] is none {
       tries.increment(word)

@@ -8,7 +8,7 @@ fn subject_at(path: Str) -> Subject {
     pointer: location.pointer,
     location,
     is_in_root_document: file == "root",
-    first_address: location.document,
+    first_home: Location { document: location.document },
   }
 }
 

@@ -34,6 +34,17 @@ test "a name doesn't depend on whether a document came before the one that embed
     == bundler_of([root, n, m]).bundle(no_inlining).schema
 }
 
+test "nor does it where the embedding document has the same id in two places" {
+  root = ("root", `{"allOf": [{"$ref": "b#/not"}, {"$ref": "n#/if"}]}`)
+  b = ("b", `{"not": {"$id": "urn:same", "type": "null"}}`)
+  n = (
+    "n",
+    `{"if": {"$id": "urn:same"}, "then": {"$id": "b", "not": {"$id": "urn:same", "type": "null"}}}`,
+  )
+  expect bundler_of([root, b, n]).bundle(no_inlining).schema
+    == bundler_of([root, n]).bundle(no_inlining).schema
+}
+
 fn outcome_of(started: Bundler) -> Text {
   bundle = started.bundle(no_inlining) catch e { return "{e}".replace(site, "") }
   "{bundle.schema.json()} from {bundle.origins}"
