@@ -25,9 +25,12 @@ pub type Bundle {
 // no such value, or if it's the bundle's own `$schema`, id or list of definitions.
 pub fn Bundle.origin_of(self, at: Str) -> Location? {
   if pointer.find(@schema, at) is none or @added.has(at) { return none }
-  var copied = at
+
+  // `find` accepts a `~` that isn't escaped, and `origins` has only the proper spelling.
+  proper = pointer.steps(at).map(step => pointer.child("", step)).join("")
+  var copied = proper[..]
   while not @origins.has(copied) { copied = copied.cut_last('/').0 }
-  @origins[copied].below(at[copied.size..])
+  @origins[copied].below(proper[copied.size..])
 }
 
 // `definitions` have to be complete. `id` is what the bundle calls itself.

@@ -18,14 +18,17 @@ pub data Resource {
 }
 
 // Two resources with one identity mean the same, wherever they were found.
-pub data Identity { id: Text, other_dialect: Text?, contents: Text }
+pub data Identity { id: Text, other_dialect: Text?, anchors: List<Text>, contents: Text }
 
 pub fn Resource.identity(self, dialect: Dialect) -> Identity {
   var contents = copy @schema
   _ = contents.remove("$schema")
   _ = contents.remove(dialect.id_keyword())
   contents.sort()
-  Identity { id: @id, other_dialect: @other_dialect, contents: contents.json() }
+
+  // The id that was taken out may have had an anchor in it.
+  anchors = dialect.anchors_of(@schema)
+  Identity { id: @id, other_dialect: @other_dialect, anchors, contents: contents.json() }
 }
 
 // Returns a document's resources, each after those that it embeds, which it numbers by their

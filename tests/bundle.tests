@@ -77,6 +77,12 @@ test "an odd name is escaped in its references and its origins" {
   expect bundle.origin_of("/$defs/b~1c é%/title")?.pointer == "/$defs/b~1c é%/title"
 }
 
+test "a pointer whose ~ isn't escaped is traced to the value that it finds" {
+  bundle =
+    bundle_of([("a", `{"not": {"$ref": "b#/x/c~0d"}}`), ("b", `{"x": {"c~d": {"title": "e"}}}`)])
+  expect origin(bundle, each("/$defs/c~0d/title", "/$defs/c~d/title")) == "b#/x/c~0d/title"
+}
+
 test "files with the same pasted id keep their own definitions" {
   bundle = bundle_of([
     ("root", `{"if": {"$ref": "a"}, "then": {"$ref": "b"}}`),

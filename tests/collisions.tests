@@ -45,6 +45,14 @@ test "nor does it where the embedding document has the same id in two places" {
     == bundler_of([root, n]).bundle(no_inlining).schema
 }
 
+test "an anchor in an id isn't lost to a lookalike that lacks it" {
+  root = ("root", `{"$schema": "http://json-schema.org/draft-07/schema#", "not": {"$ref": "b#c"}}`)
+  a = ("a", `{"$id": "urn:same", "type": "null"}`)
+  b = ("b", `{"$id": "urn:same#c", "type": "null"}`)
+  expect body_of(bundler_of(each([root, a, b], [root, b, a])).bundle())
+    == tree(`{"not": {"type": "null"}}`)
+}
+
 fn outcome_of(started: Bundler) -> Text {
   bundle = started.bundle(no_inlining) catch e { return "{e}".replace(site, "") }
   "{bundle.schema.json()} from {bundle.origins}"
