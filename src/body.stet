@@ -26,6 +26,7 @@ pub spec fn Body.has(self, link: Link) -> Bool {
   }
 }
 
+// It gets smaller in each part of a body, which shows that a walk ends.
 pub spec fn Body.weight(self) -> Int {
   claim result >= 1
 

@@ -138,9 +138,7 @@ fn Writer.write(self, number: Size, at: Str, edit origins: Map<Text, Location>) 
   decreases (@plan.ranks[number], @definitions[number].body.weight() + 1)
 
   origins[at] = @catalog.location(@definitions[number].place)
-  tree = @write_part(number, @definitions[number].body, at, edit origins)
-  proof definition_is_copied(tree, @definitions[number], @sources)
-  tree
+  @write_part(number, @definitions[number].body, at, edit origins)
 }
 
 // `body` is a part of the definition `number`, and `at` is where the whole of that is to appear.

@@ -56,8 +56,6 @@ pub fn gather(catalog: Catalog, root: Place) -> Gathered {
   var search = Search { catalog }, definitions = List<Definition>()
   _ = search.number(root)
   while definitions.size < search.places.size {
-    invariant identical(search.catalog, catalog) and search.is_sound()
-    invariant definitions.size <= search.places.size
     invariant if search.missing.is_empty() {
       search.places.size > 0 and stands_for(catalog, root, search.places[0])
     }
@@ -89,6 +87,7 @@ type Search {
   missing: Map<Text, Location> = Map(),
 }
 
+// Each place that has a number stands for the definition with that number.
 spec fn Search.is_sound(self) -> Bool {
   every place: Place {
     if @numbers.get(place) is some(number) { @is_number_of(place, number) }
@@ -132,18 +131,6 @@ fn Search.read(
     :list(items) if role is :schemas => {
       var bodies = List<Body>()
       for index, item in items {
-        invariant @follows(old self) and are_numbered(links, @places) and bodies.size == index
-        invariant if @missing.is_empty() {
-          every i, body in bodies {
-            meaning.place_of_item(@catalog, place, i) is some(inner)
-              and body.is_read_from(@catalog, inner, :schema, items[i])
-          }
-        }
-
-        invariant every link: Link {
-          if bodies.any(body => body.has(link)) or (old links).has(link) { links.has(link) }
-        }
-
         step = pointer.to_item(index)
         bodies.push(@read(@catalog.below(place, step), :schema, item, at + step, edit links))
       }
@@ -198,23 +185,8 @@ fn Search.read_members(
   :object(fields) = value else return []
   var members = List<Member>()
   for i, name in fields.names {
-    invariant @follows(old self) and are_numbered(links, @places)
-    invariant if @missing.is_empty() {
-      every member in members { member.is_read_from(@catalog, place, role, value) }
-    }
-
-    invariant members.all_distinct(member => member.name)
     invariant every member in members {
       any j in 0..i { fields.names[j] == member.name }
-    }
-
-    invariant every j in 0..i {
-      meaning.role_of(@catalog.dialect, role, fields.names[j]) is :definitions | :header
-        or any member in members { member.name == fields.names[j] }
-    }
-
-    invariant every link: Link {
-      if members.any(member => member.body.has(link)) or (old links).has(link) { links.has(link) }
     }
 
     inner = @catalog.dialect.member_role(role, name)

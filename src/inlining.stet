@@ -197,7 +197,6 @@ fn choose(outlines: [Outline], components: Components, budget: Budget) -> List<B
   order.sort_by_int(number => Int(components.labels[number]))
 
   spec var account = Account.empty(outlines.size)
-  proof nothing_inlined(outlines)
   for done, number in order {
     invariant is_inlined.size == outlines.size == extents.size and is_inlined.first() != true
     invariant account.fits(outlines, is_inlined, budget)
@@ -218,13 +217,7 @@ fn choose(outlines: [Outline], components: Components, budget: Budget) -> List<B
     if number == 0 or is_recursive(outline, number, components.labels) { continue }
 
     extent = extent_with_inlined(outline, outlines, extents, is_inlined)
-    prove extent.size == outline.extent.size + gain_of(outline.links, account.gains) by {
-      sum_same(
-        outline.links,
-        link => gain_at(link, outlines, extents, is_inlined),
-        link => if link.is_bare { account.gains.get(link.target) else 0 } else { 0 },
-      )
-    }
+    prove extent.size == outline.extent.size + gain_of(outline.links, account.gains)
 
     cost = cost_of_inlining(outline, extent, uses[number])
     if uses[number].bare > 0
@@ -301,7 +294,6 @@ fn uses_of(outlines: [Outline]) -> List<Uses> {
 
   var uses = List.filled(outlines.size, Uses {})
   for i, outline in outlines {
-    invariant every n, counted in uses { counted.bare == bare_uses(outlines[..i], n) }
     invariant every earlier in outlines[..i] {
       every link in earlier.links { is_counted(link, earlier.level, uses) }
     }
@@ -309,10 +301,6 @@ fn uses_of(outlines: [Outline]) -> List<Uses> {
     for j, link in outline.links {
       invariant every n, counted in uses {
         counted.bare == bare_uses(outlines[..i], n) + bare_links(outline.links[..j], n)
-      }
-
-      invariant every earlier in outlines[..i] {
-        every each in earlier.links { is_counted(each, earlier.level, uses) }
       }
 
       invariant every each in outline.links[..j] { is_counted(each, outline.level, uses) }

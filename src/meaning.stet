@@ -128,8 +128,6 @@ proof fn stands_after(catalog: Catalog, start: Place, end: Place, steps: Steps) 
 pub proof fn stands_for_itself(catalog: Catalog, place: Place) {
   require is_no_alias(catalog, place)
   claim stands_for(catalog, place, place)
-
-  stands_after(catalog, place, place, Steps { count: 0 })
 }
 
 pub proof fn alias_stands_for_the_same(catalog: Catalog, alias: Place, next: Place) {

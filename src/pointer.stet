@@ -43,7 +43,6 @@ proof fn replacing_escapes(name: [u8]) {
     replace_starts_with_first(name, '~', ['~', '0'])
     once = name.replace(['~'], ['~', '0'])
     replace_starts_with_first(once, '/', ['~', '1'])
-    if name[0] == '~' { replace_starts_with_first(once[1..], '/', ['~', '1']) }
   }
 }
 

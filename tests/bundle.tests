@@ -97,7 +97,7 @@ test "files with the same pasted id keep their own definitions" {
     `)
 }
 
-test "files with the same pasted id are numbered by address, whichever is reached or supplied first" {
+test "files with the same pasted id are numbered by address, whichever comes first" {
   root = (
     "root",
     each(

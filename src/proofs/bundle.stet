@@ -35,6 +35,7 @@ spec fn sources_of(
 
 spec data Original { place: Place, role: Role, value: Tree }
 
+// Whether a tree is a copy of whatever the body may have been read from.
 spec fn is_written_from(tree: Tree, body: Body, sources: Sources) -> Bool {
   opaque
 
@@ -53,19 +54,6 @@ proof fn is_copy_of_original(tree: Tree, body: Body, sources: Sources, original:
   require is_written_from(tree, body, sources)
   require body.is_read_from(sources.catalog, original.place, original.role, original.value)
   claim sources.is_copy(original.place, original.role, original.value, tree)
-}
-
-proof fn definition_is_copied(tree: Tree, definition: Definition, sources: Sources) {
-  require is_written_from(tree, definition.body, sources), definition.is_read_from(sources.catalog)
-  claim sources.is_copy_of(definition.place, tree)
-
-  if meaning.schema_at(sources.catalog, definition.place) is some(value) {
-    is_copy_of_original(tree, definition.body, sources, Original {
-      place: definition.place,
-      role: :schema,
-      value,
-    })
-  }
 }
 
 // Whether a tree is right for the top level of a body, given that its parts are right for theirs.
@@ -119,10 +107,7 @@ proof fn built_is_copy(
   match body {
     :verbatim(_) => {}
     :link(link) => {
-      prove link.is_bare and link.is_read_from(sources.catalog, place, value)
-      if sources.is_copy_of(link.target_place, tree) {
-        prove sources.is_inlined(place, value, tree)
-      } else {
+      if not sources.is_copy_of(link.target_place, tree) {
         prove every name: Text { sources.is_member_copied(place, role, value, tree, name) } by {
           meaning.alias_has_only_a_reference(sources.catalog.dialect, role, value, name)
         }
@@ -169,19 +154,4 @@ proof fn member_is_copied(
     or any member in members { member.name == name }
 
   claim sources.is_member_copied(object.place, object.role, object.value, tree, name)
-
-  if members.find_where(member => member.name == name) is some(i) and tree is :object(fields) {
-    prove tree.member_named(name) == fields.values[i]
-    prove members[i].is_read_from(sources.catalog, object.place, object.role, object.value)
-    if role is not :reference and object.value.member_named(name) is some(value) {
-      place = meaning.place_of_member(sources.catalog, object.place, name) else object.place
-      is_copy_of_original(fields.values[i], members[i].body, sources, Original {
-        place,
-        role,
-        value,
-      })
-    }
-  } else {
-    prove tree.member_named(name) is none
-  }
 }

@@ -40,13 +40,6 @@ spec fn Account.empty(count: Size) -> Account {
   Account { gains: zeros, savings: zeros, depths: zeros }
 }
 
-proof fn nothing_inlined(outlines: [Outline]) {
-  claim Account.empty(outlines.size).growth(outlines) == 0
-
-  account = Account.empty(outlines.size)
-  prove every outline in outlines { gain_of(outline.links, account.gains) == 0 }
-}
-
 spec fn Account.with_inlined(
   self,
   number: Int,

@@ -24,28 +24,7 @@ proof fn explained_is_self_contained(bundle: Tree, sources: Sources, top: Tree) 
   require sources.explain(bundle, top)
   claim is_self_contained(bundle, sources.catalog.dialect)
 
-  dialect = sources.catalog.dialect
-  if top is :object(_) {
-    definition_stays_inside(bundle, sources, sources.root, top)
-    prove every source in sources.definitions {
-      if definition_in(bundle, dialect, source.name) is some(copied) {
-        stays_inside(bundle, dialect, :schema, copied)
-      }
-    } by {
-      definition_stays_inside(
-        bundle,
-        sources,
-        source.place,
-        definition_in(bundle, dialect, source.name) else top,
-      )
-    }
-
-    prove every name: Text {
-      if not is_added(dialect, name) { member_stays_inside(bundle, dialect, :schema, bundle, name) }
-    } by {
-      prove member_stays_inside(bundle, dialect, :schema, top, name)
-    }
-  }
+  if top is :object(_) { definition_stays_inside(bundle, sources, sources.root, top) }
 }
 
 proof fn definition_stays_inside(bundle: Tree, sources: Sources, place: Place, copied: Tree) {
@@ -89,14 +68,6 @@ proof fn copy_stays_inside(
         }
       } by {
         copy_stays_inside(bundle, sources, end, :schema, target, copied)
-      }
-
-      prove stays_inside(bundle, catalog.dialect, :schema, copied) and copied is not :list(_)
-      prove every name: Text {
-        member_stays_inside(bundle, catalog.dialect, role, copied, name)
-          == member_stays_inside(bundle, catalog.dialect, :schema, copied, name)
-      } by {
-        prove role_of(catalog.dialect, role, name) == role_of(catalog.dialect, :schema, name)
       }
     } else {
       prove every name: Text {
