@@ -134,7 +134,13 @@ pub fn plan(outlines: [Outline], budget: Budget) -> Plan {
     every link in outline.links { result.provides_for(link, number) }
   }
 
+  // It keeps to the budget, and really leaves out each definition whose bytes it counts as saved.
   claim is_within_budget(outlines, result.is_inlined, budget)
+  claim every number in result.referred_to {
+    any outline in outlines {
+      any link in outline.links { link.target == number and not result.inlines(link) }
+    }
+  }
 
   references = Graph.of(outlines, (edges, outline) => {
     for link in outline.links { edges.add(link.target) }
@@ -164,6 +170,12 @@ fn targets_that_remain(outlines: [Outline], is_inlined: [Bool]) -> Set<Size> {
 
   claim every outline in outlines {
     every link in outline.links { is_replaced(link, is_inlined) or result.has(link.target) }
+  }
+
+  claim every number in result {
+    any outline in outlines {
+      any link in outline.links { link.target == number and not is_replaced(link, is_inlined) }
+    }
   }
 
   var targets = Set<Size>()
