@@ -41,6 +41,12 @@ test "an older draft makes an anchor with its id" {
   expect catalog.leads(each("c", "c#d")) == "a#/definitions/c"
 }
 
+test "an anchor in an id may be escaped, or have a % that isn't" {
+  catalog = catalog_of([("a", `{"if": {"$id": "#b%20c"}, "not": {"$id": "#50%"}}`)], :draft7)
+  expect catalog.leads(each("a#b c", "a#b%20c")) == "a#/if"
+  expect catalog.leads(each("a#50%", "a#50%25")) == "a#/not"
+}
+
 test "a reference to nothing, or to what isn't a schema, is refused" {
   catalog = catalog_of([("a", `{"type": "string", "const": {"$anchor": "b"}}`)])
   expect catalog.leads("a#/b") == "root: there's nothing at a#/b"
@@ -73,6 +79,14 @@ test "a schema in another dialect is refused, however it's reached" {
   expect catalog.leads("a") == "a: {why}"
   expect catalog.leads("b") == "a#/not: {why}"
   expect catalog.leads("c#/not/not") == "c#/not: {why}"
+}
+
+test "a schema in another dialect doesn't pass for a copy in the bundle's" {
+  a = ("a", `{"$id": "c"}`)
+  b = ("b", `{"$id": "c", "$schema": "urn:old"}`)
+  catalog = catalog_of(each([a, b], [b, a]))
+  expect catalog.leads("a") == "a"
+  expect catalog.leads("b") == "b: a bundle has one dialect, and this schema is in another, urn:old"
 }
 
 test "a document that's refused changes nothing" {

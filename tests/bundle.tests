@@ -128,6 +128,16 @@ test "any value can be traced to its source, unless the bundler added it" {
   expect origin(bundle, each("/$schema", "/$defs", "/$defs/d", "/anyOf/1", "anyOf")) is none
 }
 
+test "the map prefers the root document's copy, and leaves out the bundle's own id" {
+  bundle = bundle_of([
+    ("root", `{"$id": "root", "not": {"$ref": "a"}, "$defs": {"b": {"$id": "a", "type": "null"}}}`),
+    ("a", `{"type": "null"}`),
+  ])
+
+  expect origin(bundle, "/$defs/b") == "root#/$defs/b"
+  expect origin(bundle, "/$id") is none
+}
+
 test "there's no bundle while a document is missing" {
   expect bundler_of([("a", `{"$ref": "b"}`)]).bundle() fails Refusal {
     reason: :missing_document("https://x.test/b"),
