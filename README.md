@@ -62,6 +62,11 @@ schemas claim.
 document's definitions keep their names. Others that clash take on as much of their addresses as
 tells them apart, as in `billing_Address` and `shipping_Address`, and are numbered as a last resort.
 
+**Order.** The same documents give the same bundle, or the same refusal, in any order. But an `$id`
+stands for a document that you haven't supplied. If `a` has the id `b`, then once you supply `a`, `b`
+is no longer needed, and a different schema at that address goes unnoticed. Supplying all of
+`needs()` before you ask again, as above, gives one outcome in every order.
+
 **Inlining.** A definition replaces each `$ref` to it that has no other keywords beside it, if it
 isn't recursive and it fits the `Budget`. Sizes are in bytes of JSON with no whitespace.
 
@@ -72,16 +77,37 @@ isn't recursive and it fits the `Budget`. Sizes are in bytes of JSON with no whi
 | `max_depth` | 100 | The levels of nesting that inlining may lead to. |
 
 ## What's proved
-- No two definitions get the same name.
-- Writing out inlined definitions always comes to an end.
-- Of the references that were found, each is either inlined or has its definition kept, and only
-  those marked as having no other keywords are inlined. Finding, marking and rewriting them is only
-  tested.
+These hold for every call that returns. That a valid schema is accepted, and that nothing panics, is
+only tested.
+
+- **Every reference in the returned schema resolves inside it,** under any keyword that holds
+  subschemas in any of the drafts. It points to the top or to a definition that's there. No anchor,
+  dynamic reference or id below the top is left to send it elsewhere.
+- **The returned schema is a faithful copy of the root.** Each schema in it has its source's keywords
+  and data, apart from ids, anchors, `$schema` and definitions. Each reference points to a copy of
+  what it led to before, past any aliases, or is replaced by one if it had no other keywords.
+  The proof relies on the code that says which source schema a URI names and which draft that's in.
+  That code is only tested, and so is that a validator gives a faithful copy the same verdicts.
+- **Writing out inlined definitions comes to an end.**
+- **The choice of what to inline keeps to all three limits of the budget,** given the size and depth
+  of each definition and reference. That those match the JSON that's written is only tested.
+- **No two definitions get the same name, and the same definitions get the same names in any order.**
+  That every order of supply leads to the same definitions is only tested.
+- **A later document never takes a URI from an earlier one,** and looking up a URI that two schemas
+  claim never picks one of them, except from inside that schema. Telling different schemas from
+  copies of one is only tested.
+- **A document that's refused changes nothing.**
+
+The first two are the claims on `Bundler.bundle`. src/promise.stet and src/meaning.stet define their
+terms, with a list of keywords of their own.
 
 ## What's only tested
-- On random documents, against the graphs that they were written from: each reference resolves
-  inside the bundle to what it did before, only what's reached is asked for or copied, no recursive
-  definition is inlined, the budget holds, the map is right, and the order of supply changes nothing.
-- Python's jsonschema gives the same verdicts for a bundle as for its sources, in all five drafts.
-  That test is skipped where it isn't installed.
+- On random documents, against the graphs that they were written from: each reference leads where it
+  did, only what's reached is asked for or copied, no recursive definition is inlined, the written
+  JSON keeps to the budget, the map is right, and the order of supply changes nothing. They cover all
+  five drafts, every keyword that holds a subschema, roots inside a document, and references by
+  address, id, pointer and anchor.
+- On random documents whose ids collide, the order of supply matters only as described under Order.
+- Python's jsonschema gives the same verdicts for a bundle as for its sources, in all five drafts,
+  with and without ids and anchors. That test is skipped where it isn't installed.
 - 20,000 documents, 100,000 definitions and 10,000 levels of nesting each take about a second or less.
