@@ -2,7 +2,7 @@
 import bundler { Budget, Bundle, Bundler, Refusal }
 import json { Tree }
 import random { Rng }
-import ./sites { body_of, bundler_of, site, tree }
+import ./sites { body_of, bundler_of, site, sorted, tree }
 
 const no_inlining = Budget { max_size: 0 }
 
@@ -43,6 +43,22 @@ test "nor does it where the embedding document has the same id in two places" {
   )
   expect bundler_of([root, b, n]).bundle(no_inlining).schema
     == bundler_of([root, n]).bundle(no_inlining).schema
+}
+
+test "what's inlined doesn't depend on which copy of a document was supplied" {
+  root = ("root", `{"allOf": [{"$ref": "b"}, {"$ref": "n"}]}`)
+  to_x = `"anyOf": [{"$ref": "x"}, {"$ref": "x"}]`
+  to_y = `"oneOf": [{"$ref": "y"}, {"$ref": "y"}]`
+  b = "\{{to_x}, {to_y}}"
+  n = `{"$defs": {"b": {"$id": "b", ` + "{to_y}, {to_x}}}}"
+  large = "\{\"title\": \"{"a".repeat(200)}\"}"
+
+  // There's room for x or y, and not for both. Once n has come, b is no longer asked for.
+  budget = Budget { max_growth: 200 }
+  var started = bundler_of([root, ("n", n[..]), ("x", large[..]), ("y", large[..])])
+  without_b = started.bundle(budget).schema
+  started.supply(site + "b", tree(b))
+  expect sorted(started.bundle(budget).schema) == sorted(without_b)
 }
 
 test "an anchor in an id isn't lost to a lookalike that lacks it" {

@@ -6,6 +6,12 @@ pub const site = "https://x.test/"
 
 pub fn tree(source: Str) -> Tree { json.parse(source).tree() }
 
+// Puts members in order of their names, so that `==` compares trees as JSON does.
+pub fn sorted(take value: Tree) -> Tree {
+  value.sort()
+  value
+}
+
 // Starts from the first document, and supplies the others in the order given.
 pub fn bundler_of(documents: [(Str, Str)]) -> Bundler {
   var started = Bundler.new(site + documents[0].0, tree(documents[0].1))
