@@ -3,6 +3,7 @@ import bundler { Budget, Bundle, Bundler, Location }
 import json { Tree }
 import random { Rng }
 import ./keywords { slots }
+import ./sites { sorted }
 import ./worlds { World, address_of, random_world }
 
 const worlds_per_seed = 10
@@ -129,5 +130,38 @@ test "just the documents that are reached are asked for, and their order changes
       bundle = started.bundle(budget)
       expect bundle.schema == expected.schema and bundle.origins == expected.origins
     }
+  }
+}
+
+fn with_members_shuffled(value: Tree, edit rng: Rng) -> Tree {
+  match value {
+    :list(items) => :list(items.map(item => with_members_shuffled(item, edit rng)))
+    :object(fields) => {
+      var members = List<(Str, Tree)>()
+      for i, name in fields.names {
+        members.push((name, with_members_shuffled(fields.values[i], edit rng)))
+      }
+
+      rng.shuffle(edit members)
+      json.from_members(members)
+    }
+    else => value
+  }
+}
+
+// Copies of a schema may order their members differently, and the order of supply picks the copy.
+test "the order of members changes nothing else, under any budget" (seed: u64) {
+  var rng = random.new(seed)
+  for _ in 0..worlds_per_seed {
+    var world = random_world(edit rng)
+    budget = Budget { max_size: 600, max_growth: rng.below(300) }
+    expected = with_all_documents(world).bundle(budget)
+    for edit document in world.documents {
+      document.1 = with_members_shuffled(document.1, edit rng)
+    }
+
+    bundle = with_all_documents(world).bundle(budget)
+    expect bundle.origins == expected.origins
+    expect sorted(bundle.schema) == sorted(expected.schema)
   }
 }
