@@ -25,4 +25,4 @@
 - Copies of a schema with the same id and contents are one definition. The map names the one in the root document, or else the first by address.
 - Supplying the same document again does nothing, and a different one at the same address is refused. So is a document with an id that isn't a URI, even if nothing reaches it.
 - Numbered names go in the order of their schemas' ids, then pointers, then places in the documents. A document that only repeats a part of another doesn't count there, since it's only asked for in some orders.
-- Names don't depend on the budget. If the budget can't cover every definition, those that others are built from come first.
+- Names don't depend on the budget. If the budget can't cover every definition, those that others are built from come first, and then those whose references come first by pointer. The order of a schema's members plays no part.

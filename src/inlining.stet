@@ -142,8 +142,10 @@ pub fn plan(outlines: [Outline], budget: Budget) -> Plan {
     }
   }
 
+  // The order of the edges sets the labels, and so which definitions get the budget first. They're
+  // sorted, since copies of one schema may have their members in different orders.
   references = Graph.of(outlines, (edges, outline) => {
-    for link in outline.links { edges.add(link.target) }
+    for link in outline.links.sorted_by(each => each.at[..]) { edges.add(link.target) }
   })
 
   components = references.strongly_connected_components()
