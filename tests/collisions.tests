@@ -69,6 +69,13 @@ test "an anchor in an id isn't lost to a lookalike that lacks it" {
     == tree(`{"not": {"type": "null"}}`)
 }
 
+test "a # at the end of an id doesn't make a copy into another schema" {
+  root = ("root", `{"$schema": "http://json-schema.org/draft-04/schema#", "not": {"$ref": "b"}}`)
+  b = ("b", `{"id": "b#", "type": "null"}`)
+  n = ("n", `{"definitions": {"b": {"id": "b", "type": "null"}}}`)
+  expect body_of(bundler_of([root, b, n]).bundle()) == tree(`{"not": {"type": "null"}}`)
+}
+
 fn outcome_of(started: Bundler) -> Text {
   bundle = started.bundle(no_inlining) catch e { return "{e}".replace(site, "") }
   "{bundle.schema.json()} from {bundle.origins}"
