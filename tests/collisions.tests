@@ -1,5 +1,5 @@
 // Documents whose ids collide with each other, and with other documents' addresses.
-import bundler { Budget, Bundle, Bundler, Refusal }
+import bundler { Budget, Bundle, Bundler, Dialect, Refusal }
 import json { Tree }
 import random { Rng }
 import ./sites { body_of, bundler_of, site, sorted, tree }
@@ -74,6 +74,38 @@ test "a # at the end of an id doesn't make a copy into another schema" {
   b = ("b", `{"id": "b#", "type": "null"}`)
   n = ("n", `{"definitions": {"b": {"id": "b", "type": "null"}}}`)
   expect body_of(bundler_of([root, b, n]).bundle()) == tree(`{"not": {"type": "null"}}`)
+}
+
+const spellings_of_b: List<Text> = ["b", "./b", "/c/../b", "//x.test/b", "HTTPS://X.test/b"]
+
+// Returns the schema `{"type": "null"}`, with each way to give it the URI of b and a dialect.
+fn copies_of_b(dialect: Dialect) -> List<Tree> {
+  var copies = List<Tree>()
+  for id in spellings_of_b + spellings_of_b.map(spelling => spelling + "#") {
+    var schema = tree(`{"type": "null"}`)
+    _ = schema.put(dialect.id_keyword(), :text(id))
+    copies.push(schema)
+    for uri in [dialect.uri, dialect.uri.trim_suffix("#"), "http://json-schema.org/schema#"] {
+      _ = schema.put("$schema", :text(uri))
+      copies.push(schema)
+    }
+  }
+
+  copies
+}
+
+test "copies are one schema, however they spell their id and dialect" {
+  dialect = each(Dialect.all)
+  for spelled in copies_of_b(dialect) {
+    var started = Bundler.new(site + "root", reference_to("b"), dialect)
+    started.supply(site + "b", tree(`{"type": "null"}`))
+    started.supply(site + "mirror", spelled)
+    started.supply(site + "holder", json.from_members([("not", spelled)]))
+    expect body_of(started.bundle()) == tree(`{"type": "null"}`)
+
+    // Nor is it a different document at the same address.
+    started.supply(site + "b", spelled)
+  }
 }
 
 fn outcome_of(started: Bundler) -> Text {
