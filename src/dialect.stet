@@ -44,7 +44,7 @@ internal fn Dialect.anchors_of(self, schema: Tree) -> List<Text> {
   var anchors = ["$anchor", "$dynamicAnchor"].filter_map(
     word => schema.get(word)?.as_text().map(name => "{name}")
   )
-  if @id_of(schema) is some(id) and id.cut('#').1 is some(fragment) {
+  if @id_of(schema) is some(id) and id.cut('#').1 is some(fragment) and not fragment.is_empty() {
     anchors.push(fragment.percent_decode() else fragment)
   }
 
