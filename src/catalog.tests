@@ -63,6 +63,11 @@ test "a name that two different schemas have is refused, whichever came first" {
   expect catalog.leads("b") == "b"
 }
 
+test "a subschema that has its parent's id makes that id ambiguous" {
+  catalog = catalog_of([("a", `{"$id": "c", "type": "string", "$defs": {"b": {"$id": "c"}}}`)])
+  expect catalog.leads("c") == "root: this could mean either a or a#/$defs/b"
+}
+
 test "copies of a resource are one schema, whichever came first" {
   a = ("a", `{"not": {"$id": "b", "type": "string", "title": "B"}}`)
   b = ("b", `{"title": "B", "type": "string"}`)
