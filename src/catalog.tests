@@ -68,6 +68,36 @@ test "a subschema that has its parent's id makes that id ambiguous" {
   expect catalog.leads("c") == "root: this could mean either a or a#/$defs/b"
 }
 
+// Makes a document that has a schema at each of these pointers, with the pointer as its title.
+fn titled(pointers: [Text]) -> Tree {
+  var document = tree(`{}`)
+  for at in pointers { put_text(edit document, "{at}/title", at) }
+  document
+}
+
+fn put_text(edit document: Tree, at: Str, text: Str) {
+  expect document.put_at(at.split('/').list()[1..], :text(text))
+}
+
+test "an id leads to the one schema that has it, and is refused if there are more" {
+  pointers: List<Text> = ["", "/if", "/not", "/not/not", "/not/not/not"]
+  var document = titled(pointers), claimants = List<Text>()
+  for at in pointers {
+    id = each("", "b", "b#", "c")
+    if not id.is_empty() { put_text(edit document, "{at}/$id", id) }
+    if id.starts_with("b") { claimants.push("a#{at}".trim_suffix("#")) }
+  }
+
+  expected = match claimants {
+    [] => "missing"
+    [only] => "{only}"
+    [first, second, ..] => "root: this could mean either {first} or {second}"
+  }
+
+  source = document.json()
+  expect catalog_of([("a", source[..])]).leads("b") == expected
+}
+
 test "copies of a resource are one schema, whichever came first" {
   a = ("a", `{"not": {"$id": "b", "type": "string", "title": "B"}}`)
   b = ("b", `{"title": "B", "type": "string"}`)
