@@ -16,6 +16,9 @@ pub fn resolve(base: Str, reference: Str) -> Target? {
   Target { address: try url.resolve(base, before), fragment }
 }
 
+// Whether a reference has nothing before its fragment, and so stays in the resource that it's in.
+pub fn is_local(reference: Str) -> Bool { reference.cut('#').0.is_empty() }
+
 // Reads an absolute URI. Returns none if it's relative, or isn't a URI.
 pub fn parse(uri: Str) -> Target? {
   parts = try url.parse(try url.repair(uri))

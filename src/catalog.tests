@@ -98,6 +98,11 @@ test "an id leads to the one schema that has it, and is refused if there are mor
   expect catalog_of([("a", source[..])]).leads("b") == expected
 }
 
+test "an id that only names a place in its resource is no second claim to the URI" {
+  source = `{"not": {"$id": "ID"}}`.replace("ID", each("", "#", "#b", "a#b", "#/not", "a#/not"))
+  expect catalog_of([("a", source[..])], :draft7).leads("a") == "a"
+}
+
 test "copies of a resource are one schema, whichever came first" {
   a = ("a", `{"not": {"$id": "b", "type": "string", "title": "B"}}`)
   b = ("b", `{"title": "B", "type": "string"}`)

@@ -36,15 +36,21 @@ pub fn Resource.identity(self, dialect: Dialect) -> Identity {
 pub fn find_all(address: Str, document: Tree, dialect: Dialect) -> List<Resource> {
   var scan = Scan { dialect }
   home = Location { document: address }
-  id = id_within(address, document, home, dialect)
+  id = own_id(address, document, home, dialect) else address
   _ = scan.add(Resource { id, home, schema: document, other_dialect: none }, document)
   scan.found
 }
 
-// Returns the URI of the resource that a schema belongs to, which is `base` unless it begins one.
-fn id_within(base: Str, schema: Tree, at: Location, dialect: Dialect) -> Text {
-  written = dialect.id_of(schema) else return base
-  address.resolve(base, written)?.address else fail Refusal { at, reason: :bad_uri(written) }
+// Returns the URI of the resource that a schema begins, or none if it's a part of the one at
+// `base`.
+fn own_id(base: Str, schema: Tree, at: Location, dialect: Dialect) -> Text? {
+  written = try dialect.id_of(schema)
+  if address.is_local(written) { return none }
+  target = address.resolve(base, written) else fail Refusal { at, reason: :bad_uri(written) }
+
+  // Inside `a`, the id `a#b` is just an anchor, but the id `a` is a second claim to that URI.
+  if target.address == base and not target.fragment.is_empty() { return none }
+  target.address
 }
 
 type Scan { dialect: Dialect, found: List<Resource> = [] }
@@ -68,12 +74,11 @@ fn Scan.visit(edit self, edit resource: Resource, at: Str, schema: Tree) {
   for inner in @dialect.subschemas(schema) {
     inner_at = at + inner.at
     home = resource.home.below(inner_at)
-    id = id_within(resource.id, inner.schema, home, @dialect)
-    if id == resource.id {
-      @visit(edit resource, inner_at, inner.schema)
-    } else {
+    if own_id(resource.id, inner.schema, home, @dialect) is some(id) {
       embedded = Resource { id, home, schema: inner.schema, other_dialect: resource.other_dialect }
       resource.embedded[inner_at] = @add(embedded, inner.schema)
+    } else {
+      @visit(edit resource, inner_at, inner.schema)
     }
   }
 }
