@@ -121,6 +121,12 @@ test "a schema in another dialect is refused, however it's reached" {
   expect catalog.leads("c#/not/not") == "c#/not: {why}"
 }
 
+test "an anchor doesn't lead past a $schema that a pointer would stop at" {
+  catalog = catalog_of([("a", `{"not": {"$schema": "urn:old", "not": {"$anchor": "b"}}}`)])
+  expect catalog.leads(each("a#/not/not", "a#b"))
+    == "a#/not: a bundle has one dialect, and this schema is in another, urn:old"
+}
+
 test "a schema in another dialect doesn't pass for a copy in the bundle's" {
   a = ("a", `{"$id": "c"}`)
   b = ("b", `{"$id": "c", "$schema": "urn:old"}`)
