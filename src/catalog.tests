@@ -127,6 +127,35 @@ test "an anchor doesn't lead past a $schema that a pointer would stop at" {
     == "a#/not: a bundle has one dialect, and this schema is in another, urn:old"
 }
 
+test "each name of a schema is refused just if that schema is under another dialect" {
+  above: List<Text> = ["", "/not", "/not/not", "/not/not/not"]
+  target = above[3]
+  elsewhere: List<Text> = ["/if", "/not/if", "/not/not/not/not"]
+  var document = titled(elsewhere + above)
+  declared_at = (above + elsewhere)[each(0..7)]
+  put_text(edit document, "{declared_at}/$schema", "urn:old")
+  put_text(edit document, "{target}/$anchor", "b")
+
+  var names: List<Text> = ["a#{target}"], by_anchor = "a#b"
+  for level, at in above {
+    if each(false, true) {
+      put_text(edit document, "{at}/$id", "id{level}")
+      names.push("id{level}#{target[at.size..]}")
+      by_anchor = "id{level}#b"
+    }
+  }
+
+  source = document.json()
+  catalog = catalog_of([("a", source[..])])
+  for name in names + [by_anchor] {
+    if above.has(declared_at) {
+      expect catalog.leads(name).ends_with("this schema is in another, urn:old")
+    } else {
+      expect catalog.leads(name) == "a#{target}"
+    }
+  }
+}
+
 test "a schema in another dialect doesn't pass for a copy in the bundle's" {
   a = ("a", `{"$id": "c"}`)
   b = ("b", `{"$id": "c", "$schema": "urn:old"}`)
