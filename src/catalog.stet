@@ -148,8 +148,7 @@ pub fn Catalog.find(self, source: Place, target: Target) -> Place? {
   found = if is_pointer {
     @follow_pointer(top, target.fragment)
   } else {
-    anchored = @resource(top).anchors.get(target.fragment)?.keys() else []
-    @only_one(source, anchored.map(at => Place { resource: top.resource, pointer: at }))
+    @follow_anchor(source, top, target.fragment)
   }
 
   place = found else fail @refusal(source, :no_target("{target.address}#{target.fragment}"))
@@ -172,6 +171,12 @@ fn Catalog.only_one(self, source: Place, candidates: [Place]) -> Place? {
   if candidates.size <= 1 { return candidates.first() }
   locations = candidates.map(place => @location(place)).sorted()
   fail @refusal(source, :ambiguous(locations[0], locations[1]))
+}
+
+// It goes by way of the anchor's pointer, to check the dialect of each schema above it.
+fn Catalog.follow_anchor(self, source: Place, top: Place, anchor: Str) -> Place? {
+  anchored = (try @resource(top).anchors.get(anchor)).map(at => Place { ..top, pointer: at })
+  @follow_pointer(top, (try @only_one(source, anchored)).pointer)
 }
 
 fn Catalog.follow_pointer(self, top: Place, path: Str) -> Place? {

@@ -56,29 +56,35 @@ fn own_id(base: Str, schema: Tree, at: Location, dialect: Dialect) -> Text? {
 type Scan { dialect: Dialect, found: List<Resource> = [] }
 
 fn Scan.add(edit self, take resource: Resource, schema: Tree) -> Size {
-  if dialect.declared_by(schema) is some(uri) {
-    resource.other_dialect = if dialect.from_uri(uri) == @dialect { none } else { uri }
-  }
+  other_dialect = @other_dialect_of(schema, resource.other_dialect)
+  resource.other_dialect = other_dialect
 
   // allow(may-not-terminate): it only comes back here for a smaller part of the schema.
-  @visit(edit resource, "", schema)
+  @visit(edit resource, "", schema, other_dialect)
   @found.push(resource)
   @found.size - 1
 }
 
-fn Scan.visit(edit self, edit resource: Resource, at: Str, schema: Tree) {
+// A `$schema` holds for everything below it, even where it has no id beside it.
+fn Scan.other_dialect_of(self, schema: Tree, inherited: Text?) -> Text? {
+  uri = dialect.declared_by(schema) else return inherited
+  if dialect.from_uri(uri) == @dialect { none } else { uri }
+}
+
+fn Scan.visit(edit self, edit resource: Resource, at: Str, schema: Tree, inherited: Text?) {
   for anchor in @dialect.anchors_of(schema) {
     resource.anchors.get_or_insert(anchor, Set()).add(at)
   }
 
+  other_dialect = @other_dialect_of(schema, inherited)
   for inner in @dialect.subschemas(schema) {
     inner_at = at + inner.at
     home = resource.home.below(inner_at)
     if own_id(resource.id, inner.schema, home, @dialect) is some(id) {
-      embedded = Resource { id, home, schema: inner.schema, other_dialect: resource.other_dialect }
+      embedded = Resource { id, home, schema: inner.schema, other_dialect }
       resource.embedded[inner_at] = @add(embedded, inner.schema)
     } else {
-      @visit(edit resource, inner_at, inner.schema)
+      @visit(edit resource, inner_at, inner.schema, other_dialect)
     }
   }
 }
