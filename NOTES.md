@@ -19,7 +19,7 @@
 - A document that declares no `$schema` is read in the root's draft. The bundle always declares its draft, unless it's just `true` or `false`.
 - The bundle keeps the root document's `$id`, unless a fragment picked the root. Every other id and anchor is dropped.
 - Aliases don't appear in the bundle. A root that's an alias is replaced by its target, and a loop of aliases is refused.
-- A `$ref` inside `const`, `enum`, `default`, `examples` or an unknown keyword is data, and is copied as it is. A reference may still point into such a value, and then that part is copied as a schema, but ids and anchors in it don't count.
+- A `$ref` inside `const`, `enum`, `default`, `examples` or an unknown keyword is data, and is copied as it is. A reference may still point into such a value, and then that part is copied as a schema, but ids and anchors in it don't count. Some validators do count them, so a reference there is refused if an id above it could send it elsewhere.
 - Keywords of any of the five drafts are searched for references in all of them. So are the keywords beside a `$ref` in drafts 4 to 7, where validators should ignore them. An id beside a `$ref` doesn't count in those drafts.
 - A reference to the middle of a schema gets its own copy of that part, and the original stays where it was.
 - Copies of a schema with the same id and contents are one definition. The map names the one in the root document, or else the first by address.

@@ -55,8 +55,8 @@ demo/main.stet does that for a folder of files:
 
 Each of the first four can fail with a `Refusal`, which has a place and a reason, and prints as a
 sentence. Besides broken references, it refuses what might change its meaning in a bundle:
-`$dynamicRef` and `$recursiveRef`, a mix of drafts, a custom `$schema`, and a URI that two different
-schemas claim.
+`$dynamicRef` and `$recursiveRef`, a mix of drafts, a custom `$schema`, a URI that two different
+schemas claim, and a reference that depends on an id under an unknown keyword.
 
 **Names.** A definition is named after the last step of its pointer, or else its file. The root
 document's definitions keep their names. Others that clash take on as much of their addresses as

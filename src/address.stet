@@ -5,6 +5,8 @@ import url
 // What a reference names. The fragment is decoded, and is empty, a pointer or an anchor's name.
 pub data Target { address: Text, fragment: Text }
 
+pub fn Target.is_pointer(self) -> Bool { @fragment.is_empty() or @fragment.starts_with("/") }
+
 // Reads a reference that stands in the document at `base`. Returns none if it isn't a URI.
 pub fn resolve(base: Str, reference: Str) -> Target? {
   (before, after) = reference.cut('#')

@@ -144,8 +144,7 @@ pub fn Catalog.find(self, source: Place, target: Target) -> Place? {
   top = try @find_resource(source, target.address)
   if @resource(top).other_dialect is some(uri) { fail @refusal(top, :other_dialect(uri)) }
 
-  is_pointer = target.fragment.is_empty() or target.fragment.starts_with("/")
-  found = if is_pointer {
+  found = if target.is_pointer() {
     @follow_pointer(top, target.fragment)
   } else {
     @follow_anchor(source, top, target.fragment)
@@ -194,6 +193,27 @@ fn Catalog.follow_pointer(self, top: Place, path: Str) -> Place? {
 pub fn Catalog.check_dialect(self, place: Place, schema: Tree) {
   uri = dialect.declared_by(schema) else return
   if dialect.from_uri(uri) != @dialect { fail @refusal(place, :other_dialect(uri)) }
+}
+
+// Refuses a reference that would lead elsewhere if an id between it and the top of its resource
+// counted. Such an id is under an unknown keyword, where some validators count it and some don't.
+pub fn Catalog.check_base(self, source: Place, reference: Str, target: Target) {
+  var value: read Tree = @schema(Place { resource: source.resource })
+  for step in pointer.steps(source.pointer) {
+    value = pointer.step_into(value, step) else panic("a Place is made from a schema")
+    id = @dialect.id_of(value) else continue
+    base = address.resolve(@base(source), id)?.address else continue
+    if base == @base(source) { continue }
+
+    // A pointer that finds nothing below the id has only one meaning.
+    has_other_meaning = if address.is_local(reference) {
+      not target.is_pointer() or pointer.find(value, target.fragment) is not none
+    } else {
+      address.resolve(base, reference) != target
+    }
+
+    if has_other_meaning { fail @refusal(source, :uncertain_id(id)) }
+  }
 }
 
 pub fn Catalog.refusal(self, place: Place, take reason: refusal.Reason) -> Refusal {

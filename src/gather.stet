@@ -292,6 +292,7 @@ fn Search.referent(edit self, place: Place, schema: Tree) -> Place? {
   target = address.resolve(@catalog.base(place), written)
     else fail @catalog.refusal(place, :bad_uri(written))
 
+  @catalog.check_base(place, written, target)
   found = @catalog.find(place, target)
   if found is none and not @missing.has(target.address) {
     @missing[target.address] = @catalog.location(place)

@@ -10,6 +10,7 @@ pub type Reason =
   | bad_uri(Text)                  // A `$ref` or an id isn't a URI.
   | no_target(Text)                // A document lacks the pointer or anchor that a reference names.
   | ambiguous(Location, Location)  // Two different schemas have the name that a reference uses.
+  | uncertain_id(Text)             // A reference depends on this id, under an unknown keyword.
   | not_a_schema                   // A reference leads to neither an object nor a boolean.
   | misplaced_reference            // A `$ref` stands among the names of properties.
   | alias_loop                     // Aliases lead back to each other, and never to a schema.
@@ -26,6 +27,7 @@ pub Refusal is Shown {
       :bad_uri(written) => "{written} isn't a valid URI"
       :no_target(reference) => "there's nothing at {reference}"
       :ambiguous(first, second) => "this could mean either {first} or {second}"
+      :uncertain_id(id) => "this depends on the id {id}, which is under an unknown keyword"
       :not_a_schema => "this reference leads to something that isn't a schema"
       :misplaced_reference => "a $ref can only stand where a schema does"
       :alias_loop => "this alias leads back to itself, and never to a schema"

@@ -12,7 +12,7 @@ test "a reference isn't bundled as if an id under an unknown keyword weren't the
     ("v2/b", `{"type": "null"}`),
   ])
 
-  expect started.bundle() fails Refusal { .. }
+  expect started.bundle() fails Refusal { reason: :uncertain_id("v2/"), .. }
 }
 
 // The id goes at one of the numbers. `KEPT` is the keyword that the schema is kept under.
