@@ -4,7 +4,7 @@
 - **Which schemas?** The spec doesn't say. This takes JSON Schema, drafts 4, 6, 7, 2019-09 and 2020-12.
 - **What's an alias?** Both readings are followed: a definition that's only a `$ref`, and a second name given by `$id` or an anchor.
 - **Should dynamic references or mixed drafts be bundled?** Both are refused, because moving them into one document with one draft can change what they accept.
-- **Should an id stand for a document that hasn't been supplied?** It does, since an id such as `urn:a` can't be fetched. So if `a` has the id `b`, supplying `a` ends the request for `b`, and a different schema at the address `b` is never seen. Supplying all of `needs()` before asking again makes the outcome the same in every order.
+- **Should an id stand for a document that hasn't been supplied?** It does, since an id such as `urn:a` can't be fetched. So if `a` has the id `b`, supplying `a` ends the request for `b`, and a different schema at the address `b` is never seen. Supplying all that can be loaded of `needs()` before asking again makes the outcome the same in every order.
 
 ## Rules that must always hold
 1. Every reference in my bundle resolves inside it.

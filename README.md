@@ -12,23 +12,30 @@ import json { Tree }
 import schemas/bundler { Bundler }
 
 // Yours would read a file or call a server. Any format that gives a Tree will do.
-fn load(address: Str) -> Tree {
+fn load(address: Str) -> Tree? {
   json.parse(match address {
     "https://example.com/order.json" => `{"properties": {"total": {"$ref": "money.json"}}}`
     "https://example.com/money.json" => `{"type": "integer"}`
-    else => panic("no such document")
+    else => return none
   }).tree()
 }
 
 fn main() {
   root = "https://example.com/order.json"
-  var gatherer = Bundler.new(root, load(root))
+  var gatherer = Bundler.new(root, load(root) else panic("there's no root"))
   loop {
-    requests = gatherer.needs()
-    if requests.is_empty() { break }
-    for request in requests { gatherer.supply(request.address, load(request.address)) }
+    // A request that can't be loaded may be for an id, which another document will bring.
+    var supplied = 0
+    for request in gatherer.needs() {
+      document = load(request.address) else continue
+      gatherer.supply(request.address, document)
+      supplied += 1
+    }
+
+    if supplied == 0 { break }
   }
 
+  // This fails if a document is still missing, and says what refers to it.
   bundle = gatherer.bundle()
   Console.print(bundle.schema.json())
   if bundle.origin_of("/properties/total/type") is some(origin) { Console.print("{origin}") }
@@ -48,7 +55,7 @@ demo/main.stet does that for a folder of files:
 | Call | What it does |
 |-|-|
 | `Bundler.new(root, document, default_dialect)` | Starts from an absolute URI, such as `file:///a/order.json`. A fragment picks one schema in the document. If that declares no `$schema`, it's read as `default_dialect`, which is `:draft2020` unless you pass another. |
-| `needs()` | Lists the documents to supply next, each with a place that refers to it. It searches from the root each time, so supply them all before you ask again. |
+| `needs()` | Lists the documents to supply next, each with a place that refers to it. It searches from the root each time, so supply all that you can before you ask again. |
 | `supply(uri, document)` | Adds a document, asked for or not. References can then name it by its address or by any `$id` in it. |
 | `bundle(budget)` | Returns the `schema`, and its `origins`: the source of the root, each definition and each inlined copy, by JSON Pointer. |
 | `bundle.origin_of(pointer)` | Returns the document and pointer that any value in the bundle was copied from. |
@@ -64,8 +71,8 @@ tells them apart, as in `billing_Address` and `shipping_Address`, and are number
 
 **Order.** The same documents give the same bundle, or the same refusal, in any order. But an `$id`
 stands for a document that you haven't supplied. If `a` has the id `b`, then once you supply `a`, `b`
-is no longer needed, and a different schema at that address goes unnoticed. Supplying all of
-`needs()` before you ask again, as above, gives one outcome in every order.
+is no longer needed, and a different schema at that address goes unnoticed. Supplying all that you
+can of `needs()` before you ask again, as above, gives one outcome in every order.
 
 **Inlining.** A definition replaces each `$ref` to it that has no other keywords beside it, if it
 isn't recursive and it fits the `Budget`. Sizes are in bytes of JSON with no whitespace.

@@ -14,10 +14,12 @@ NotInFolder is Shown {
   fn text(self) -> Text { "{@address} isn't a file in the folder" }
 }
 
-fn load(folder: Path, address: Str) -> Tree {
-  name = address.strip_prefix(top)?.percent_decode() else fail NotInFolder { address }
-  path = folder.inside(name) else fail NotInFolder { address }
-  json.parse(io.read(path)).tree()
+// Returns none if the folder has no file at this address.
+fn load(folder: Path, address: Str) -> Tree? {
+  name = try address.strip_prefix(top)?.percent_decode()
+  path = try folder.inside(name)
+  contents = io.read(path) catch io.Error { reason: :missing, .. } { return none }
+  json.parse(contents).tree()
 }
 
 fn main() -> u8 {
@@ -28,15 +30,21 @@ fn main() -> u8 {
 
   folder: Path = "{folder_argument}"
   root = "{top}{root_argument}"
-  var gatherer = Bundler.new(root, load(folder, root.cut('#').0))
+  first = load(folder, root.cut('#').0) else fail NotInFolder { address: root }
+  var gatherer = Bundler.new(root, first)
   loop {
-    requests = gatherer.needs()
-    if requests.is_empty() { break }
-    for request in requests {
-      gatherer.supply(request.address, load(folder, request.address))
+    // A request that can't be loaded may be for an id, which another document will bring.
+    var supplied = 0
+    for request in gatherer.needs() {
+      document = load(folder, request.address) else continue
+      gatherer.supply(request.address, document)
+      supplied += 1
     }
+
+    if supplied == 0 { break }
   }
 
+  // This fails if a document is still missing, and says what refers to it.
   bundle = gatherer.bundle()
   Console.print(json.pretty(bundle.schema.json()))
   for at, origin in bundle.origins { Log.line("{at} came from {origin}") }
