@@ -19,3 +19,14 @@ test "a schema isn't stored again for each id above it" {
   with_ids = bytes_to_bundle(wrapped(`{"$id": "idN", "not": @}`, 40))
   expect with_ids < 2 * bytes_to_bundle(wrapped(`{"not": @}`, 40))
 }
+
+test "memory follows the size of a document, whatever its levels declare" {
+  members = [
+    each("", `"$id": "idN",`, `"$id": "same",`),
+    each("", `"$anchor": "aN", "$schema": "https://json-schema.org/draft/2020-12/schema",`),
+    each(`"not": @`, `"allOf": [@]`, `"$defs": {"b": @}, "not": {"$ref": "#/$defs/b"}`),
+  ]
+
+  wrapper = "\{{members.join("")}}"
+  expect bytes_to_bundle(wrapped(wrapper, 40)) < 2 * bytes_to_bundle(wrapped(wrapper, 1))
+}
