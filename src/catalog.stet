@@ -12,12 +12,14 @@ import ./resources { Identity, Resource }
 // however a reference reaches it.
 pub data Place { resource: Size, pointer: Text = "" }
 
+// `top` is the number of the resource at its top.
+data Document { tree: Tree, top: Size }
+
 pub type Catalog {
   pub readonly dialect: Dialect,
   // A resource's number is its position here.
   resources: Map<Identity, Resource> = Map(),
-  // The resource at the top of each document.
-  documents: Map<Text, Size> = Map(),
+  documents: Map<Text, Document> = Map(),
   // The resources that each URI names, as an address or as an id.
   named: Map<Text, Set<Size>> = Map(),
   // Where the copies of each resource are.
@@ -48,30 +50,38 @@ pub fn Catalog.add(edit self, address: Str, document: Tree) -> Place {
 
   found = resources.find_all(address, document, @dialect)
   if @documents.get(address) is some(earlier) {
-    top = found.last() else panic("a document's top is a resource")
-    if @resources.key_at(earlier) == top.identity(@dialect) { return Place { resource: earlier } }
+    if @known_top(found) == earlier.top { return Place { resource: earlier.top } }
     fail Refusal { at: Location { document: address }, reason: :supplied_twice }
   }
 
   var numbers = List<Size>()
   for resource in take found {
-    embedded = Map.of_pairs(resource.embedded.map((at, index) => (copy at, numbers[index])))
     home = resource.home
-    number = @register(Resource { ..resource, embedded })
+    number = @register(resource.renumbered(numbers))
     @homes.get_or_insert(number, []).push(home)
     numbers.push(number)
   }
 
   top = numbers[numbers.size - 1]
-  @documents[address] = top
+  @documents[address] = Document { tree: document, top }
   @named.get_or_insert(address, Set()).add(top)
   Place { resource: top }
+}
+
+// Given a document's resources, returns the number of its top, if a copy of that is already here.
+fn Catalog.known_top(self, take found: List<Resource>) -> Size? {
+  var numbers = List<Size>()
+  for resource in take found {
+    numbers.push(try @resources.position(resource.renumbered(numbers).identity()))
+  }
+
+  numbers.last()
 }
 
 // Copies of one resource get one number. Otherwise the names would depend on whether the caller
 // supplied a document before or after another one that embeds it.
 fn Catalog.register(edit self, take resource: Resource) -> Size {
-  identity = resource.identity(@dialect)
+  identity = resource.identity()
   if @resources.position(identity) is some(number) {
     kept = @resources.value_at(number).home
     if resource.home < kept and not @is_root_document(kept.document) {
@@ -100,7 +110,7 @@ pub fn Catalog.first_homes(self) -> List<Location> {
 
 // Whether this address would name the same schema if its document hadn't been supplied.
 fn Catalog.is_repeat(self, address: Str) -> Bool {
-  top = @documents[address]
+  top = @documents[address].top
   @resources.value_at(top).id == address and @homes[top].size > 1
 }
 
@@ -124,7 +134,9 @@ pub fn Catalog.location(self, place: Place) -> Location {
 pub fn Catalog.schema(self, place: Place) -> read Tree {
   from self
 
-  pointer.find(@resource(place).schema, place.pointer) else panic("a Place is made from a schema")
+  home = @resource(place).home
+  pointer.find(@documents[home.document].tree, home.pointer + place.pointer)
+    else panic("a Place is made from a schema")
 }
 
 // Returns the place that `rest` points to from `parent`. It may be the top of an embedded resource,

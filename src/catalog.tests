@@ -109,6 +109,17 @@ test "copies of a resource are one schema, whichever came first" {
   expect catalog_of(each([a, b], [b, a])).leads(each("b", "a#/not")) == "a#/not"
 }
 
+test "resources are copies just if what they embed are copies too" {
+  a = ("a", `{"$id": "c", "not": {"$id": "d", "title": "D"}}`)
+  same = ("b", `{"$id": "c", "not": {"title": "D", "$id": "/d"}}`)
+  expect catalog_of([a, same]).leads("c") == "a"
+
+  other = each(`{"$id": "d"}`, `{"$id": "e", "title": "D"}`, `{"title": "D"}`, `null`)
+  different = `{"$id": "c", "not": @}`.replace("@", other)
+  expect catalog_of([a, ("b", different[..])]).leads("c") == "root: this could mean either a or b"
+  expect catalog_of([a, ("a", different[..])]) fails Refusal { reason: :supplied_twice, .. }
+}
+
 test "a schema in another dialect is refused, however it's reached" {
   catalog = catalog_of([
     ("a", `{"$schema": "urn:old", "not": {"$id": "b"}}`),

@@ -61,6 +61,7 @@ pub fn to_item(index: Int) -> Text { "/{index}" }
 // Returns the member names and indexes that a pointer passes through.
 pub fn steps(pointer: Str) -> List<Text> {
   rest = pointer.strip_prefix("/") else return []
+  if not rest.has('~') { return rest.split('/').map(step => "{step}") }
   rest.split('/').map(step => step.replace("~1", "/").replace("~0", "~"))
 }
 

@@ -3,32 +3,47 @@ import json { Tree }
 import ./address
 import ./dialect { Dialect }
 import ./location { Location }
+import ./pointer
 import ./refusal { Refusal }
 
 pub data Resource {
   id: Text,
   home: Location,
-  schema: Tree,
   // The `$schema` that it declares or inherits, if that isn't the bundle's.
   other_dialect: Text?,
   // The pointers that each anchor names. A valid schema has just one for each.
   anchors: Map<Text, Set<Text>> = Map(),
   // The number of the resource at each pointer, for those that are directly inside this one.
   embedded: Map<Text, Size> = Map(),
+  // Its JSON in sorted order, without its id or `$schema`, and with null for each that it embeds.
+  contents: Text = "",
 }
 
 // Two resources with one identity mean the same, wherever they were found.
-pub data Identity { id: Text, other_dialect: Text?, anchors: List<Text>, contents: Text }
+pub data Identity {
+  id: Text,
+  other_dialect: Text?,
+  anchors: List<Text>,
+  embedded: List<(Text, Size)>,
+  contents: Text,
+}
 
-pub fn Resource.identity(self, dialect: Dialect) -> Identity {
-  var contents = copy @schema
-  _ = contents.remove("$schema")
-  _ = contents.remove(dialect.id_keyword())
-  contents.sort()
+// The resources that it embeds have to be numbered so that copies share a number.
+pub fn Resource.identity(self) -> Identity {
+  Identity {
+    id: @id,
+    other_dialect: @other_dialect,
+    // The id that was taken out of its contents may have had an anchor in it.
+    anchors: @anchors.keys().filter(anchor => @anchors[anchor].has("")),
+    embedded: @embedded.map((at, number) => (copy at, number)).sorted(),
+    contents: @contents,
+  }
+}
 
-  // The id that was taken out may have had an anchor in it.
-  anchors = dialect.anchors_of(@schema)
-  Identity { id: @id, other_dialect: @other_dialect, anchors, contents: contents.json() }
+// Replaces the number of each resource that it embeds with the one at that position in `numbers`.
+pub fn Resource.renumbered(take self, numbers: [Size]) -> Resource {
+  embedded = Map.of_pairs(@embedded.map((at, index) => (copy at, numbers[index])))
+  Resource { ..self, embedded }
 }
 
 // Returns a document's resources, each after those that it embeds, which it numbers by their
@@ -37,7 +52,19 @@ pub fn find_all(address: Str, document: Tree, dialect: Dialect) -> List<Resource
   var scan = Scan { dialect }
   home = Location { document: address }
   id = own_id(address, document, home, dialect) else address
-  _ = scan.add(Resource { id, home, schema: document, other_dialect: none }, document)
+  _ = scan.add(Resource { id, home, other_dialect: none }, document)
+
+  // Each is cut out before the one around it, so no part of the document is written twice.
+  var rest = copy document
+  for edit resource in scan.found {
+    var own = rest.edit_at(pointer.steps(resource.home.pointer), part => replace(edit part, :null))
+      else panic("a resource is a part of its document")
+    _ = own.remove("$schema")
+    _ = own.remove(dialect.id_keyword())
+    own.sort()
+    resource.contents = own.json()
+  }
+
   scan.found
 }
 
@@ -81,8 +108,7 @@ fn Scan.visit(edit self, edit resource: Resource, at: Str, schema: Tree, inherit
     inner_at = at + inner.at
     home = resource.home.below(inner_at)
     if own_id(resource.id, inner.schema, home, @dialect) is some(id) {
-      embedded = Resource { id, home, schema: inner.schema, other_dialect }
-      resource.embedded[inner_at] = @add(embedded, inner.schema)
+      resource.embedded[inner_at] = @add(Resource { id, home, other_dialect }, inner.schema)
     } else {
       @visit(edit resource, inner_at, inner.schema, other_dialect)
     }

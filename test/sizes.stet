@@ -66,4 +66,9 @@ fn main() {
   run("a schema as deep as JSON goes", 1, Budget {}, _ => {
     tree(`{"not":`.repeat(9999) + reference("#") + "}".repeat(9999))
   })
+
+  run("the same, with an id at every level", 1, Budget {}, _ => {
+    levels = List.filled_by(9999, i => "\{\"$id\": \"id{i}\", \"not\":")
+    tree(levels.join("") + `{"$id": "last"}` + "}".repeat(9999))
+  })
 }
