@@ -25,6 +25,8 @@ pub type Catalog {
   // Where the copies of each resource are.
   homes: Map<Size, List<Location>> = Map(),
 }
+  // Each resource is among those that its id names, however many others have that id.
+  claim every number, identity in @resources.keys() { @names(identity.id, number) }
 
 pub fn Catalog.new(dialect: Dialect) -> Catalog { Catalog { dialect } }
 
