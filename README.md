@@ -52,6 +52,9 @@ demo/main.stet does that for a folder of files:
     stet build demo/main.stet -o tmp/demo
     tmp/demo demo/schemas order.json
 
+Limit such a schema's time and memory too, as `tasks.isolated` does. The budget only covers
+inlining, and each reference into the middle of a schema gets its own copy of that part.
+
 | Call | What it does |
 |-|-|
 | `Bundler.new(root, document, default_dialect)` | Starts from an absolute URI, such as `file:///a/order.json`. A fragment picks one schema in the document. If that declares no `$schema`, it's read as `default_dialect`, which is `:draft2020` unless you pass another. |
@@ -93,16 +96,17 @@ only tested.
 - **The returned schema is a faithful copy of the root.** Each schema in it has its source's keywords
   and data, apart from ids, anchors, `$schema` and definitions. Each reference points to a copy of
   what it led to before, past any aliases, or is replaced by one if it had no other keywords.
-  The proof relies on the code that says which source schema a URI names and which draft that's in.
-  That code is only tested, and so is that a validator gives a faithful copy the same verdicts.
+  The proof relies on the code that keeps the documents, and says which source schema a URI names
+  and which draft that's in. That code is only tested. So are the choice of the root and of the
+  bundle's id, and that a validator gives a faithful copy the same verdicts.
 - **Writing out inlined definitions comes to an end.**
 - **The choice of what to inline keeps to all three limits of the budget,** given the size and depth
   of each definition and reference. That those match the JSON that's written is only tested.
 - **No two definitions get the same name, and the same definitions get the same names in any order.**
   That every order of supply leads to the same definitions is only tested.
 - **A later document never takes a URI from an earlier one,** and looking up a URI that two schemas
-  claim never picks one of them, except from inside that schema. Telling different schemas from
-  copies of one is only tested.
+  claim never picks one of them, except from inside that schema. Finding the ids in a document, and
+  telling different schemas from copies of one, are only tested.
 - **A document that's refused changes nothing.**
 
 The first two are the claims on `Bundler.bundle`. src/promise.stet and src/meaning.stet define their
@@ -111,10 +115,12 @@ terms, with a list of keywords of their own.
 ## What's only tested
 - On random documents, against the graphs that they were written from: each reference leads where it
   did, only what's reached is asked for or copied, no recursive definition is inlined, the written
-  JSON keeps to the budget, the map is right, and the order of supply changes nothing. They cover all
-  five drafts, every keyword that holds a subschema, roots inside a document, and references by
-  address, id, pointer and anchor.
+  JSON keeps to the budget, the map is right, the order of supply changes nothing, and the order of
+  members changes nothing else. They cover all five drafts, every keyword that holds a subschema,
+  roots inside a document, and references by address, id, pointer and anchor.
 - On random documents whose ids collide, the order of supply matters only as described under Order.
 - Python's jsonschema gives the same verdicts for a bundle as for its sources, in all five drafts,
   with and without ids and anchors. That test is skipped where it isn't installed.
-- 20,000 documents, 100,000 definitions and 10,000 levels of nesting each take about a second or less.
+- 20,000 documents that are asked for together, 100,000 definitions and 10,000 levels of nesting
+  each take under two seconds. So do 1,000 documents that are asked for one after another. The time
+  grows with the square of that chain's length, and of the depth of nesting.
