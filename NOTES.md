@@ -1,33 +1,41 @@
 # Notes
 
 ## Open questions about the spec
-- **Which schemas?** The spec doesn't say. This takes JSON Schema, drafts 4, 6, 7, 2019-09 and 2020-12.
-- **What's an alias?** Both readings are followed: a definition that's only a `$ref`, and a second name given by `$id` or an anchor.
-- **Should dynamic references or mixed drafts be bundled?** Both are refused, because moving them into one document with one draft can change what they accept.
-- **Should an id stand for a document that hasn't been supplied?** It does, since an id such as `urn:a` can't be fetched. So if `a` has the id `b`, supplying `a` ends the request for `b`, and a different schema at the address `b` is never seen. Supplying all that can be loaded of `needs()` before asking again makes the outcome the same in every order, but `b` is still never asked for if the first reference to it turns up after `a` has come. The alternative is to ask for every address, and let the caller answer that there's no such document.
-- **Should a draft's own keywords be the only ones that count?** Those of all five drafts count in each, as do the keywords beside a `$ref` in drafts 4 to 7, since many validators read them. A strict validator doesn't. In draft 7 it ignores an id under `$defs`, so it can send a relative reference there to another document than the bundle does. It also accepts a `$dynamicRef`, or a broken reference beside a `$ref`, which are refused here. Being strict would break the bundles of people who rely on lenient validators.
-- **Is a `$ref` under an unknown keyword a reference?** It's copied as data, so `"x-extra": {"$ref": "b.json"}` still points outside the bundle for a tool that follows it. The alternative is to let the caller name more keywords that hold schemas.
-- **Should there be a limit on what a hostile schema can cost?** There's none, and the budget only covers inlining. References to each of 1,000 nested levels turn 47 KB into a bundle of 1.3 GB, since each level gets its own copy and a long name. Pointing into the copy that's already there would avoid that, but would change names. Time also grows with the square of an id's length, and two of 80 KB take 2 seconds.
+- **Do ids count in what translation leaves out?** They don't where the schema's own draft ignores the keyword, so draft 7's `$anchor` names nothing in a 2020-12 bundle. They do under an `additionalItems` that has no list, since its own draft reads them. They also do under `$defs` and `definitions`, even beside a `$ref`, since it's bundling that drops those and not translation.
+- **Is a `$dynamicRef` refused in a draft that doesn't have it?** It's left out if the bundle's draft would follow it, like any keyword that its own draft ignores. Otherwise it would stay, so it's refused. `$recursiveRef` works alike.
+- **Does a translated root keep an id that's beside a `$ref`?** Drafts 4 to 7 ignore it, but it's kept, as it is with no translation. No reference in the bundle depends on it.
+- **What does a number under draft 4's `exclusiveMinimum` mean?** Nothing in that draft, so it's left out, and `minimum` stays. The alternative is to refuse it, since its author probably meant a later draft.
 
 ## Rules that must always hold
 1. Every reference in my bundle resolves inside it.
-2. My bundle accepts and rejects just what the original documents did. If that can't be promised, I get a refusal that says where.
+2. My bundle accepts and rejects just what the original documents did, each in its own draft. If that can't be promised, I get a refusal that says where.
 3. A recursive definition is never inlined, and inlining never goes over my budget.
 4. No two definitions get the same name, and the order in which I supply documents doesn't change any name.
-5. I'm asked only for documents that the root leads to, and only what it leads to is copied.
-6. The map takes each part of the bundle back to the place that it was copied from.
+5. I'm asked only for documents that the root leads to, and only what it leads to is copied. A keyword that translation leaves out leads nowhere.
+6. The map takes each part of the bundle back to the place that it was copied from, which is really in its source, even if the part was renamed or moved.
 7. The same documents give the same bundle or the same refusal, in any order. Two orders of answering my requests give the same schema, as JSON compares them, unless their documents, taken together, are refused because two different schemas claim one URI.
+8. If each source is valid in its own draft, translation puts nothing in my bundle that its draft doesn't allow.
 
 ## Other rules
-- A document that declares no `$schema` is read in the root's draft. The bundle always declares its draft, unless it's just `true` or `false`.
-- The bundle keeps the root document's `$id`, unless a fragment picked the root. Every other id and anchor is dropped.
+- The schemas are JSON Schema, in drafts 4, 6, 7, 2019-09 and 2020-12.
+- The bundle's draft is the root document's, unless the caller names another. The bundle always declares it, unless it's just `true` or `false`.
+- A schema's own draft is that of the nearest `$schema` at or above it, or else the one that its document was supplied as, or else the root document's. Its ids and references are read in that draft.
+- A reached schema that's older than the bundle is translated. One that's newer is refused at its own place, but a pointer may pass through it to an older one. Custom dialects and dynamic references are refused.
+- Translation respells draft 4's exclusive bounds, `dependencies` and lists of `items`. It leaves out a keyword that its own draft ignores, if the bundle's would let it affect a verdict or a reference, or wouldn't allow its value. A value that holds schemas is judged as it would be translated.
+- A 2019-09 `unevaluatedItems` is refused in a 2020-12 bundle if it would see a `contains`: beside it, or through `$ref`, `allOf`, `anyOf`, `oneOf`, `if`, or the `then` or `else` of an `if`.
+- Nothing is translated or refused over `format`, the content keywords, or whether 1.0 is an integer.
+- The bundle keeps the root document's id, unless a fragment picked the root. A translated root's id loses its fragment, and goes if that was all of it. Every other id and anchor is dropped.
+- An alias is a schema that's only a `$ref`, once it's translated, or a second name given by an id or an anchor. Both are followed.
+- An id stands for a document that isn't supplied. If `a` has the id `b`, supplying `a` ends the request for `b`.
+- Limiting what a hostile schema can cost is the caller's job. The budget only covers inlining, and measures the translated JSON.
 - Aliases don't appear in the bundle. A root that's an alias is replaced by its target, and a loop of aliases is refused.
-- A `$ref` inside `const`, `enum`, `default`, `examples` or an unknown keyword is data, and is copied as it is. A reference may still point into such a value, and then that part is copied as a schema, but ids and anchors in it don't count. Some validators do count them, so a reference there is refused if an id above it could send it elsewhere.
-- Keywords of any of the five drafts are searched for references in all of them. So are the keywords beside a `$ref` in drafts 4 to 7, where validators should ignore them. An id beside a `$ref` doesn't count in those drafts.
+- A `$ref` inside `const`, `enum`, `default`, `examples` or an unknown keyword is data, and is copied as it is. A reference may still point into such a value, and then that part is copied as a schema, but ids and anchors in it don't count. Some validators do count them, so a reference there is refused if an id above it could send it elsewhere. The same goes for a reference into an ignored keyword that translation leaves out.
+- Keywords of any of the five drafts are searched for references and ids in all of them, unless translation leaves them out. So are the keywords beside a `$ref` in drafts 4 to 7, where validators should ignore them. An id beside a `$ref` doesn't count in those drafts.
 - A reference to the middle of a schema gets its own copy of that part, and the original stays where it was.
-- Copies of a schema with the same id and contents are one definition. The map names the one in the root document, or else the first by address. Contents may differ in the order of members and in how they spell ids and `$schema`, but `1.0` isn't `1`.
+- Pointers in references and refusals, and the names of definitions, go by the sources as written.
+- Copies of a schema with the same id, draft and contents are one definition. The map names the one in the root document, or else the first by address. Contents may differ in the order of members and in how they spell ids and `$schema`, but `1.0` isn't `1`.
 - A subschema that repeats its parent's URI is a second claim to it, and `#` inside that subschema means the subschema.
 - Addresses that differ in their escapes, as `%7Ea` and `~a` do, are different documents.
-- Supplying the same document again does nothing, and a different one at the same address is refused. So is a document with an id that isn't a URI, even if nothing reaches it.
+- Supplying the same document again does nothing, and a different one at the same address is refused, as is the same text in another draft. So is a document with an id that isn't a URI, even if nothing reaches it.
 - Numbered names go in the order of their schemas' ids, then pointers, then places in the documents. A document that only repeats a part of another doesn't count there, since it's only asked for in some orders.
-- Names don't depend on the budget. If the budget can't cover every definition, those that others are built from come first, and then those whose references come first by pointer. The order of a schema's members plays no part.
+- Names don't depend on the budget. If the budget can't cover every definition, those that others are built from come first, and then those whose references come first by pointer, as translated. The order of a schema's members plays no part.
