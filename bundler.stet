@@ -25,33 +25,31 @@ pub type Reason = refusal.Reason
 pub type Refusal = refusal.Refusal
 pub type Request = gather.Request
 
-pub type Bundler { catalog: Catalog, root: Place, id: Text? }
+pub type Bundler { catalog: Catalog, root: Place, id: Text?, root_document_dialect: Dialect }
 
 // Starts from the schema at `root`, an absolute URI. `document` is the document at that address,
-// and a fragment such as `#/$defs/Order` picks one schema in it. The bundle is in the dialect that
-// this document declares, or else in `default_dialect`.
-pub fn Bundler.new(root: Str, document: Tree, default_dialect: Dialect = :draft2020) -> Bundler
-    fails Refusal {
+// and a fragment such as `#/$defs/Order` picks one schema in it. The document is in the draft that
+// it declares, or else in `default_dialect`. So is the bundle, unless `bundle_dialect` is given.
+pub fn Bundler.new(
+  root: Str,
+  document: Tree,
+  default_dialect: Dialect = :draft2020,
+  bundle_dialect: Dialect? = none,
+) -> Bundler fails Refusal {
   target = address.parse(root) else fail refuse(root, :bad_address)
-  var catalog = Catalog.new(
-    if dialect.declared_by(document) is some(uri) {
-      dialect.from_uri(uri) else fail refuse(target.address, :unknown_dialect(uri))
-    } else {
-      default_dialect
-    }
-  )
+  own = if dialect.declared_by(document) is some(uri) {
+    dialect.from_uri(uri) else fail refuse(target.address, :unknown_dialect(uri))
+  } else {
+    default_dialect
+  }
 
-  top = catalog.add(target.address, document)
+  var catalog = Catalog.new(bundle_dialect else own)
+  top = catalog.add(target.address, document, own)
   place = catalog.find(top, target) else panic("the root's document was just added")
 
   // A part of a document mustn't pass for the whole of it.
-  id = if target.fragment.is_empty() {
-    document.get(catalog.dialect.id_keyword())?.as_text()
-  } else {
-    none
-  }
-
-  Bundler { catalog, root: place, id }
+  id = if target.fragment.is_empty() { document.get(own.id_keyword())?.as_text() } else { none }
+  Bundler { catalog, root: place, id, root_document_dialect: own }
 }
 
 // Returns the documents that are needed next, in order of their addresses. Supplying them may bring
@@ -61,13 +59,15 @@ pub fn Bundler.needs(self) -> List<Request> fails Refusal {
 }
 
 // Adds the document at `uri`, whether or not it's been asked for. References can also name it by
-// any id that it declares. A refusal changes nothing.
-pub fn Bundler.supply(edit self, uri: Str, document: Tree) fails Refusal {
+// any id that it declares. If it declares no draft, it's in `default_dialect`, or else in the root
+// document's. A refusal changes nothing.
+pub fn Bundler.supply(edit self, uri: Str, document: Tree, default_dialect: Dialect? = none)
+    fails Refusal {
   claim if fails { identical(self, old self) }
 
   target = address.parse(uri) else fail refuse(uri, :bad_address)
   if not target.fragment.is_empty() { fail refuse(uri, :bad_address) }
-  _ = @catalog.add(target.address, document)
+  _ = @catalog.add(target.address, document, default_dialect else @root_document_dialect)
 }
 
 // Makes the bundle. It fails as `needs` does, or if any document is still needed.

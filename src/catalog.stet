@@ -9,13 +9,14 @@ import ./refusal { Refusal }
 import ./resources { Identity, Resource }
 
 // A place in a resource, and not in one that's embedded in it. So each schema has just one Place,
-// however a reference reaches it.
-pub data Place { resource: Size, pointer: Text = "" }
+// however a reference reaches it. `dialect` is the draft that the schema is written in.
+pub data Place { resource: Size, pointer: Text = "", dialect: Dialect }
 
 // `top` is the number of the resource at its top.
 data Document { tree: Tree, top: Size }
 
 pub type Catalog {
+  // The bundle's draft.
   pub readonly dialect: Dialect,
   // A resource's number is its position here.
   resources: Map<Identity, Resource> = Map(),
@@ -43,16 +44,16 @@ spec fn Catalog.keeps_names_of(self, earlier: Catalog) -> Bool {
 }
 
 // Adds a document, and returns the place of its top. A refusal changes nothing.
-pub fn Catalog.add(edit self, address: Str, document: Tree) -> Place {
+pub fn Catalog.add(edit self, address: Str, document: Tree, default_dialect: Dialect) -> Place {
   claim if fails { identical(self, old self) }
 
   // A later document never takes a URI away from an earlier one.
   claim @keeps_names_of(old self)
   claim if succeeds and not (old @documents).has(address) { @names(address, result.resource) }
 
-  found = resources.find_all(address, document, @dialect)
+  found = resources.find_all(address, document, default_dialect)
   if @documents.get(address) is some(earlier) {
-    if @known_top(found) == earlier.top { return Place { resource: earlier.top } }
+    if @known_top(found) == earlier.top { return @top_of(earlier.top) }
     fail Refusal { at: Location { document: address }, reason: :supplied_twice }
   }
 
@@ -67,7 +68,7 @@ pub fn Catalog.add(edit self, address: Str, document: Tree) -> Place {
   top = numbers[numbers.size - 1]
   @documents[address] = Document { tree: document, top }
   @named.get_or_insert(address, Set()).add(top)
-  Place { resource: top }
+  @top_of(top)
 }
 
 // Given a document's resources, returns the number of its top, if a copy of that is already here.
@@ -122,6 +123,10 @@ fn Catalog.resource(self, place: Place) -> read Resource {
   @resources.value_at(place.resource)
 }
 
+fn Catalog.top_of(self, resource: Size) -> Place {
+  Place { resource, dialect: @resources.value_at(resource).dialect }
+}
+
 // Returns the URI that references at this place are relative to.
 pub fn Catalog.base(self, place: Place) -> Str {
   from self
@@ -141,12 +146,13 @@ pub fn Catalog.schema(self, place: Place) -> read Tree {
     else panic("a Place is made from a schema")
 }
 
-// Returns the place that `rest` points to from `parent`. It may be the top of an embedded resource,
-// but can't be further inside one.
+// Returns the place that `rest` points to from `parent`. No other schema may lie between them,
+// since that could begin a resource or a draft.
 pub fn Catalog.below(self, parent: Place, rest: Str) -> Place {
   at = parent.pointer + rest
-  if @resource(parent).embedded.get(at) is some(resource) { return Place { resource } }
-  Place { resource: parent.resource, pointer: at }
+  if @resource(parent).embedded.get(at) is some(resource) { return @top_of(resource) }
+  own = @resource(parent).inner_dialects.get(at) else parent.dialect
+  Place { resource: parent.resource, pointer: at, dialect: own }
 }
 
 // Returns the schema that a reference at `source` names, or none if its document is missing.
@@ -166,6 +172,7 @@ pub fn Catalog.find(self, source: Place, target: Target) -> Place? {
 
   place = found else fail @refusal(source, :no_target("{target.address}#{target.fragment}"))
   if @schema(place) is not :object(_) | :bool(_) { fail @refusal(source, :not_a_schema) }
+  @check_age(place)
   place
 }
 
@@ -176,8 +183,8 @@ fn Catalog.find_resource(self, source: Place, address: Str) -> Place? {
   }
 
   // Files often share an id that was pasted into each, and `#/…` still means the file it's in.
-  if address == @base(source) { return Place { resource: source.resource } }
-  @only_one(source, (try @named.get(address)).map(resource => Place { resource }))
+  if address == @base(source) { return @top_of(source.resource) }
+  @only_one(source, (try @named.get(address)).map(resource => @top_of(resource)))
 }
 
 fn Catalog.only_one(self, source: Place, candidates: [Place]) -> Place? {
@@ -197,25 +204,38 @@ fn Catalog.follow_pointer(self, top: Place, path: Str) -> Place? {
   for step in pointer.steps(path) {
     value = try pointer.step_into(value, step)
     place = @below(place, pointer.child("", step))
-    @check_dialect(place, value)
+    @check_declared(place, value)
   }
 
   place
 }
 
-// Refuses a schema that declares another dialect, where the same keywords can mean other things.
+// Refuses a schema that can't be put in the bundle's draft.
 pub fn Catalog.check_dialect(self, place: Place, schema: Tree) {
+  @check_declared(place, schema)
+  @check_age(place)
+  if place.dialect != @dialect { fail @refusal(place, :other_dialect(place.dialect.uri)) }
+}
+
+// Refuses a `$schema` that isn't the draft that its place is read in, as a custom one never is.
+fn Catalog.check_declared(self, place: Place, schema: Tree) {
   uri = dialect.declared_by(schema) else return
-  if dialect.from_uri(uri) != @dialect { fail @refusal(place, :other_dialect(uri)) }
+  if dialect.from_uri(uri) != place.dialect { fail @refusal(place, :other_dialect(uri)) }
+}
+
+fn Catalog.check_age(self, place: Place) {
+  if @dialect.is_before(place.dialect) { fail @refusal(place, :newer_dialect(place.dialect)) }
 }
 
 // Refuses a reference that would lead elsewhere if an id between it and the top of its resource
 // counted. Such an id is under an unknown keyword, where some validators count it and some don't.
 pub fn Catalog.check_base(self, source: Place, reference: Str, target: Target) {
-  var value: read Tree = @schema(Place { resource: source.resource })
+  top = @top_of(source.resource)
+  var value: read Tree = @schema(top), own = top.dialect
   for step in pointer.steps(source.pointer) {
     value = pointer.step_into(value, step) else panic("a Place is made from a schema")
-    id = @dialect.id_of(value) else continue
+    own = own.unless_declared_by(value)
+    id = own.id_of(value) else continue
     base = address.resolve(@base(source), id)?.address else continue
     if base == @base(source) { continue }
 

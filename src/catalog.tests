@@ -4,16 +4,15 @@ const site = "https://x.test/"
 
 fn catalog_of(documents: [(Str, Str)], dialect: Dialect = :draft2020) -> Catalog {
   var catalog = Catalog.new(dialect)
-  _ = catalog.add(site + "root", tree(`{"$defs": {"a": true}}`))
-  for (name, source) in documents { _ = catalog.add(site + name, tree(source)) }
+  _ = catalog.add(site + "root", tree(`{"$defs": {"a": true}}`), dialect)
+  for (name, source) in documents { _ = catalog.add(site + name, tree(source), dialect) }
   catalog
 }
 
 // Says where a reference in the root document leads.
 fn Catalog.leads(self, reference: Str) -> Text {
   target = address.resolve(site + "root", reference) else panic("a test's reference is a URI")
-  place = @find(Place { resource: 0 }, target) catch e { return "{e}".replace(site, "") }
-    else return "missing"
+  place = @find(@top_of(0), target) catch e { return "{e}".replace(site, "") } else return "missing"
   "{@location(place)}".replace(site, "")
 }
 
@@ -177,10 +176,15 @@ test "a schema in another dialect doesn't pass for a copy in the bundle's" {
 
 test "a document that's refused changes nothing" {
   var catalog = catalog_of([("a", `{}`), ("a", `{}`)])
-  expect catalog.add(site + "a", tree(`{"$id": "b"}`)) fails Refusal { reason: :supplied_twice, .. }
+  expect catalog.add(site + "a", tree(`{"$id": "b"}`), :draft2020) fails Refusal {
+    reason: :supplied_twice,
+    ..,
+  }
+
   expect catalog.add(
     site + "c",
     tree(`{"if": {"$id": "b"}, "not": {"$id": "http://["}}`),
+    :draft2020,
   ) fails Refusal { reason: :bad_uri("http://["), .. }
   expect catalog.leads(each("b", "c")) == "missing"
 }

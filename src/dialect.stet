@@ -27,6 +27,14 @@ pub fn declared_by(schema: Tree) -> Str? {
   if essence(uri) == "json-schema.org/schema" { none } else { uri }
 }
 
+internal fn Dialect.is_before(self, other: Dialect) -> Bool { Int(self) < Int(other) }
+
+// Returns the draft of a schema that's in this one unless it declares another.
+internal fn Dialect.unless_declared_by(self, schema: Tree) -> Dialect {
+  uri = declared_by(schema) else return self
+  from_uri(uri) else self
+}
+
 pub fn Dialect.id_keyword(self) -> Str {
   if self is :draft4 { "id" } else { "$id" }
 }
@@ -67,7 +75,7 @@ pub const named_schema_keywords: List<Text> = [
 
 // Every draft's keywords count in all of them, since many validators go on reading the older ones.
 // To one that doesn't, it makes no difference that a reference inside them was rewritten.
-fn Dialect.role(self, keyword: Str) -> Role {
+internal fn Dialect.role(self, keyword: Str) -> Role {
   claim result == meaning.role_of(self, :schema, keyword)
 
   match keyword {

@@ -1,3 +1,4 @@
+import ./dialect { Dialect }
 import ./location { Location }
 
 // Says why a bundle can't be made, and where the cause is.
@@ -16,7 +17,8 @@ pub type Reason =
   | alias_loop                     // Aliases lead back to each other, and never to a schema.
   | dynamic_reference              // A schema has a `$dynamicRef` or a `$recursiveRef`.
   | unknown_dialect(Text)          // The root's `$schema` isn't one of the five drafts.
-  | other_dialect(Text)            // This `$schema` isn't the bundle's.
+  | other_dialect(Text)            // This `$schema` can't be translated into the bundle's.
+  | newer_dialect(Dialect)         // A schema is in this draft, which is newer than the bundle's.
 
 pub Refusal is Shown {
   fn text(self) -> Text {
@@ -34,6 +36,7 @@ pub Refusal is Shown {
       :dynamic_reference => "a dynamic reference might mean something else in a bundle"
       :unknown_dialect(uri) => "{uri} isn't draft 4, 6, 7, 2019-09 or 2020-12 of JSON Schema"
       :other_dialect(uri) => "a bundle has one dialect, and this schema is in another, {uri}"
+      :newer_dialect(draft) => "this schema's draft, {draft.uri}, is newer than the bundle's"
     }
 
     "{@at}: {why}"

@@ -9,7 +9,10 @@ import ./refusal { Refusal }
 pub data Resource {
   id: Text,
   home: Location,
-  // The `$schema` that it declares or inherits, if that isn't the bundle's.
+  dialect: Dialect,
+  // The draft that begins at each pointer, where a `$schema` with no id beside it changes that.
+  inner_dialects: Map<Text, Dialect> = Map(),
+  // The `$schema` that it declares or inherits, if that isn't one of the drafts.
   other_dialect: Text?,
   // The pointers that each anchor names. A valid schema has just one for each.
   anchors: Map<Text, Set<Text>> = Map(),
@@ -22,6 +25,7 @@ pub data Resource {
 // Two resources with one identity mean the same, wherever they were found.
 pub data Identity {
   id: Text,
+  dialect: Dialect,
   other_dialect: Text?,
   anchors: List<Text>,
   embedded: List<(Text, Size)>,
@@ -32,6 +36,7 @@ pub data Identity {
 pub fn Resource.identity(self) -> Identity {
   Identity {
     id: @id,
+    dialect: @dialect,
     other_dialect: @other_dialect,
     // The id that was taken out of its contents may have had an anchor in it.
     anchors: @anchors.keys().filter(anchor => @anchors[anchor].has("")),
@@ -48,11 +53,12 @@ pub fn Resource.renumbered(take self, numbers: [Size]) -> Resource {
 
 // Returns a document's resources, each after those that it embeds, which it numbers by their
 // positions in the list.
-pub fn find_all(address: Str, document: Tree, dialect: Dialect) -> List<Resource> {
-  var scan = Scan { dialect }
+pub fn find_all(address: Str, document: Tree, default_dialect: Dialect) -> List<Resource> {
+  var scan = Scan {}
+  dialect = default_dialect.unless_declared_by(document)
   home = Location { document: address }
   id = own_id(address, document, home, dialect) else address
-  _ = scan.add(Resource { id, home, other_dialect: none }, document)
+  _ = scan.add(Resource { id, home, dialect, other_dialect: none }, document)
 
   // Each is cut out before the one around it, so no part of the document is written twice.
   var rest = copy document
@@ -60,12 +66,40 @@ pub fn find_all(address: Str, document: Tree, dialect: Dialect) -> List<Resource
     var own = rest.edit_at(pointer.steps(resource.home.pointer), part => replace(edit part, :null))
       else panic("a resource is a part of its document")
     _ = own.remove("$schema")
-    _ = own.remove(dialect.id_keyword())
+    _ = own.remove(resource.dialect.id_keyword())
     own.sort()
     resource.contents = own.json()
+
+    // Few have another `$schema`, and the walk would cost the rest a pointer for every value.
+    if resource.contents.contains(`"$schema"`) {
+      find_dialects(own, "", resource.dialect, false, edit resource.inner_dialects)
+    }
   }
 
   scan.found
+}
+
+// Records each pointer at which the draft changes. It looks under unknown keywords too, since a
+// reference may point there. In an object that has names, as `properties` does, `$schema` is one.
+fn find_dialects(
+  value: Tree,
+  at: Str,
+  outer: Dialect,
+  has_names: Bool,
+  edit found: Map<Text, Dialect>,
+) {
+  own = if has_names { outer } else { outer.unless_declared_by(value) }
+  if own != outer { found[at] = own }
+  match value {
+    :list(items) => for index, item in items {
+      find_dialects(item, at + pointer.to_item(index), own, false, edit found)
+    }
+    :object(fields) => for i, name in fields.names {
+      holds_names = not has_names and own.role(name) is :named_schemas | :definitions
+      find_dialects(fields.values[i], pointer.child(at, name), own, holds_names, edit found)
+    }
+    else => {}
+  }
 }
 
 // Returns the URI of the resource that a schema begins, or none if it's a part of the one at
@@ -80,37 +114,44 @@ fn own_id(base: Str, schema: Tree, at: Location, dialect: Dialect) -> Text? {
   target.address
 }
 
-type Scan { dialect: Dialect, found: List<Resource> = [] }
+type Scan { found: List<Resource> = [] }
 
 fn Scan.add(edit self, take resource: Resource, schema: Tree) -> Size {
-  other_dialect = @other_dialect_of(schema, resource.other_dialect)
+  other_dialect = other_dialect_of(schema, resource.other_dialect)
   resource.other_dialect = other_dialect
 
   // allow(may-not-terminate): it only comes back here for a smaller part of the schema.
-  @visit(edit resource, "", schema, other_dialect)
+  @visit(edit resource, "", schema, resource.dialect, other_dialect)
   @found.push(resource)
   @found.size - 1
 }
 
 // A `$schema` holds for everything below it, even where it has no id beside it.
-fn Scan.other_dialect_of(self, schema: Tree, inherited: Text?) -> Text? {
+fn other_dialect_of(schema: Tree, inherited: Text?) -> Text? {
   uri = dialect.declared_by(schema) else return inherited
-  if dialect.from_uri(uri) == @dialect { none } else { uri }
+  if dialect.from_uri(uri) is none { uri } else { none }
 }
 
-fn Scan.visit(edit self, edit resource: Resource, at: Str, schema: Tree, inherited: Text?) {
-  for anchor in @dialect.anchors_of(schema) {
-    resource.anchors.get_or_insert(anchor, Set()).add(at)
-  }
+fn Scan.visit(
+  edit self,
+  edit resource: Resource,
+  at: Str,
+  schema: Tree,
+  own: Dialect,
+  inherited: Text?,
+) {
+  for anchor in own.anchors_of(schema) { resource.anchors.get_or_insert(anchor, Set()).add(at) }
 
-  other_dialect = @other_dialect_of(schema, inherited)
-  for inner in @dialect.subschemas(schema) {
+  other_dialect = other_dialect_of(schema, inherited)
+  for inner in own.subschemas(schema) {
     inner_at = at + inner.at
     home = resource.home.below(inner_at)
-    if own_id(resource.id, inner.schema, home, @dialect) is some(id) {
-      resource.embedded[inner_at] = @add(Resource { id, home, other_dialect }, inner.schema)
+    dialect = own.unless_declared_by(inner.schema)
+    if own_id(resource.id, inner.schema, home, dialect) is some(id) {
+      embedded = Resource { id, home, dialect, other_dialect }
+      resource.embedded[inner_at] = @add(embedded, inner.schema)
     } else {
-      @visit(edit resource, inner_at, inner.schema, other_dialect)
+      @visit(edit resource, inner_at, inner.schema, dialect, other_dialect)
     }
   }
 }
