@@ -95,8 +95,8 @@ pub spec fn Body.is_read_from(
         place_of_item(catalog, place, i) is some(inner)
           and bodies[i].is_read_from(catalog, inner, :schema, item)
       }
-    :object(fields) if role is :schema | :schemas | :named_schemas => {
-      if role is not :named_schemas {
+    :object(fields) if role is :schema | :schemas | :named_schemas(_) => {
+      if role is not :named_schemas(_) {
         if not is_movable(catalog, place, value) { return false }
         if is_alias(catalog.dialect, value) {
           return self is :link(link) and link.is_bare and link.is_read_from(catalog, place, value)

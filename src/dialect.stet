@@ -39,11 +39,16 @@ pub fn Dialect.id_keyword(self) -> Str {
   if self is :draft4 { "id" } else { "$id" }
 }
 
-// Returns the URI that a schema gives itself. Up to draft 7, one beside a `$ref` doesn't count.
+// Up to draft 7, the keywords beside a `$ref` don't count.
+internal fn Dialect.ignores_siblings(self, schema: Tree) -> Bool {
+  self is :draft4 | :draft6 | :draft7 and schema.get("$ref") is not none
+}
+
+// Returns the URI that a schema gives itself.
 internal fn Dialect.id_of(self, schema: Tree) -> Str? {
   from schema
 
-  if self is :draft4 | :draft6 | :draft7 and schema.get("$ref") is not none { return none }
+  if @ignores_siblings(schema) { return none }
   schema.get(@id_keyword())?.as_text()
 }
 
@@ -62,12 +67,19 @@ internal fn Dialect.anchors_of(self, schema: Tree) -> List<Text> {
 // What a value is, going by where it stands.
 pub type Role =
   | schema
-  | schemas        // One subschema, or a list of them.
-  | named_schemas  // An object whose members are subschemas.
-  | definitions    // The same, but they only take effect through a reference.
-  | header         // A name or a dialect, which has no place inside the bundle.
+  | schemas                 // One subschema, or a list of them.
+  | named_schemas(Entries)  // An object whose members are subschemas.
+  | definitions             // The same, but they only take effect through a reference.
+  | header                  // A name or a dialect, which has no place inside the bundle.
   | reference
   | other
+
+// Which of an object's members count. Each half of a split `dependencies` gets just one kind.
+pub type Entries = lists | others | both
+
+internal fn Entries.include(self, value: Tree) -> Bool {
+  self is :both or (self is :lists) == (value is :list(_))
+}
 
 pub const named_schema_keywords: List<Text> = [
   "properties", "patternProperties", "dependentSchemas", "dependencies",
@@ -86,7 +98,7 @@ internal fn Dialect.role(self, keyword: Str) -> Role {
     "$defs" | "definitions" => :definitions
     "$schema" | "$anchor" | "$dynamicAnchor" | "$recursiveAnchor" => :header
     _ if keyword == @id_keyword() => :header
-    _ if named_schema_keywords.has(keyword) => :named_schemas
+    _ if named_schema_keywords.has(keyword) => :named_schemas(:both)
     else => :other
   }
 }
@@ -95,7 +107,7 @@ internal fn Dialect.role(self, keyword: Str) -> Role {
 internal fn Dialect.member_role(self, parent: Role, name: Str) -> Role {
   claim result == meaning.role_of(self, parent, name)
 
-  if parent is :named_schemas { :schema } else { @role(name) }
+  if parent is :named_schemas(_) { :schema } else { @role(name) }
 }
 
 fn Dialect.is_copied(self, keyword: Str) -> Bool { @role(keyword) is not :definitions | :header }
@@ -125,7 +137,7 @@ internal fn Dialect.subschemas(self, schema: Tree) -> List<Subschema> {
       :list(items) if role is :schemas => for index, item in items {
         found.push(Subschema { at: "/{keyword}/{index}", schema: item, is_definition })
       }
-      :object(members) if role is :named_schemas | :definitions => for j, name in members.names {
+      :object(members) if role is :named_schemas(_) | :definitions => for j, name in members.names {
         at = pointer.child("/{keyword}", name)
         found.push(Subschema { at, schema: members.values[j], is_definition })
       }

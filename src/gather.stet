@@ -137,7 +137,7 @@ fn Search.read(
 
       :list(bodies)
     }
-    :object(_) if role is :named_schemas =>
+    :object(_) if role is :named_schemas(_) =>
       :object(@read_members(place, role, value, at, edit links))
     :object(_) if role is :schema | :schemas => {
       @check(place, value)
@@ -194,7 +194,7 @@ fn Search.read_members(
       :definitions | :header => continue
       :reference => @link(place, value, at, false, edit links)
       :other => Body.verbatim(fields.values[i])
-      :schema | :schemas | :named_schemas => {
+      :schema | :schemas | :named_schemas(_) => {
         step = pointer.child("", name)
         @read(@catalog.below(place, step), inner, fields.values[i], at + step, edit links)
       }

@@ -12,14 +12,15 @@ import ./pointer
 pub spec fn role_of(dialect: Dialect, parent: Role, name: Str) -> Role {
   opaque
 
-  if parent is :named_schemas { return :schema }
+  if parent is :named_schemas(_) { return :schema }
   match name {
     "$ref" => :reference
     "$defs" | "definitions" => :definitions
     "$anchor" | "$dynamicAnchor" | "$recursiveAnchor" | "$schema" => :header
     "id" if dialect is :draft4 => :header
     "$id" if dialect is not :draft4 => :header
-    "dependencies" | "dependentSchemas" | "patternProperties" | "properties" => :named_schemas
+    "dependencies" | "dependentSchemas" | "patternProperties" | "properties" =>
+      :named_schemas(:both)
     "additionalItems" | "additionalProperties" | "allOf" | "anyOf" | "contains" => :schemas
     "contentSchema" | "else" | "if" | "items" | "not" | "oneOf" | "prefixItems" => :schemas
     "propertyNames" | "then" | "unevaluatedItems" | "unevaluatedProperties" => :schemas
@@ -146,7 +147,7 @@ pub proof fn alias_stands_for_the_same(catalog: Catalog, alias: Place, next: Pla
 }
 
 pub proof fn alias_has_only_a_reference(dialect: Dialect, role: Role, schema: Tree, name: Str) {
-  require is_alias(dialect, schema), role is not :named_schemas
+  require is_alias(dialect, schema), role is not :named_schemas(_)
   claim (name == "$ref") == (role_of(dialect, role, name) is :reference)
   claim role_of(dialect, role, name) is :definitions | :header
     or (name == "$ref") == (schema.member_named(name) is not none)

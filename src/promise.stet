@@ -27,7 +27,7 @@ spec fn stays_inside(bundle: Tree, dialect: Dialect, role: Role, value: Tree) ->
     :list(items) if role is :schemas => every item in items {
       stays_inside(bundle, dialect, :schema, item)
     }
-    :object(_) if role is :schema | :schemas | :named_schemas => every name: Text {
+    :object(_) if role is :schema | :schemas | :named_schemas(_) => every name: Text {
       member_stays_inside(bundle, dialect, role, value, name)
     }
     else => true
@@ -137,8 +137,8 @@ pub spec fn Sources.is_copy(self, place: Place, role: Role, value: Tree, copied:
         place_of_item(@catalog, place, i) is some(inner)
           and @is_copy(inner, :schema, item, copies[i])
       }
-    :object(_) if role is :schema | :schemas | :named_schemas => {
-      if role is not :named_schemas {
+    :object(_) if role is :schema | :schemas | :named_schemas(_) => {
+      if role is not :named_schemas(_) {
         if not is_movable(@catalog, place, value) { return false }
         if is_alias(@catalog.dialect, value) and @is_inlined(place, value, copied) { return true }
       }

@@ -95,7 +95,7 @@ fn find_dialects(
       find_dialects(item, at + pointer.to_item(index), own, false, edit found)
     }
     :object(fields) => for i, name in fields.names {
-      holds_names = not has_names and own.role(name) is :named_schemas | :definitions
+      holds_names = not has_names and own.role(name) is :named_schemas(_) | :definitions
       find_dialects(fields.values[i], pointer.child(at, name), own, holds_names, edit found)
     }
     else => {}

@@ -55,8 +55,8 @@ proof fn copy_stays_inside(
         copy_stays_inside(bundle, sources, inner, :schema, items[i], item)
       }
     }
-  } else if value is :object(_) and role is :schema | :schemas | :named_schemas {
-    if role is not :named_schemas
+  } else if value is :object(_) and role is :schema | :schemas | :named_schemas(_) {
+    if role is not :named_schemas(_)
         and is_alias(catalog.dialect, value)
         and sources.is_inlined(place, value, copied) {
       prove every end: Place {
@@ -90,11 +90,11 @@ proof fn copied_member_stays_inside(
 ) {
   decreases (copied.weight(), 0)
   require sources.are_listed_in(bundle), sources.is_member_copied(place, role, object, copied, name)
-  require role is :named_schemas or is_movable(sources.catalog, place, object)
+  require role is :named_schemas(_) or is_movable(sources.catalog, place, object)
   claim member_stays_inside(bundle, sources.catalog.dialect, role, copied, name)
 
   inner_role = role_of(sources.catalog.dialect, role, name)
-  if inner_role is :schema | :schemas | :named_schemas
+  if inner_role is :schema | :schemas | :named_schemas(_)
       and object.member_named(name) is some(before)
       and copied.member_named(name) is some(after)
       and place_of_member(sources.catalog, place, name) is some(inner) {
