@@ -14,6 +14,7 @@ import ./src/inlining
 import ./src/location
 import ./src/promise
 import ./src/refusal
+import ./src/translation { Translation }
 
 pub type Depth = inlining.Depth
 
@@ -48,7 +49,12 @@ pub fn Bundler.new(
   place = catalog.find(top, target) else panic("the root's document was just added")
 
   // A part of a document mustn't pass for the whole of it.
-  id = if target.fragment.is_empty() { document.get(own.id_keyword())?.as_text() } else { none }
+  id = if target.fragment.is_empty() {
+    id_to_keep(document, catalog.translation(top))
+  } else {
+    none
+  }
+
   Bundler { catalog, root: place, id, root_document_dialect: own }
 }
 
@@ -86,6 +92,14 @@ pub fn Bundler.bundle(self, budget: Budget = Budget {}) -> Bundle fails Refusal 
   }
 
   bundle.write(@catalog, gathered.definitions, @id, budget)
+}
+
+fn id_to_keep(document: Tree, translation: Translation) -> Text? {
+  id = try document.get(translation.own.id_keyword())?.as_text()
+  if not translation.is_needed() { return id }
+
+  // Later drafts don't allow a fragment there.
+  if address.is_local(id) { none } else { id.cut('#').0 }
 }
 
 fn refuse(document: Str, take reason: Reason) -> Refusal {

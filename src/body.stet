@@ -1,5 +1,5 @@
-// A schema as it's to be copied: without its ids, anchors and definitions, and with a link in place
-// of each reference. It borrows its names and data from the document that it was read from.
+// A schema as it's to be copied: translated, without its ids, anchors and definitions, and with a
+// link in place of each reference. It borrows its names and data from its document.
 import json { Tree }
 import ./catalog { Catalog, Place }
 import ./dialect { Role }

@@ -15,7 +15,8 @@ import ./promise { Source, Sources, definition_in, is_added, names_definition }
 
 pub type Bundle {
   pub readonly schema: Tree,
-  // Where the root, each definition and each inlined copy came from, by its pointer in `schema`.
+  // Where the root, each definition, each inlined copy and each renamed keyword came from, by its
+  // pointer in `schema`.
   pub readonly origins: Map<Text, Location>,
   // Pointers to the members that the bundler put at the top.
   added: List<Text>,
@@ -138,6 +139,9 @@ fn Writer.write(self, number: Size, at: Str, edit origins: Map<Text, Location>) 
   decreases (@plan.ranks[number], @definitions[number].body.weight() + 1)
 
   origins[at] = @catalog.location(@definitions[number].place)
+
+  // These go first, since a renamed keyword's value may be inlined, and so come from elsewhere.
+  for renamed in @definitions[number].renamed { origins[at + renamed.at] = renamed.origin }
   @write_part(number, @definitions[number].body, at, edit origins)
 }
 

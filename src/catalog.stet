@@ -7,6 +7,7 @@ import ./location { Location }
 import ./pointer
 import ./refusal { Refusal }
 import ./resources { Identity, Resource }
+import ./translation { Translation }
 
 // A place in a resource, and not in one that's embedded in it. So each schema has just one Place,
 // however a reference reaches it. `dialect` is the draft that the schema is written in.
@@ -127,6 +128,10 @@ fn Catalog.top_of(self, resource: Size) -> Place {
   Place { resource, dialect: @resources.value_at(resource).dialect }
 }
 
+pub fn Catalog.translation(self, place: Place) -> Translation {
+  Translation { own: place.dialect, into: @dialect }
+}
+
 // Returns the URI that references at this place are relative to.
 pub fn Catalog.base(self, place: Place) -> Str {
   from self
@@ -214,7 +219,6 @@ fn Catalog.follow_pointer(self, top: Place, path: Str) -> Place? {
 pub fn Catalog.check_dialect(self, place: Place, schema: Tree) {
   @check_declared(place, schema)
   @check_age(place)
-  if place.dialect != @dialect { fail @refusal(place, :other_dialect(place.dialect.uri)) }
 }
 
 // Refuses a `$schema` that isn't the draft that its place is read in, as a custom one never is.

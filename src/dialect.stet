@@ -110,17 +110,6 @@ internal fn Dialect.member_role(self, parent: Role, name: Str) -> Role {
   if parent is :named_schemas(_) { :schema } else { @role(name) }
 }
 
-fn Dialect.is_copied(self, keyword: Str) -> Bool { @role(keyword) is not :definitions | :header }
-
-// Whether a schema says nothing but `$ref`, so that its target can stand in its place.
-internal fn Dialect.is_bare_reference(self, schema: Tree) -> Bool {
-  claim result == meaning.is_alias(self, schema)
-
-  :object(fields) = schema else return false
-  schema.get("$ref") is not none
-    and fields.names.all(name => name == "$ref" or not @is_copied(name))
-}
-
 // `at` points from the parent to the subschema.
 internal data Subschema { at: Text, schema: read Tree, is_definition: Bool }
 

@@ -21,7 +21,3 @@ test "subschemas are found under keywords, and not in data" {
   expect found.map(each => each.at) == ["/not", "/items/0", "/properties/a~1b", "/$defs/c"]
   expect found.map(each => each.is_definition) == [false, false, false, true]
 }
-
-expect Dialect.draft2020.is_bare_reference(tree(`{"$id": "a", "$ref": "b", "$defs": {}}`))
-expect not Dialect.draft2020.is_bare_reference(tree(`{"$ref": "b", "title": "c"}`))
-expect not Dialect.draft2020.is_bare_reference(tree(`{}`))

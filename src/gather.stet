@@ -14,10 +14,14 @@ pub type Definition {
   pub readonly place: Place,
   pub readonly body: Body,
   pub readonly links: List<Link>,
+  pub readonly renamed: List<Renamed>,
 }
   claim every link: Link {
     if @body.has(link) { @links.has(link) }
   }
+
+// A keyword that translation renamed. `at` points to it from the top of its definition's copy.
+pub data Renamed { at: Text, origin: Location }
 
 // A document that's needed, and one of the references to it.
 pub data Request { address: Text, wanted_by: Location }
@@ -71,7 +75,7 @@ pub fn gather(catalog: Catalog, root: Place) -> Gathered {
     place = copy search.places[definitions.size]
     var links = List<Link>()
     body = search.read(place, :schema, catalog.schema(place), "", edit links)
-    definitions.push(Definition { place, body, links })
+    definitions.push(Definition { place, body, links, renamed: replace(edit search.renamed, []) })
   }
 
   requests = search.missing.map((address, wanted_by) => Request { address, wanted_by })
@@ -85,6 +89,8 @@ type Search {
   // The definition that each place stands for. It's none for an alias into a missing document.
   numbers: Map<Place, Size?> = Map(),
   missing: Map<Text, Location> = Map(),
+  // Those of the definition that's being read.
+  renamed: List<Renamed> = [],
 }
 
 // Each place that has a number stands for the definition with that number.
@@ -108,7 +114,7 @@ spec fn Search.follows(self, earlier: Search) -> Bool {
 }
 
 // Returns the body of the value at a place, and adds its links to `links`. `at` points to it from
-// the top of its definition.
+// the top of its definition's copy.
 fn Search.read(
   edit self,
   place: Place,
@@ -141,7 +147,7 @@ fn Search.read(
       :object(@read_members(place, role, value, at, edit links))
     :object(_) if role is :schema | :schemas => {
       @check(place, value)
-      if @catalog.dialect.is_bare_reference(value) {
+      if @catalog.translation(place).is_bare_reference(value) {
         return @link(place, value, at, true, edit links)
       }
 
@@ -184,23 +190,23 @@ fn Search.read_members(
 
   :object(fields) = value else return []
   var members = List<Member>()
-  for i, name in fields.names {
-    invariant every member in members {
-      any j in 0..i { fields.names[j] == member.name }
+  for kept in @catalog.translation(place).members(role, value) {
+    written = fields.names[kept.index]
+    if kept.name != written {
+      origin = @catalog.location(place).below(pointer.child("", written))
+      @renamed.push(Renamed { at: pointer.child(at, kept.name), origin })
     }
 
-    inner = @catalog.dialect.member_role(role, name)
-    body = match inner {
-      :definitions | :header => continue
+    body = match kept.role {
       :reference => @link(place, value, at, false, edit links)
-      :other => Body.verbatim(fields.values[i])
       :schema | :schemas | :named_schemas(_) => {
-        step = pointer.child("", name)
-        @read(@catalog.below(place, step), inner, fields.values[i], at + step, edit links)
+        inner = @catalog.below(place, pointer.child("", written))
+        @read(inner, kept.role, fields.values[kept.index], pointer.child(at, kept.name), edit links)
       }
+      else => Body.verbatim(fields.values[kept.index])
     }
 
-    members.push(Member { name, body })
+    members.push(Member { name: kept.name, body })
   }
 
   members
@@ -251,7 +257,7 @@ fn Search.number(edit self, start: Place) -> Size? {
     }
 
     schema = @catalog.schema(place)
-    if not @catalog.dialect.is_bare_reference(schema) {
+    if not @catalog.translation(place).is_bare_reference(schema) {
       proof meaning.stands_for_itself(@catalog, place)
       @numbers[place] = @places.size
       @places.push(place)
@@ -309,6 +315,8 @@ fn Search.check(self, place: Place, schema: Tree) {
 
   :object(fields) = schema else return
   for i, keyword in fields.names {
+    if @catalog.translation(place).sheds(schema, keyword) { continue }
+
     // Its target depends on the borders between documents, which a bundle doesn't have.
     if keyword is "$dynamicRef" | "$recursiveRef" {
       fail @catalog.refusal(place, :dynamic_reference)

@@ -40,6 +40,11 @@ pub fn Translation.members(self, parent: Role, object: Tree) -> List<Kept> {
   kept
 }
 
+// Whether a schema is left with nothing but `$ref`, so that its target can stand in its place.
+pub fn Translation.is_bare_reference(self, schema: Tree) -> Bool {
+  schema.get("$ref") is not none and @members(:schema, schema).all(kept => kept.name == "$ref")
+}
+
 fn has_any(object: Tree, entries: Entries) -> Bool {
   object is :object(fields) and fields.values.any(value => entries.include(value))
 }

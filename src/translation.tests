@@ -70,3 +70,9 @@ test "an ignored annotation stays just if its value is allowed" {
   expect kept(:draft7, :draft2020, "\{\"{name}\": {good}}") == name
   expect kept(:draft7, :draft2020, "\{\"{name}\": {bad}}") == ""
 }
+
+const unchanged = Translation { own: :draft2020, into: :draft2020 }
+
+expect unchanged.is_bare_reference(tree(`{"$id": "a", "$ref": "b", "$defs": {}}`))
+expect not unchanged.is_bare_reference(tree(`{"$ref": "b", "title": "c"}`))
+expect not unchanged.is_bare_reference(tree(`{}`))

@@ -1,0 +1,154 @@
+// Bundles whose sources are older than they are.
+import bundler { Budget, Bundle, Bundler, Dialect, Refusal }
+import ./sites { body_of, declaring, mixed, origin, site, tree }
+
+test "draft 4's bounds are respelled, and its const is left out" {
+  old = `
+    {"type": "number", "minimum": 0, "exclusiveMinimum": true, "maximum": 9,
+     "exclusiveMaximum": false, "const": 1}
+    `
+  root = `{"properties": {"price": {"$ref": "old"}}}`
+  bundle = mixed(none, [("root", :draft2020, root), ("old", :draft4, old)]).bundle()
+  expect body_of(bundle)
+    == tree(`{"properties": {"price": {"type": "number", "exclusiveMinimum": 0, "maximum": 9}}}`)
+  expect origin(bundle, "/properties/price/exclusiveMinimum") == "old#/minimum"
+}
+
+test "a list of items is renamed, and pointers go by the source" {
+  bundle = mixed(none, [
+    ("root", :draft2020, `{"anyOf": [{"$ref": "pair"}, {"$ref": "pair#/items/0"}]}`),
+    ("pair", :draft7, `{"items": [{"type": "string"}], "additionalItems": false}`),
+  ]).bundle()
+
+  expect body_of(bundle) == tree(
+    `{"anyOf": [{"prefixItems": [{"type": "string"}], "items": false}, {"type": "string"}]}`
+  )
+  expect origin(bundle, "/anyOf/0/prefixItems/0/type") == "pair#/items/0/type"
+  expect origin(bundle, "/anyOf/0/items") == "pair#/additionalItems"
+}
+
+test "a copy that's inlined under a renamed keyword is traced to its own source" {
+  root = `{"items": [{"$ref": "a"}], "additionalItems": {"$ref": "a"}}`
+  bundle = mixed(:draft2020, [("root", :draft7, root), ("a", :draft6, `{"items": [{}]}`)]).bundle()
+  at = each("/items", "/prefixItems/0")
+  expect origin(bundle, at) == "a" and origin(bundle, "{at}/prefixItems/0") == "a#/items/0"
+}
+
+test "dependencies splits from 2019-09 on" {
+  dependencies = `"dependencies": {"card": ["cvv"], "gift": {"required": ["note"]}}}`
+  root = `{"id": "urn:shop:card#", ` + dependencies
+  bundle = mixed(:draft2019, [("root", :draft4, root[..])]).bundle()
+  expect bundle.schema == tree(`
+    {"$schema": "https://json-schema.org/draft/2019-09/schema", "$id": "urn:shop:card",
+     "dependentRequired": {"card": ["cvv"]}, "dependentSchemas": {"gift": {"required": ["note"]}}}
+    `)
+  expect origin(bundle, "/dependentRequired/card/0") == "root#/dependencies/card/0"
+  expect origin(bundle, "/dependentSchemas") == "root#/dependencies"
+  expect origin(bundle, "/$id") is none
+  expect body_of(mixed(:draft7, [("root", :draft4, root[..])]).bundle())
+    == tree(`{"$id": "urn:shop:card", ` + dependencies)
+}
+
+test "only a translated root's id loses its fragment" {
+  (own, source, expected) = each(
+    (Dialect.draft4, `{"id": "a#b", "$id": "c"}`, `{"$id": "a"}`),
+    (Dialect.draft4, `{"$id": "c"}`, `{}`),
+    (Dialect.draft6, `{"$id": "#b", "id": "c"}`, `{"id": "c"}`),
+    (Dialect.draft6, `{"$id": "a#", "$ref": "#/$defs/b", "$defs": {"b": {}}}`, `{"$id": "a"}`),
+    (Dialect.draft7, `{"$id": "a#b"}`, `{"$id": "a#b"}`),
+  )
+
+  expect body_of(mixed(:draft7, [("root", own, source)]).bundle()) == tree(expected)
+}
+
+test "what's beside an older $ref isn't asked for, and doesn't keep it from being an alias" {
+  root = `
+    {"properties": {"a": {"$ref": "#/definitions/S", "not": {"$ref": "gone"}},
+     "b": {"$ref": "#/definitions/S", "maxLength": 1, "description": "B"}},
+     "definitions": {"S": {"type": "string", "deprecated": "soon"}}}
+    `
+  started = mixed(:draft2020, [("root", :draft7, root)])
+  expect started.needs().is_empty()
+  expect body_of(started.bundle()) == tree(`
+    {"properties": {"a": {"type": "string"}, "b": {"$ref": "#/$defs/S", "description": "B"}},
+     "$defs": {"S": {"type": "string"}}}
+    `)
+}
+
+test "the budget measures the translated JSON" {
+  started = mixed(none, [
+    ("root", :draft2020, `{"not": {"$ref": "one"}}`),
+    ("one", :draft7, `{"items": [{}]}`),
+  ])
+
+  expect body_of(started.bundle(Budget { max_size: 20 })) == tree(`{"not": {"prefixItems": [{}]}}`)
+  expect body_of(started.bundle(Budget { max_size: 19 }))
+    == tree(`{"not": {"$ref": "#/$defs/one"}, "$defs": {"one": {"prefixItems": [{}]}}}`)
+}
+
+test "an older root can borrow a newer schema, if the caller names its draft" {
+  bundle = mixed(:draft2020, [
+    ("root", :draft7, `{"items": [{"$ref": "new"}]}`),
+    ("new", :draft2020, `{"type": "null"}`),
+  ]).bundle()
+
+  expect body_of(bundle) == tree(`{"prefixItems": [{"type": "null"}]}`)
+}
+
+test "ids are read in the draft that a document is supplied as, and data isn't translated" {
+  lib = tree(`
+    {"definitions": {"N": {"id": "#n", "$id": "elsewhere",
+     "properties": {"const": {"enum": [{"items": [1]}]}}}}}
+    `)
+  var as_draft4 = mixed(none, [("root", :draft2020, `{"items": {"$ref": "lib#n"}}`)])
+  var with_no_draft = copy as_draft4
+
+  as_draft4.supply(site + "lib", lib, :draft4)
+  expect body_of(as_draft4.bundle())
+    == tree(`{"items": {"properties": {"const": {"enum": [{"items": [1]}]}}}}`)
+  expect as_draft4.supply(site + "lib", lib, :draft7) fails Refusal { reason: :supplied_twice, .. }
+
+  with_no_draft.supply(site + "lib", lib)
+  expect with_no_draft.bundle() fails Refusal { reason: :no_target("https://x.test/lib#n"), .. }
+}
+
+test "a document with no draft is in the root document's, and not the bundle's" {
+  var started = Bundler.new(site + "root", tree(`{"not": {"$ref": "a"}}`), :draft4, :draft2020)
+  started.supply(site + "a", tree(`{"const": 1}`))
+  expect body_of(started.bundle()) == tree(`{"not": {}}`)
+}
+
+test "each part of a document is translated from the nearest $schema" {
+  inner = declaring(:draft6, `{"const": 3, "if": {}}`).json()
+  outer = declaring(:draft4, `{"const": 2, "items": [{"const": 2}, @]}`.replace("@", inner)).json()
+  root = `{"const": 1, "not": @, "if": {"$ref": "#/not/items/0"}}`.replace("@", outer)
+  expect body_of(mixed(none, [("root", :draft2020, root[..])]).bundle())
+    == tree(`{"const": 1, "not": {"prefixItems": [{}, {"const": 3}]}, "if": {}}`)
+}
+
+fn as_2020(own: Dialect, source: Str) -> Bundle {
+  mixed(:draft2020, [("root", own, source)]).bundle(Budget { max_size: 0 })
+}
+
+test "a reference may point into a left-out keyword, and names go by the source" {
+  root = `{"items": [{"$ref": "#/if"}, {}], "if": {"not": {"$ref": "#/items/1"}}}`
+  expect body_of(as_2020(:draft4, root)) == tree(`
+    {"prefixItems": [{"$ref": "#/$defs/if"}, {}],
+     "$defs": {"if": {"not": {"$ref": "#/$defs/items_1"}}, "items_1": {}}}
+    `)
+}
+
+fn refused_at(own: Dialect, source: Str) -> Text? {
+  _ = as_2020(own, source) catch Refusal(refusal) { return refusal.at.pointer }
+  none
+}
+
+test "a refusal points into the source, and nothing that's left out is refused" {
+  expect refused_at(:draft2019, `{"items": [{"$recursiveRef": "#"}]}`) == "/items/0"
+  expect refused_at(:draft7, `{"items": [{"$schema": "urn:mine"}]}`) == "/items/0"
+  expect refused_at(:draft7, `{"dependencies": {"$ref": "a"}}`) == "/dependencies"
+  expect refused_at(:draft7, `{"dependencies": {"a": {"$ref": "gone"}}}`) == "/dependencies/a"
+  expect refused_at(:draft7, `{"$ref": "#", "type": "null"}`) == ""
+  expect refused_at(:draft7, `{"$dynamicRef": "#a", "dependentSchemas": {"$ref": "a"}}`) is none
+  expect refused_at(:draft7, `{"additionalItems": {"$ref": "gone"}}`) is none
+}
