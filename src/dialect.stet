@@ -53,10 +53,13 @@ internal fn Dialect.id_of(self, schema: Tree) -> Str? {
 }
 
 // Returns the names by which a fragment can refer to a schema. Older drafts write `"$id": "#name"`.
-internal fn Dialect.anchors_of(self, schema: Tree) -> List<Text> {
-  var anchors = ["$anchor", "$dynamicAnchor"].filter_map(
-    word => schema.get(word)?.as_text().map(name => "{name}")
-  )
+internal fn Dialect.anchors_of(self, schema: Tree, is_read: fn(Str) -> Bool) -> List<Text> {
+  var anchors = ["$anchor", "$dynamicAnchor"].filter_map(word => if is_read(word) {
+    schema.get(word)?.as_text().map(name => "{name}")
+  } else {
+    none
+  })
+
   if @id_of(schema) is some(id) and id.cut('#').1 is some(fragment) and not fragment.is_empty() {
     anchors.push(fragment.percent_decode() else fragment)
   }
@@ -113,13 +116,15 @@ internal fn Dialect.member_role(self, parent: Role, name: Str) -> Role {
 // `at` points from the parent to the subschema.
 internal data Subschema { at: Text, schema: read Tree, is_definition: Bool }
 
-// Returns the values that stand where a schema's direct subschemas go.
-internal fn Dialect.subschemas(self, schema: Tree) -> List<Subschema> {
+// Returns the values that stand where a schema's direct subschemas go, under the keywords that are
+// to be read.
+internal fn Dialect.subschemas(self, schema: Tree, is_read: fn(Str) -> Bool) -> List<Subschema> {
   from schema
 
   :object(fields) = schema else return []
   var found = List<Subschema>()
   for i, keyword in fields.names {
+    if not is_read(keyword) { continue }
     role = @role(keyword)
     is_definition = role is :definitions
     match fields.values[i] {

@@ -17,7 +17,7 @@ test "subschemas are found under keywords, and not in data" {
     {"not": {}, "items": [{}], "properties": {"a/b": {}}, "$defs": {"c": {}},
      "const": {"not": {}}, "enum": [{}], "x-extra": {}}
     `)
-  found = Dialect.draft2020.subschemas(schema)
+  found = Dialect.draft2020.subschemas(schema, _ => true)
   expect found.map(each => each.at) == ["/not", "/items/0", "/properties/a~1b", "/$defs/c"]
   expect found.map(each => each.is_definition) == [false, false, false, true]
 }

@@ -5,6 +5,7 @@ import ./dialect { Dialect }
 import ./location { Location }
 import ./pointer
 import ./refusal { Refusal }
+import ./translation { Translation }
 
 pub data Resource {
   id: Text,
@@ -53,8 +54,13 @@ pub fn Resource.renumbered(take self, numbers: [Size]) -> Resource {
 
 // Returns a document's resources, each after those that it embeds, which it numbers by their
 // positions in the list.
-pub fn find_all(address: Str, document: Tree, default_dialect: Dialect) -> List<Resource> {
-  var scan = Scan {}
+pub fn find_all(
+  address: Str,
+  document: Tree,
+  default_dialect: Dialect,
+  bundle_dialect: Dialect,
+) -> List<Resource> {
+  var scan = Scan { bundle_dialect }
   dialect = default_dialect.unless_declared_by(document)
   home = Location { document: address }
   id = own_id(address, document, home, dialect) else address
@@ -114,7 +120,7 @@ fn own_id(base: Str, schema: Tree, at: Location, dialect: Dialect) -> Text? {
   target.address
 }
 
-type Scan { found: List<Resource> = [] }
+type Scan { bundle_dialect: Dialect, found: List<Resource> = [] }
 
 fn Scan.add(edit self, take resource: Resource, schema: Tree) -> Size {
   other_dialect = other_dialect_of(schema, resource.other_dialect)
@@ -140,10 +146,13 @@ fn Scan.visit(
   own: Dialect,
   inherited: Text?,
 ) {
-  for anchor in own.anchors_of(schema) { resource.anchors.get_or_insert(anchor, Set()).add(at) }
+  translation = Translation { own, into: @bundle_dialect }
+  for anchor in own.anchors_of(schema, keyword => not translation.sheds(schema, keyword)) {
+    resource.anchors.get_or_insert(anchor, Set()).add(at)
+  }
 
   other_dialect = other_dialect_of(schema, inherited)
-  for inner in own.subschemas(schema) {
+  for inner in own.subschemas(schema, keyword => not translation.sheds(schema, keyword)) {
     inner_at = at + inner.at
     home = resource.home.below(inner_at)
     dialect = own.unless_declared_by(inner.schema)

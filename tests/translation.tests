@@ -152,3 +152,31 @@ test "a refusal points into the source, and nothing that's left out is refused" 
   expect refused_at(:draft7, `{"$dynamicRef": "#a", "dependentSchemas": {"$ref": "a"}}`) is none
   expect refused_at(:draft7, `{"additionalItems": {"$ref": "gone"}}`) is none
 }
+
+test "an id or an anchor names nothing if it's ignored and left out" {
+  ignored = each(
+    `"unevaluatedItems": {"$id": "TO"}`,
+    `"if": {"$ref": "#", "not": {"$id": "TO"}}`,
+    `"if": {"$anchor": "a", "$dynamicAnchor": "a"}`,
+  )
+
+  root = `{"not": {"$ref": "TO"}, @}`.replace("@", ignored).replace("TO", each("a", "#a"))
+  expect refused_at(:draft7, root) == "/not"
+}
+
+test "it still counts among definitions, in what stays, and where its own draft reads it" {
+  searched = each(
+    `"$defs": {"b": {"$id": "TO"}}`,
+    `"if": {"$ref": "#", "definitions": {"b": {"$id": "TO"}}}`,
+    `"contentSchema": {"$id": "TO"}`,
+    `"additionalItems": {"$id": "TO"}`,
+  )
+
+  root = `{"not": {"$ref": "TO"}, @}`.replace("@", searched).replace("TO", each("a", "#a"))
+  expect refused_at(:draft7, root) is none
+}
+
+test "a reference in a left-out keyword is refused if an id there could send it elsewhere" {
+  root = `{"not": {"$ref": "#/if"}, "if": {"id": "v2/", "not": {"$ref": "a"}}}`
+  expect as_2020(:draft4, root) fails Refusal { reason: :uncertain_id("v2/"), .. }
+}
