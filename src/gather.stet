@@ -8,6 +8,7 @@ import ./dialect { Role }
 import ./location { Location }
 import ./meaning { is_movable, referent_of, schema_at, stands_for }
 import ./pointer
+import ./unevaluated
 
 // The root, or a schema that a reference leads to. It's never just an alias for another.
 pub type Definition {
@@ -78,6 +79,7 @@ pub fn gather(catalog: Catalog, root: Place) -> Gathered {
     definitions.push(Definition { place, body, links, renamed: replace(edit search.renamed, []) })
   }
 
+  unevaluated.check(catalog, search.at_risk)
   requests = search.missing.map((address, wanted_by) => Request { address, wanted_by })
   Gathered { definitions, requests: requests.sorted_by(each => each.address[..]) }
 }
@@ -91,6 +93,8 @@ type Search {
   missing: Map<Text, Location> = Map(),
   // Those of the definition that's being read.
   renamed: List<Renamed> = [],
+  // The schemas whose `unevaluatedItems` mustn't see a `contains`.
+  at_risk: List<Place> = [],
 }
 
 // Each place that has a number stands for the definition with that number.
@@ -147,9 +151,9 @@ fn Search.read(
       :object(@read_members(place, role, value, at, edit links))
     :object(_) if role is :schema | :schemas => {
       @check(place, value)
-      if @catalog.translation(place).is_bare_reference(value) {
-        return @link(place, value, at, true, edit links)
-      }
+      translation = @catalog.translation(place)
+      if unevaluated.is_at_risk(translation, value) { @at_risk.push(place) }
+      if translation.is_bare_reference(value) { return @link(place, value, at, true, edit links) }
 
       :object(@read_members(place, role, value, at, edit links))
     }

@@ -19,6 +19,7 @@ pub type Reason =
   | unknown_dialect(Text)          // The root's `$schema` isn't one of the five drafts.
   | other_dialect(Text)            // This `$schema` can't be translated into the bundle's.
   | newer_dialect(Dialect)         // A schema is in this draft, which is newer than the bundle's.
+  | sees_contains(Location)        // Once translated, `unevaluatedItems` would see this `contains`.
 
 pub Refusal is Shown {
   fn text(self) -> Text {
@@ -37,6 +38,7 @@ pub Refusal is Shown {
       :unknown_dialect(uri) => "{uri} isn't draft 4, 6, 7, 2019-09 or 2020-12 of JSON Schema"
       :other_dialect(uri) => "a bundle has one dialect, and this schema is in another, {uri}"
       :newer_dialect(draft) => "this schema's draft, {draft.uri}, is newer than the bundle's"
+      :sees_contains(other) => "in 2020-12, this unevaluatedItems would see the contains at {other}"
     }
 
     "{@at}: {why}"
