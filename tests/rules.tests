@@ -2,11 +2,11 @@
 import bundler { Budget, Bundle, Bundler, Location }
 import json { Tree }
 import random { Rng }
-import ./keywords { slots }
 import ./sites { sorted }
-import ./worlds { World, address_of, random_world }
+import ./worlds { World, address_of, id_keyword, list_keyword, random_world }
 
-const worlds_per_seed = 10
+// Each seed makes ten worlds in one draft, and ten of mixed drafts.
+const mixtures: List<Bool> = List.filled(10, false) + List.filled(10, true)
 
 fn random_budget(edit rng: Rng) -> Budget {
   Budget {
@@ -16,8 +16,12 @@ fn random_budget(edit rng: Rng) -> Budget {
   }
 }
 
+fn with_root(world: World) -> Bundler {
+  Bundler.new(world.root_uri(), world.documents[0].1, bundle_dialect: world.dialect)
+}
+
 fn with_all_documents(world: World) -> Bundler {
-  var started = Bundler.new(world.root_uri(), world.documents[0].1)
+  var started = with_root(world)
   for (address, document) in world.documents { started.supply(address, document) }
   started
 }
@@ -48,12 +52,13 @@ fn walk(world: World, bundle: Bundle, at: Str, number: Int, edit seen: Map<Text,
     == Location { document: address_of(node.file), pointer: "{world.pointer(node)}/title" }
 
   for edge in node.edges {
-    site = value_at(schema, slots[edge.slot].0)
-    expect (site.get("minimum") is none) == edge.is_bare
+    slot = world.site_of(node, edge) else continue
+    site = value_at(schema, slot)
+    expect (site.get("minimum") is none) == (edge.is_bare or world.passes(node, :draft2019))
     next = if site.get("$ref")?.as_text() is some(reference) {
       reference.strip_prefix("#")?.percent_decode() else panic("{reference} leaves the bundle")
     } else {
-      at + slots[edge.slot].0
+      at + slot
     }
 
     walk(world, bundle, next, world.past_aliases(edge.target), edit seen)
@@ -68,25 +73,62 @@ fn nodes_in(world: World, bundle: Bundle) -> Map<Text, Int> {
 
 test "each reference leads where it did, and the bundle holds nothing else" (seed: u64) {
   var rng = random.new(seed)
-  for _ in 0..worlds_per_seed {
-    world = random_world(edit rng)
+  for is_mixed in mixtures {
+    world = random_world(is_mixed, edit rng)
     bundle = with_all_documents(world).bundle(random_budget(edit rng))
     seen = nodes_in(world, bundle)
     var schema = copy bundle.schema
-    id = schema.remove(world.id_keyword())
-    expect id == if world.root == 0 { world.documents[0].1.get(world.id_keyword()) } else { none }
+    expect schema.remove(id_keyword(world.dialect)) == world.id()
 
     text = schema.json()
     expect text.count(`"title"`) == seen.size
-    expect Set.of(bundle.origins.keys()) == Set.of(seen.keys())
     expect ["$id", `"id":"`, "$anchor", "Anchor"].all(name => not text.contains(name))
+
+    var mapped = Set.of(seen.keys())
+    for at, number in seen {
+      mapped.extend(world.renamed_in(world.nodes[number]).map(keyword => "{at}/{keyword}"))
+    }
+
+    expect Set.of(bundle.origins.keys()) == mapped
+  }
+}
+
+// Checks that the map leads from a value, and from all inside it, to one like it in its source.
+fn trace_back(world: World, bundle: Bundle, at: Str, value: Tree) {
+  if bundle.origin_of(at) is some(origin) {
+    source = value_at(world.documents[world.file_named(origin.document)].1, origin.pointer)
+    expect match value {
+      :list(_) => source is :list(_)
+      :object(_) => source is :object(_)
+      else => source == value or (at.ends_with("/$ref") and origin.pointer.ends_with("/$ref"))
+    }
+  } else {
+    expect ["$schema", id_keyword(world.dialect), list_keyword(world.dialect)].has(at[1..])
+  }
+
+  match value {
+    :list(items) => for i, item in items { trace_back(world, bundle, "{at}/{i}", item) }
+    :object(fields) => for i, name in fields.names {
+      step = name.replace("~", "~0").replace("/", "~1")
+      trace_back(world, bundle, "{at}/{step}", fields.values[i])
+    }
+    else => {}
+  }
+}
+
+test "the map leads from each copied value to a place that's really in its source" (seed: u64) {
+  var rng = random.new(seed)
+  for is_mixed in mixtures {
+    world = random_world(is_mixed, edit rng)
+    bundle = with_all_documents(world).bundle(random_budget(edit rng))
+    trace_back(world, bundle, "", bundle.schema)
   }
 }
 
 test "inlining keeps to its budget, renames nothing and leaves recursion alone" (seed: u64) {
   var rng = random.new(seed)
-  for _ in 0..worlds_per_seed {
-    world = random_world(edit rng)
+  for is_mixed in mixtures {
+    world = random_world(is_mixed, edit rng)
     budget = random_budget(edit rng)
     started = with_all_documents(world)
     plain = started.bundle(Budget { max_size: 0 })
@@ -101,7 +143,7 @@ test "inlining keeps to its budget, renames nothing and leaves recursion alone" 
     homes = nodes_in(world, plain)
     for at, number in nodes_in(world, bundle) {
       if homes.get(at) == number { continue }
-      expect at.count("/") > 2 or not at.starts_with("/{world.list_keyword()}/")
+      expect at.count("/") > 2 or not at.starts_with("/{list_keyword(world.dialect)}/")
       expect not world.reached_from(number).has(number)
       expect value_at(bundle.schema, at).json().size <= budget.max_size
     }
@@ -112,9 +154,9 @@ test "just the documents that are reached are asked for, and their order changes
   seed: u64,
 ) {
   var rng = random.new(seed)
-  for _ in 0..worlds_per_seed {
-    world = random_world(edit rng)
-    var started = Bundler.new(world.root_uri(), world.documents[0].1)
+  for is_mixed in mixtures {
+    world = random_world(is_mixed, edit rng)
+    var started = with_root(world)
     var supplied = Set.of([address_of(0)])
     while rng.choice(started.needs()) is some(request) {
       (address, document) = world.documents[world.file_named(request.address)]
@@ -152,8 +194,8 @@ fn with_members_shuffled(value: Tree, edit rng: Rng) -> Tree {
 // Copies of a schema may order their members differently, and the order of supply picks the copy.
 test "the order of members changes nothing else, under any budget" (seed: u64) {
   var rng = random.new(seed)
-  for _ in 0..worlds_per_seed {
-    var world = random_world(edit rng)
+  for is_mixed in mixtures {
+    var world = random_world(is_mixed, edit rng)
     budget = Budget { max_size: 600, max_growth: rng.below(300) }
     expected = with_all_documents(world).bundle(budget)
     for edit document in world.documents {

@@ -23,9 +23,10 @@ pub data Node {
   edges: List<Edge> = [],
 }
 
-// The root is a node in the first file.
+// The root is a node in the first file. `dialect` is the bundle's, and no file's is newer.
 pub data World {
   dialect: Dialect,
+  file_dialects: List<Dialect>,
   nodes: List<Node>,
   root: Int,
   documents: List<(Text, Tree)> = [],
@@ -33,23 +34,29 @@ pub data World {
 
 pub fn address_of(file: Int) -> Text { "https://x.test/{files[file]}" }
 
-fn World.is_older(self) -> Bool { @dialect is :draft4 | :draft6 | :draft7 }
+fn World.dialect_of(self, node: Node) -> Dialect { @file_dialects[node.file] }
 
-pub fn World.id_keyword(self) -> Str {
-  if @dialect is :draft4 { "id" } else { "$id" }
+fn is_older(dialect: Dialect) -> Bool { dialect is :draft4 | :draft6 | :draft7 }
+
+pub fn id_keyword(dialect: Dialect) -> Str {
+  if dialect is :draft4 { "id" } else { "$id" }
 }
 
-pub fn World.list_keyword(self) -> Str {
-  if @is_older() { "definitions" } else { "$defs" }
+pub fn list_keyword(dialect: Dialect) -> Str {
+  if is_older(dialect) { "definitions" } else { "$defs" }
 }
 
 // In the older drafts, an id beside a `$ref` is written, but has no effect.
 fn World.goes_by_id(self, node: Node) -> Bool {
-  node.has_id and not (@is_older() and node.is_alias)
+  node.has_id and not (is_older(@dialect_of(node)) and node.is_alias)
 }
 
 pub fn World.pointer(self, node: Node) -> Text {
-  if node.name is some(name) { "/{@list_keyword()}/{escaped_names[name]}" } else { "" }
+  if node.name is some(name) {
+    "/{list_keyword(@dialect_of(node))}/{escaped_names[name]}"
+  } else {
+    ""
+  }
 }
 
 pub fn World.root_uri(self) -> Text { "{address_of(0)}#{@pointer(@nodes[@root])}" }
@@ -63,7 +70,7 @@ pub fn World.file_named(self, uri: Str) -> Int {
   @documents.find_where(((address, _)) => address == uri) else panic("no file is called {uri}")
 }
 
-pub fn random_world(edit rng: Rng) -> World {
+pub fn random_world(is_mixed: Bool, edit rng: Rng) -> World {
   var nodes = List<Node>()
   file_count = 1 + rng.below(files.size)
   for file in 0..file_count {
@@ -86,7 +93,18 @@ pub fn random_world(edit rng: Rng) -> World {
   }
 
   root = if rng.chance(0.5) { 0 } else { rng.below(nodes.count(node => node.file == 0)) }
-  var world = World { dialect: Dialect.all[rng.below(Dialect.all.size)], nodes, root }
+  newest = rng.below(Dialect.all.size)
+  file_dialects = List.filled_by(file_count, _ => {
+    Dialect.all[if is_mixed { rng.below(newest + 1) } else { newest }]
+  })
+
+  var world = World { dialect: Dialect.all[newest], file_dialects, nodes, root }
+  for i in 0..nodes.size {
+    if world.could_see_contains(i) {
+      world.nodes[i].edges.retain(edge => slots[edge.slot].0 != "/unevaluatedItems")
+    }
+  }
+
   for i, node in nodes {
     if node.name is none {
       document = json.parse(world.written(i, edit rng)).tree()
@@ -95,6 +113,14 @@ pub fn random_world(edit rng: Rng) -> World {
   }
 
   world
+}
+
+// Whether an `unevaluatedItems` in this node might be refused. unevaluated.tests covers those.
+fn World.could_see_contains(self, number: Int) -> Bool {
+  node = @nodes[number]
+  if node.is_alias or @dialect_of(node) is not :draft2019 or @dialect is :draft2019 { return false }
+  reached = @reached_from(number).keys() + [number]
+  reached.any(other => @nodes[other].edges.any(edge => slots[edge.slot].0 == "/contains"))
 }
 
 // Picks slots that are under different keywords, so that they fit in one schema.
@@ -110,19 +136,20 @@ fn random_slots(count: Int, edit rng: Rng) -> List<Int> {
 
 fn World.written(self, number: Int, edit rng: Rng) -> Text {
   node = @nodes[number]
+  own = @dialect_of(node)
   id = if node.has_id { "/ids/{number}" } else { "" }
   var members = List<Text>()
-  if @is_older() {
-    members.push("\"{@id_keyword()}\": \"{id}#n{number}\"")
+  if is_older(own) {
+    members.push("\"{id_keyword(own)}\": \"{id}#n{number}\"")
   } else {
-    anchor = if @dialect is :draft2020 and rng.chance(0.3) { "$dynamicAnchor" } else { "$anchor" }
+    anchor = if own is :draft2020 and rng.chance(0.3) { "$dynamicAnchor" } else { "$anchor" }
     members.push("\"{anchor}\": \"n{number}\"")
     if node.has_id { members.push("\"$id\": \"{id}\"") }
   }
 
-  if @dialect is :draft2019 and rng.chance(0.3) { members.push(`"$recursiveAnchor": true`) }
-  if number == 0 or (node.name is none and rng.chance(0.5)) {
-    members.push("\"$schema\": \"{@dialect.uri}\"")
+  if own is :draft2019 and rng.chance(0.3) { members.push(`"$recursiveAnchor": true`) }
+  if number == 0 or (node.name is none and (own != @file_dialects[0] or rng.chance(0.5))) {
+    members.push("\"$schema\": \"{own.uri}\"")
   }
 
   if not node.is_alias { members.push("\"title\": \"{number}\"") }
@@ -145,7 +172,7 @@ fn World.written(self, number: Int, edit rng: Rng) -> Text {
     }
   }
 
-  members.push("\"{@list_keyword()}\": \{{definitions.join(",")}}")
+  members.push("\"{list_keyword(own)}\": \{{definitions.join(",")}}")
   "\{{members.join(",")}}"
 }
 
@@ -166,7 +193,7 @@ fn World.spelling(self, from: Int, to: Int, edit rng: Rng) -> Text {
     else => "./" + "../".repeat(depth) + files[target.file]
   }
 
-  has_anchor = not @goes_by_id(target) and not (@is_older() and target.is_alias)
+  has_anchor = not @goes_by_id(target) and not (is_older(@dialect_of(target)) and target.is_alias)
   if has_anchor and rng.chance(0.3) { return "{document}#n{to}" }
   "{document}#{@pointer(target).replace(" ", "%20")}"
 }
@@ -179,11 +206,56 @@ pub fn World.past_aliases(self, start: Int) -> Int {
   if @nodes[start].is_alias { @past_aliases(@nodes[start].edges[0].target) } else { start }
 }
 
+// Whether a node is translated from before this draft, into it or a later one.
+pub fn World.passes(self, node: Node, draft: Dialect) -> Bool {
+  Int(@dialect_of(node)) < Int(draft) <= Int(@dialect)
+}
+
+// Returns the pointer to an edge from its node's copy, or none if translation leaves it out.
+pub fn World.site_of(self, node: Node, edge: Edge) -> Text? {
+  at = slots[edge.slot].0
+  has_list_of_items = node.edges.any(other => slots[other.slot].0 == "/items/1")
+  match at {
+    "/contains" | "/propertyNames" if @passes(node, :draft6) => none
+    "/if" | "/then" | "/else" if @passes(node, :draft7) => none
+    "/items/if" if @passes(node, :draft7) => none
+    "/dependentSchemas/$defs" if @passes(node, :draft2019) => none
+    "/unevaluatedItems" | "/unevaluatedProperties" if @passes(node, :draft2019) => none
+    "/dependencies/id" if @passes(node, :draft2019) => "/dependentSchemas/id"
+    "/additionalItems" if @passes(node, :draft2020) and has_list_of_items => "/items"
+    "/additionalItems" | "/prefixItems/0" if @passes(node, :draft2020) => none
+    "/items/1" if @passes(node, :draft2020) => "/prefixItems/1"
+    else => at
+  }
+}
+
+// Returns the keywords of a node's copy that have other names in the node.
+pub fn World.renamed_in(self, node: Node) -> List<Text> {
+  sites = node.edges.filter_map(edge => @site_of(node, edge))
+  var renamed = List<Text>()
+  if sites.has("/dependentSchemas/id") { renamed += ["dependentRequired", "dependentSchemas"] }
+  if sites.has("/prefixItems/1") { renamed.push("prefixItems") }
+  if sites.has("/prefixItems/1") and sites.has("/items") { renamed.push("items") }
+  renamed
+}
+
+fn World.targets_of(self, node: Node) -> List<Int> {
+  kept = node.edges.filter(edge => node.is_alias or @site_of(node, edge) is not none)
+  kept.map(edge => edge.target)
+}
+
+// Returns the id that the bundle should have.
+pub fn World.id(self) -> Tree? {
+  if @root != 0 { return none }
+  if @file_dialects[0] == @dialect { return @documents[0].1.get(id_keyword(@dialect)) }
+  if @nodes[0].has_id { :text("/ids/0") } else { none }
+}
+
 // Returns the nodes that are one or more edges from `start`.
 pub fn World.reached_from(self, start: Int) -> Set<Int> {
-  var reached = Set.of(@nodes[start].edges.map(edge => edge.target))
+  var reached = Set.of(@targets_of(@nodes[start]))
   for _ in @nodes {
-    for node in reached.keys() { reached.extend(@nodes[node].edges.map(edge => edge.target)) }
+    for node in reached.keys() { reached.extend(@targets_of(@nodes[node])) }
   }
 
   reached
