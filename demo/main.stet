@@ -1,7 +1,7 @@
 // Bundles the schemas in a folder. It prints the bundle, and logs where each part came from.
 //
-//     demo FOLDER ROOT, such as demo demo/schemas order.json
-import bundler { Bundler }
+//     demo FOLDER ROOT [DRAFT], such as demo demo/schemas order.json draft2020
+import bundler { Bundler, Dialect }
 import io
 import json { Tree }
 
@@ -23,15 +23,17 @@ fn load(folder: Path, address: Str) -> Tree? {
 }
 
 fn main() -> u8 {
-  [folder_argument, root_argument] = Env.args() else {
-    Log.line("usage: demo FOLDER ROOT")
+  arguments = Env.args()
+  draft = if arguments is [_, _, name] { Dialect.from_name("{name}") } else { none }
+  if arguments.size != 2 and draft is none {
+    Log.line("usage: demo FOLDER ROOT [draft4 | draft6 | draft7 | draft2019 | draft2020]")
     return 2
   }
 
-  folder: Path = "{folder_argument}"
-  root = "{top}{root_argument}"
+  folder: Path = "{arguments[0]}"
+  root = "{top}{arguments[1]}"
   first = load(folder, root.cut('#').0) else fail NotInFolder { address: root }
-  var gatherer = Bundler.new(root, first)
+  var gatherer = Bundler.new(root, first, bundle_dialect: draft)
   loop {
     // A request that can't be loaded may be for an id, which another document will bring.
     var supplied = 0
