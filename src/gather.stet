@@ -193,10 +193,14 @@ fn Search.read_members(
   }
 
   :object(fields) = value else return []
+  all_kept = @catalog.translation(place).members(role, value)
   var members = List<Member>()
-  for kept in @catalog.translation(place).members(role, value) {
+  members.reserve(all_kept.size)
+  for kept in all_kept {
     written = fields.names[kept.index]
-    if kept.name != written {
+    inner = fields.values[kept.index]
+    is_renamed = kept.name != written
+    if is_renamed {
       origin = @catalog.location(place).below(pointer.child("", written))
       @renamed.push(Renamed { at: pointer.child(at, kept.name), origin })
     }
@@ -204,10 +208,11 @@ fn Search.read_members(
     body = match kept.role {
       :reference => @link(place, value, at, false, edit links)
       :schema | :schemas | :named_schemas(_) => {
-        inner = @catalog.below(place, pointer.child("", written))
-        @read(inner, kept.role, fields.values[kept.index], pointer.child(at, kept.name), edit links)
+        step = pointer.child("", written)
+        inner_at = if is_renamed { pointer.child(at, kept.name) } else { at + step }
+        @read(@catalog.below(place, step), kept.role, inner, inner_at, edit links)
       }
-      else => Body.verbatim(fields.values[kept.index])
+      else => Body.verbatim(inner)
     }
 
     members.push(Member { name: kept.name, body })

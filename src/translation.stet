@@ -21,7 +21,7 @@ pub fn Translation.members(self, parent: Role, object: Tree) -> List<Kept> {
   for index, name in fields.names {
     role = @own.member_role(parent, name)
     value = fields.values[index]
-    match @fate(parent, object, name, value) {
+    match @fate(parent, object, name, role, value) {
       :left_out => {}
       :stays => kept.push(Kept { name, index, role })
       :becomes(new_name) => kept.push(Kept { name: new_name, index, role })
@@ -42,7 +42,9 @@ pub fn Translation.members(self, parent: Role, object: Tree) -> List<Kept> {
 
 // Whether a schema is left with nothing but `$ref`, so that its target can stand in its place.
 pub fn Translation.is_bare_reference(self, schema: Tree) -> Bool {
-  schema.get("$ref") is not none and @members(:schema, schema).all(kept => kept.name == "$ref")
+  :object(fields) = schema else return false
+  schema.get("$ref") is not none
+    and (fields.names.size == 1 or @members(:schema, schema).all(kept => kept.name == "$ref"))
 }
 
 fn has_any(object: Tree, entries: Entries) -> Bool {
@@ -51,22 +53,22 @@ fn has_any(object: Tree, entries: Entries) -> Bool {
 
 type Fate = stays | left_out | becomes(Str) | splits
 
-fn Translation.fate(self, parent: Role, object: Tree, name: Str, value: Tree) -> Fate {
+fn Translation.fate(self, parent: Role, object: Tree, name: Str, role: Role, value: Tree) -> Fate {
   from name
 
   if parent is :named_schemas(entries) {
     return if entries.include(value) { :stays } else { :left_out }
   }
 
-  if @own.role(name) is :definitions | :header or @sheds(object, name) { return :left_out }
-  @respelling(object, name)
+  if role is :definitions | :header { return :left_out }
+  if not @is_needed() { return :stays }
+  if @sheds(object, name) { :left_out } else { @respelling(object, name) }
 }
 
 // Covers the keywords that a later draft writes in another way.
 fn Translation.respelling(self, schema: Tree, name: Str) -> Fate {
   from name
 
-  if not @is_needed() { return :stays }
   match name {
     "$id" | "exclusiveMinimum" | "exclusiveMaximum" if @own is :draft4 => :left_out
     "minimum" if @own is :draft4 and schema.get("exclusiveMinimum") is some(:bool(true)) =>

@@ -17,22 +17,26 @@ pub fn check(catalog: Catalog, at_risk: [Place]) {
   // What one of them led to had no `contains`, so the others needn't look there again.
   var seen = Set<Place>()
   for start in at_risk {
-    var pending: List<Place> = [start]
-    while pending.pop() is some(place) {
+    if seen.has(start) { continue }
+    var pending: List<Applied> = [Applied { place: start, schema: catalog.schema(start) }]
+    while pending.pop() is some(Applied { place, schema }) {
       if not seen.add(place) { continue }
-      if keeps(catalog.translation(place), catalog.schema(place), "contains") {
+      if keeps(catalog.translation(place), schema, "contains") {
         fail catalog.refusal(start, :sees_contains(catalog.location(place)))
       }
 
-      pending.append(applied_with(catalog, place))
+      pending.append(applied_with(catalog, place, schema))
     }
   }
 }
 
+data Applied { place: Place, schema: read Tree }
+
 // Returns the schemas that this one applies to the same array, and whose evaluated items count as
 // its own. Those of `not` never do, and `dependentSchemas` only applies to objects.
-fn applied_with(catalog: Catalog, place: Place) -> List<Place> {
-  schema = catalog.schema(place)
+fn applied_with(catalog: Catalog, place: Place, schema: Tree) -> List<Applied> {
+  from catalog, schema
+
   translation = catalog.translation(place)
   subschemas = place.dialect.subschemas(schema, keyword => match keyword {
     "allOf" | "anyOf" | "oneOf" => keeps(translation, schema, keyword)
@@ -40,13 +44,17 @@ fn applied_with(catalog: Catalog, place: Place) -> List<Place> {
     else => false
   })
 
-  var places = subschemas.map(inner => catalog.below(place, inner.at))
+  var applied =
+    subschemas.map(inner => Applied { place: catalog.below(place, inner.at), schema: inner.schema })
+
   if schema.get("$ref")?.as_text() is some(written) {
     target = address.resolve(catalog.base(place), written) else panic("it was followed before")
-    if catalog.find(place, target) is some(referent) { places.push(referent) }
+    if catalog.find(place, target) is some(referent) {
+      applied.push(Applied { place: referent, schema: catalog.schema(referent) })
+    }
   }
 
-  places
+  applied
 }
 
 fn keeps(translation: Translation, schema: Tree, keyword: Str) -> Bool {

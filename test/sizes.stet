@@ -1,5 +1,5 @@
 // Bundles inputs that are far larger than usual, each in a different way, and prints the times.
-import bundler { Budget, Bundle, Bundler }
+import bundler { Budget, Bundle, Bundler, Dialect }
 import json { Tree }
 
 const unlimited = Budget { max_size: 1 << 56, max_growth: 1 << 56, max_depth: 10_000 }
@@ -19,6 +19,14 @@ fn with_definitions(count: Int, definition: fn(Int) -> Text) -> Tree {
 }
 
 fn next_definition(i: Int) -> Text { reference("#/$defs/d{i + 1}") }
+
+// The root is in 2020-12, and is an alias for this document, which is in 2019-09.
+fn borrowed(file: Int, document: fn() -> Tree fails json.Error) -> Tree {
+  if file == 0 { return tree(reference("1")) }
+  var older = document()
+  _ = older.put("$schema", :text(Dialect.draft2019.uri))
+  older
+}
 
 // Supplies each document when it's asked for, and checks how many parts the bundle has.
 fn run(title: Str, parts: Int, budget: Budget, document: fn(Int) -> Tree fails json.Error) {
@@ -71,4 +79,20 @@ fn main() {
     levels = List.filled_by(9999, i => "\{\"$id\": \"id{i}\", \"not\":")
     tree(levels.join("") + `{"$id": "last"}` + "}".repeat(9999))
   })
+
+  run("100,000 translated definitions in a row", 200_001, Budget {}, file => borrowed(file, () => {
+    with_definitions(100_000, i => "\{\"items\": [{next_definition(i)}]}")
+  }))
+
+  run("100,000 unevaluatedItems on one array", 100_001, Budget {}, file => borrowed(file, () => {
+    with_definitions(100_000, i => "\{\"unevaluatedItems\": false, \"if\": {next_definition(i)}}")
+  }))
+
+  run("a renamed keyword at every level", 5000, Budget {}, file => borrowed(file, () => {
+    tree(`{"items":[`.repeat(4999) + "true" + "]}".repeat(4999))
+  }))
+
+  run("an unevaluatedItems above every level", 1, Budget {}, file => borrowed(file, () => {
+    tree(`{"unevaluatedItems": false, "if":`.repeat(9999) + "true" + "}".repeat(9999))
+  }))
 }
