@@ -3,7 +3,8 @@
 import json { Tree }
 import ./catalog { Catalog, Place }
 import ./dialect { Role }
-import ./meaning { is_alias, is_movable, place_of_item, place_of_member, role_of, leads_to }
+import ./drafts { source_of }
+import ./meaning { is_alias, is_movable, place_of_item, place_of_member, leads_to }
 
 // A `$ref` in a definition. `at` points to the schema that has it, and `target` is a definition's
 // number. It's bare if that schema says nothing else.
@@ -95,10 +96,10 @@ pub spec fn Body.is_read_from(
         place_of_item(catalog, place, i) is some(inner)
           and bodies[i].is_read_from(catalog, inner, :schema, item)
       }
-    :object(fields) if role is :schema | :schemas | :named_schemas(_) => {
+    :object(_) if role is :schema | :schemas | :named_schemas(_) => {
       if role is not :named_schemas(_) {
         if not is_movable(catalog, place, value) { return false }
-        if is_alias(catalog.dialect, value) {
+        if is_alias(catalog.translation(place), value) {
           return self is :link(link) and link.is_bare and link.is_read_from(catalog, place, value)
         }
       }
@@ -106,8 +107,8 @@ pub spec fn Body.is_read_from(
       self is :object(members)
         and members.all_distinct(member => member.name)
         and (every member in members { member.is_read_from(catalog, place, role, value) })
-        and every name in fields.names {
-          role_of(catalog.dialect, role, name) is :definitions | :header
+        and every name: Text {
+          source_of(catalog.translation(place), role, value, name) is none
             or any member in members { member.name == name }
         }
     }
@@ -125,13 +126,12 @@ pub spec fn Member.is_read_from(
 ) -> Bool {
   decreases (object.weight(), 0)
 
-  value = object.member_named(@name) else return false
-  match role_of(catalog.dialect, role, @name) {
-    :definitions | :header => false
+  written = source_of(catalog.translation(place), role, object, @name) else return false
+  match written.role {
     :reference =>
       @body is :link(link) and not link.is_bare and link.is_read_from(catalog, place, object)
-    :other => @body is :verbatim(tree) and tree == value
-    inner_role => place_of_member(catalog, place, @name) is some(inner)
-      and @body.is_read_from(catalog, inner, inner_role, value)
+    :other => @body is :verbatim(tree) and tree == written.value
+    else => place_of_member(catalog, place, written.name) is some(inner)
+      and @body.is_read_from(catalog, inner, written.role, written.value)
   }
 }

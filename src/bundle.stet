@@ -5,6 +5,7 @@ import json { Tree }
 import ./body { Body, Link, Member, bare_size }
 import ./catalog { Catalog, Place }
 import ./dialect { Dialect, Role }
+import ./drafts
 import ./gather { Definition }
 import ./inlining { Budget, Outline, Plan }
 import ./location { Location }

@@ -5,6 +5,7 @@ import ./address
 import ./body { Body, Link, Member }
 import ./catalog { Catalog, Place }
 import ./dialect { Role }
+import ./drafts
 import ./location { Location }
 import ./meaning { is_movable, referent_of, schema_at, stands_for }
 import ./pointer
@@ -179,9 +180,9 @@ fn Search.read_members(
   }
 
   claim if succeeds { result.all_distinct(member => member.name) }
-  claim if succeeds and value is :object(fields) {
-    every name in fields.names {
-      meaning.role_of(@catalog.dialect, role, name) is :definitions | :header
+  claim if succeeds and value is :object(_) {
+    every name: Text {
+      drafts.source_of(@catalog.translation(place), role, value, name) is none
         or any member in result { member.name == name }
     }
   }
@@ -196,7 +197,9 @@ fn Search.read_members(
   all_kept = @catalog.translation(place).members(role, value)
   var members = List<Member>()
   members.reserve(all_kept.size)
-  for kept in all_kept {
+  for done, kept in all_kept {
+    invariant members.size == done and every i in 0..done { members[i].name == all_kept[i].name }
+
     written = fields.names[kept.index]
     inner = fields.values[kept.index]
     is_renamed = kept.name != written

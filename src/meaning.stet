@@ -5,7 +5,9 @@ import json { Tree }
 import ./address
 import ./catalog { Catalog, Place }
 import ./dialect { Dialect, Role }
+import ./drafts { source_of }
 import ./pointer
+import ./translation { Translation }
 
 // The role of a member of an object that has the role `parent`. This is written from the drafts,
 // apart from the code's own table, so that a slip in either one fails a proof.
@@ -28,20 +30,22 @@ pub spec fn role_of(dialect: Dialect, parent: Role, name: Str) -> Role {
   }
 }
 
-// Whether a schema has a `$ref`, and nothing else that bears on what it accepts.
-pub spec fn is_alias(dialect: Dialect, schema: Tree) -> Bool {
+// Whether a schema has a `$ref`, and nothing else that's to be copied.
+pub spec fn is_alias(translation: Translation, schema: Tree) -> Bool {
   opaque
 
-  schema is :object(fields) and fields.names.has("$ref") and every name in fields.names {
-    role_of(dialect, :schema, name) is :reference | :definitions | :header
+  schema.member_named("$ref") is not none and every name: Text {
+    name == "$ref" or source_of(translation, :schema, schema, name) is none
   }
 }
 
-// Whether a schema's own keywords mean the same in any document of the bundle's dialect.
+// Whether a schema's own keywords, once translated, mean the same in any document of the bundle's
+// dialect.
 pub spec fn is_movable(catalog: Catalog, place: Place, schema: Tree) -> Bool {
-  catalog.check_dialect(place, schema) succeeds
-    and schema.member_named("$dynamicRef") is none
-    and schema.member_named("$recursiveRef") is none
+  (if dialect.declared_by(schema) is some(uri) { dialect.from_uri(uri) == place.dialect })
+    and not catalog.dialect.is_before(place.dialect)
+    and source_of(catalog.translation(place), :schema, schema, "$dynamicRef") is none
+    and source_of(catalog.translation(place), :schema, schema, "$recursiveRef") is none
 }
 
 // These three are none only where the code that they call would panic.
@@ -85,12 +89,15 @@ pub spec fn referent_of(catalog: Catalog, place: Place, schema: Tree) -> Place? 
 // The place that the schema at `place` is an alias for, if it is one.
 pub spec fn alias_target(catalog: Catalog, place: Place) -> Place? {
   schema = try schema_at(catalog, place)
-  if not (is_alias(catalog.dialect, schema) and is_movable(catalog, place, schema)) { return none }
+  if not (is_alias(catalog.translation(place), schema) and is_movable(catalog, place, schema)) {
+    return none
+  }
+
   referent_of(catalog, place, schema)
 }
 
 pub spec fn is_no_alias(catalog: Catalog, place: Place) -> Bool {
-  schema_at(catalog, place) is some(schema) and not is_alias(catalog.dialect, schema)
+  schema_at(catalog, place) is some(schema) and not is_alias(catalog.translation(place), schema)
 }
 
 // Whether the `$ref` of a schema at `place` leads to `end`, past any aliases.
@@ -146,9 +153,16 @@ pub proof fn alias_stands_for_the_same(catalog: Catalog, alias: Place, next: Pla
   }
 }
 
-pub proof fn alias_has_only_a_reference(dialect: Dialect, role: Role, schema: Tree, name: Str) {
-  require is_alias(dialect, schema), role is not :named_schemas(_)
-  claim (name == "$ref") == (role_of(dialect, role, name) is :reference)
-  claim role_of(dialect, role, name) is :definitions | :header
-    or (name == "$ref") == (schema.member_named(name) is not none)
+pub proof fn alias_has_only_a_reference(
+  translation: Translation,
+  role: Role,
+  schema: Tree,
+  name: Str,
+) {
+  require is_alias(translation, schema), role is not :named_schemas(_)
+  claim if source_of(translation, role, schema, name) is some(written) {
+    name == "$ref" and written.role is :reference
+  } else {
+    name != "$ref"
+  }
 }

@@ -4,6 +4,7 @@ part proofs/promise
 import json { Tree }
 import ./catalog { Catalog, Place }
 import ./dialect { Dialect, Role }
+import ./drafts { source_of }
 import ./meaning {
   is_alias, is_movable, leads_to, place_of_item, place_of_member, role_of, schema_at, stands_for,
 }
@@ -128,7 +129,7 @@ pub spec fn Sources.is_copy_of(self, place: Place, copied: Tree) -> Bool {
 
 // Whether `copied` says all that the value at a place does, and no more.
 pub spec fn Sources.is_copy(self, place: Place, role: Role, value: Tree, copied: Tree) -> Bool {
-  decreases (copied.weight(), if is_alias(@catalog.dialect, value) { 3 } else { 1 })
+  decreases (copied.weight(), if is_alias(@catalog.translation(place), value) { 3 } else { 1 })
 
   match value {
     :list(items) if role is :schemas => copied is :list(copies)
@@ -140,7 +141,9 @@ pub spec fn Sources.is_copy(self, place: Place, role: Role, value: Tree, copied:
     :object(_) if role is :schema | :schemas | :named_schemas(_) => {
       if role is not :named_schemas(_) {
         if not is_movable(@catalog, place, value) { return false }
-        if is_alias(@catalog.dialect, value) and @is_inlined(place, value, copied) { return true }
+        if is_alias(@catalog.translation(place), value) and @is_inlined(place, value, copied) {
+          return true
+        }
       }
 
       copied is :object(_)
@@ -158,7 +161,7 @@ pub spec fn Sources.is_inlined(self, place: Place, alias: Tree, copied: Tree) ->
     leads_to(@catalog, place, alias, end)
       and schema_at(@catalog, end) is some(target)
       and target is :object(_) | :bool(_)
-      and not is_alias(@catalog.dialect, target)
+      and not is_alias(@catalog.translation(end), target)
       and @is_copy(end, :schema, target, copied)
   }
 }
@@ -174,16 +177,15 @@ pub spec fn Sources.is_member_copied(
 ) -> Bool {
   decreases (copied.weight(), 0)
 
-  inner_role = role_of(@catalog.dialect, role, name)
-  if inner_role is :definitions | :header { return copied.member_named(name) is none }
-  before = object.member_named(name) else return copied.member_named(name) is none
+  before = source_of(@catalog.translation(place), role, object, name)
+    else return copied.member_named(name) is none
   after = copied.member_named(name) else return false
-  match inner_role {
+  match before.role {
     :reference => after is :text(reference) and any end: Place {
       leads_to(@catalog, place, object, end) and @is_reference_to(end, reference)
     }
-    :other => after == before
-    else => place_of_member(@catalog, place, name) is some(inner)
-      and @is_copy(inner, inner_role, before, after)
+    :other => after == before.value
+    else => place_of_member(@catalog, place, before.name) is some(inner)
+      and @is_copy(inner, before.role, before.value, after)
   }
 }

@@ -2,6 +2,8 @@
 // so pointers go on meaning what they did.
 import json { Tree }
 import ./dialect { Dialect, Entries, Role }
+import ./drafts { source_of }
+import ./meaning
 import ./vocabulary
 
 // `own` is a schema's draft, and `into` is the bundle's.
@@ -12,13 +14,38 @@ pub fn Translation.is_needed(self) -> Bool { @own.is_before(@into) }
 // A member of an object's copy. `index` is the position of the member that it's copied from.
 pub data Kept { name: Str, index: Size, role: Role }
 
+pub spec fn Kept.is_right(self, translation: Translation, parent: Role, object: Tree) -> Bool {
+  object is :object(fields)
+    and @index < fields.names.size
+    and source_of(translation, parent, object, @name) is some(written)
+    and written.name == fields.names[@index]
+    and written.value == fields.values[@index]
+    and written.role == @role
+    and @role is not :definitions | :header
+}
+
 // Returns the members of the copy of an object that has the role `parent`.
 pub fn Translation.members(self, parent: Role, object: Tree) -> List<Kept> {
   from object
 
+  claim result.all_distinct(each => each.name)
+  claim every each in result { each.is_right(self, parent, object) }
+  claim every name: Text {
+    source_of(self, parent, object, name) is none or any each in result { each.name == name }
+  }
+
   :object(fields) = object else return []
   var kept = List<Kept>()
   for index, name in fields.names {
+    invariant every each in kept { each.index < index and each.is_right(self, parent, object) }
+    invariant kept.all_distinct(each => each.name)
+    invariant every copied: Text {
+      if source_of(self, parent, object, copied) is some(written)
+          and fields.names[..index].has(written.name) {
+        any each in kept { each.name == copied }
+      }
+    }
+
     role = @own.member_role(parent, name)
     value = fields.values[index]
     match @fate(parent, object, name, role, value) {
@@ -42,6 +69,8 @@ pub fn Translation.members(self, parent: Role, object: Tree) -> List<Kept> {
 
 // Whether a schema is left with nothing but `$ref`, so that its target can stand in its place.
 pub fn Translation.is_bare_reference(self, schema: Tree) -> Bool {
+  claim result == meaning.is_alias(self, schema)
+
   :object(fields) = schema else return false
   schema.get("$ref") is not none
     and (fields.names.size == 1 or @members(:schema, schema).all(kept => kept.name == "$ref"))
@@ -93,6 +122,8 @@ fn Translation.passes(self, dialect: Dialect) -> Bool {
 
 // Whether a keyword has to go because it meant nothing, and would do harm in the bundle's draft.
 pub fn Translation.sheds(self, schema: Tree, name: Str) -> Bool {
+  claim result == drafts.is_shed(self, schema, name)
+
   if not @is_needed() { return false }
   keyword = vocabulary.find(name) else return false
 

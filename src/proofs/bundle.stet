@@ -109,7 +109,7 @@ proof fn built_is_copy(
     :link(link) => {
       if not sources.is_copy_of(link.target_place, tree) {
         prove every name: Text { sources.is_member_copied(place, role, value, tree, name) } by {
-          meaning.alias_has_only_a_reference(sources.catalog.dialect, role, value, name)
+          meaning.alias_has_only_a_reference(sources.catalog.translation(place), role, value, name)
         }
       }
     }
@@ -142,15 +142,14 @@ proof fn member_is_copied(
   object: Original,
   name: Str,
 ) {
-  spec role = meaning.role_of(sources.catalog.dialect, object.role, name)
+  spec translation = sources.catalog.translation(object.place)
 
   require has_members(tree, members, sources)
   require every member in members {
     member.is_read_from(sources.catalog, object.place, object.role, object.value)
   }
 
-  require object.value.member_named(name) is none
-    or role is :definitions | :header
+  require drafts.source_of(translation, object.role, object.value, name) is none
     or any member in members { member.name == name }
 
   claim sources.is_member_copied(object.place, object.role, object.value, tree, name)

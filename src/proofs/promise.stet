@@ -44,7 +44,10 @@ proof fn copy_stays_inside(
   value: Tree,
   copied: Tree,
 ) {
-  decreases (copied.weight(), if is_alias(sources.catalog.dialect, value) { 2 } else { 1 })
+  decreases (
+    copied.weight(),
+    if is_alias(sources.catalog.translation(place), value) { 2 } else { 1 },
+  )
   require sources.are_listed_in(bundle), sources.is_copy(place, role, value, copied)
   claim stays_inside(bundle, sources.catalog.dialect, role, copied)
 
@@ -57,11 +60,11 @@ proof fn copy_stays_inside(
     }
   } else if value is :object(_) and role is :schema | :schemas | :named_schemas(_) {
     if role is not :named_schemas(_)
-        and is_alias(catalog.dialect, value)
+        and is_alias(catalog.translation(place), value)
         and sources.is_inlined(place, value, copied) {
       prove every end: Place {
         every target: Tree {
-          if not is_alias(catalog.dialect, target)
+          if not is_alias(catalog.translation(end), target)
               and sources.is_copy(end, :schema, target, copied) {
             stays_inside(bundle, catalog.dialect, :schema, copied)
           }
@@ -93,11 +96,12 @@ proof fn copied_member_stays_inside(
   require role is :named_schemas(_) or is_movable(sources.catalog, place, object)
   claim member_stays_inside(bundle, sources.catalog.dialect, role, copied, name)
 
-  inner_role = role_of(sources.catalog.dialect, role, name)
-  if inner_role is :schema | :schemas | :named_schemas(_)
-      and object.member_named(name) is some(before)
+  translation = sources.catalog.translation(place)
+  drafts.role_is_kept(translation, role, object, name)
+  if source_of(translation, role, object, name) is some(before)
+      and before.role is :schema | :schemas | :named_schemas(_)
       and copied.member_named(name) is some(after)
-      and place_of_member(sources.catalog, place, name) is some(inner) {
-    copy_stays_inside(bundle, sources, inner, inner_role, before, after)
+      and place_of_member(sources.catalog, place, before.name) is some(inner) {
+    copy_stays_inside(bundle, sources, inner, before.role, before.value, after)
   }
 }
