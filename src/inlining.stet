@@ -308,10 +308,6 @@ fn uses_of(outlines: [Outline]) -> List<Uses> {
 
   var uses = List.filled(outlines.size, Uses {})
   for i, outline in outlines {
-    invariant every earlier in outlines[..i] {
-      every link in earlier.links { is_counted(link, earlier.level, uses) }
-    }
-
     for j, link in outline.links {
       invariant every n, counted in uses {
         counted.bare == bare_uses(outlines[..i], n) + bare_links(outline.links[..j], n)
