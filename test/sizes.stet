@@ -95,4 +95,8 @@ fn main() {
   run("an unevaluatedItems above every level", 1, Budget {}, file => borrowed(file, () => {
     tree(`{"unevaluatedItems": false, "if":`.repeat(9999) + "true" + "}".repeat(9999))
   }))
+
+  run("an ignored keyword above every level", 1, Budget {}, file => borrowed(file, () => {
+    tree(`{"dependencies": {"a":` + `{"not":`.repeat(9997) + "true" + "}".repeat(9999))
+  }))
 }
