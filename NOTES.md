@@ -20,7 +20,7 @@
 - The schemas are JSON Schema, in drafts 4, 6, 7, 2019-09 and 2020-12.
 - The bundle's draft is the root document's, unless the caller names another. The bundle always declares it, unless it's just `true` or `false`.
 - A schema's own draft is that of the nearest `$schema` at or above it, or else the one that its document was supplied as, or else the root document's. Its ids and references are read in that draft.
-- A reached schema that's older than the bundle is translated. One that's newer is refused at its own place, but a pointer may pass through it to an older one. Custom dialects and dynamic references are refused.
+- A reached schema that's older than the bundle is translated. One that's newer is refused at its own place, but a pointer may pass through it to an older one. Custom dialects and dynamic references are refused. So is a pointer through another draft's `$schema` that stands among names, as directly under `properties`.
 - Translation respells draft 4's exclusive bounds, `dependencies` and lists of `items`. It leaves out a keyword that its own draft ignores, if the bundle's would let it affect a verdict or a reference, or wouldn't allow its value. A value that holds schemas is judged as it would be translated.
 - A 2019-09 `unevaluatedItems` is refused in a 2020-12 bundle if it would see a `contains`: beside it, or through `$ref`, `allOf`, `anyOf`, `oneOf`, `if`, or the `then` or `else` of an `if`.
 - Nothing is translated or refused over `format`, the content keywords, or whether 1.0 is an integer.

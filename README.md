@@ -2,7 +2,8 @@
 Gathers a JSON Schema that's spread over many documents into one self-contained schema. It asks you
 for each document that the root leads to, copies only the definitions that are reached, settles
 name clashes, inlines small definitions, and maps every part back to its source. It reads no files
-and calls no servers. It takes drafts 4, 6, 7, 2019-09 and 2020-12.
+and calls no servers. It takes drafts 4, 6, 7, 2019-09 and 2020-12, and translates schemas that are
+older than the bundle.
 
 ## Using it
 Add this folder to your project with `stet add DIR schemas/bundler`.
@@ -52,21 +53,44 @@ demo/main.stet does that for a folder of files:
     stet build demo/main.stet -o tmp/demo
     tmp/demo demo/schemas order.json
 
-Limit such a schema's time and memory too, as `tasks.isolated` does. The budget only covers
+A third argument, such as `draft2020`, names the bundle's draft.
+
+Limit an untrusted schema's time and memory too, as `tasks.isolated` does. The budget only covers
 inlining, and each reference into the middle of a schema gets its own copy of that part.
 
 | Call | What it does |
 |-|-|
-| `Bundler.new(root, document, default_dialect)` | Starts from an absolute URI, such as `file:///a/order.json`. A fragment picks one schema in the document. If that declares no `$schema`, it's read as `default_dialect`, which is `:draft2020` unless you pass another. |
+| `Bundler.new(root, document, default_dialect, bundle_dialect)` | Starts from an absolute URI, such as `file:///a/order.json`. A fragment picks one schema in the document. If that declares no `$schema`, it's read as `default_dialect`, which is `:draft2020` unless you pass another. The bundle is in that document's draft, unless you pass `bundle_dialect`. |
 | `needs()` | Lists the documents to supply next, each with a place that refers to it. It searches from the root each time, so supply all that you can before you ask again. |
-| `supply(uri, document)` | Adds a document, asked for or not. References can then name it by its address or by any `$id` in it. |
-| `bundle(budget)` | Returns the `schema`, and its `origins`: the source of the root, each definition and each inlined copy, by JSON Pointer. |
+| `supply(uri, document, default_dialect)` | Adds a document, asked for or not. References can then name it by its address or by any `$id` in it. If it declares no `$schema`, it's read as `default_dialect` if you pass that, or else in the root document's draft. |
+| `bundle(budget)` | Returns the `schema`, and its `origins`: the source of the root, each definition, each inlined copy and each renamed keyword, by JSON Pointer. |
 | `bundle.origin_of(pointer)` | Returns the document and pointer that any value in the bundle was copied from. |
 
 Each of the first four can fail with a `Refusal`, which has a place and a reason, and prints as a
 sentence. Besides broken references, it refuses what might change its meaning in a bundle:
-`$dynamicRef` and `$recursiveRef`, a mix of drafts, a custom `$schema`, a URI that two different
-schemas claim, and a reference that depends on an id under an unknown keyword.
+`$dynamicRef` and `$recursiveRef`, a schema that's newer than the bundle, a custom `$schema`, a URI
+that two different schemas claim, and a reference that depends on an id under an unknown keyword.
+
+**Drafts.** A schema is in the draft of the nearest `$schema` at or above it, or else in its
+document's. If that's older than the bundle's, it's translated:
+
+| From | Into | What changes |
+|-|-|-|
+| 4 | 6 or later | `"exclusiveMinimum": true` takes over the number of `minimum`, and any other `exclusiveMinimum` is left out. The maximum works alike. |
+| 4 to 7 | 2019-09 or later | `dependencies` splits into `dependentRequired` and `dependentSchemas`. |
+| Any | 2020-12 | A list under `items` becomes `prefixItems`, and its `additionalItems` becomes `items`. Any other `additionalItems` is left out. |
+| Any | Any later one | A keyword that its own draft ignores is left out if the bundle's would let it affect a verdict or a reference, or wouldn't allow its value. Examples are `const` in draft 4, and `maxLength` beside a `$ref` in draft 7. The root's id loses its fragment. |
+
+Pointers in references and refusals, and the names of definitions, go by the sources as written.
+`unevaluatedProperties` and `unevaluatedItems` see an older schema as it's translated. A 2019-09
+`unevaluatedItems` is refused if, in 2020-12, it would start to see a `contains` on the same array.
+
+A bundle's verdicts can still differ from its sources' in these ways:
+- Drafts and validators differ on whether `format` and the content keywords are checked, and on
+  whether 1.0 is an integer. Nothing is translated or refused over those.
+- Every draft's keywords are searched for references and ids in each draft, unless translation
+  leaves them out. A strict validator may read ids there differently. In draft 7 it ignores an id
+  under `$defs`, so it can send a relative reference there to another document than the bundle does.
 
 **Names.** A definition is named after the last step of its pointer, or else its file. The root
 document's definitions keep their names. Others that clash take on as much of their addresses as
@@ -78,7 +102,7 @@ is no longer needed, and a different schema at that address goes unnoticed. Supp
 can of `needs()` before you ask again, as above, gives one outcome in every order.
 
 **Inlining.** A definition replaces each `$ref` to it that has no other keywords beside it, if it
-isn't recursive and it fits the `Budget`. Sizes are in bytes of JSON with no whitespace.
+isn't recursive and it fits the `Budget`. Sizes are in bytes of translated JSON with no whitespace.
 
 | Field | Default | Limits |
 |-|-|-|
@@ -94,11 +118,15 @@ only tested.
   subschemas in any of the drafts. It points to the top or to a definition that's there. No anchor,
   dynamic reference or id below the top is left to send it elsewhere.
 - **The returned schema is a faithful copy of the root.** Each schema in it has its source's keywords
-  and data, apart from ids, anchors, `$schema` and definitions. Each reference points to a copy of
-  what it led to before, past any aliases, or is replaced by one if it had no other keywords.
-  The proof relies on the code that keeps the documents, and says which source schema a URI names
-  and which draft that's in. That code is only tested. So are the choice of the root and of the
-  bundle's id, and that a validator gives a faithful copy the same verdicts.
+  and data, apart from ids, anchors, `$schema`, definitions and the changes in the table of drafts.
+  None comes from a newer draft. Each reference points to a copy of what it led to before, past any
+  aliases, or is replaced by one if it was left with no other keywords.
+  The proof relies on the code that keeps the documents, and says which source schema a URI names,
+  which draft that's in and which values a draft allows. That code is only tested. So are the choice
+  of the root and of the bundle's id, the refusal of `unevaluatedItems`, and that a validator gives
+  a faithful copy the same verdicts.
+- **A keyword that's copied takes effect in the bundle's draft just if it did in its own,** going by
+  a list of each draft's keywords. The exception is an invalid `dependencies` that isn't an object.
 - **Writing out inlined definitions comes to an end.**
 - **The choice of what to inline keeps to all three limits of the budget,** given the size and depth
   of each definition and reference. That those match the JSON that's written is only tested.
@@ -109,18 +137,22 @@ only tested.
   telling different schemas from copies of one, are only tested.
 - **A document that's refused changes nothing.**
 
-The first two are the claims on `Bundler.bundle`. src/promise.stet and src/meaning.stet define their
-terms, with a list of keywords of their own.
+The first two are the claims on `Bundler.bundle`. src/promise.stet, src/meaning.stet and
+src/drafts.stet define their terms, with lists of keywords of their own.
 
 ## What's only tested
 - On random documents, against the graphs that they were written from: each reference leads where it
   did, only what's reached is asked for or copied, no recursive definition is inlined, the written
   JSON keeps to the budget, the map is right, the order of supply changes nothing, and the order of
-  members changes nothing else. They cover all five drafts, every keyword that holds a subschema,
-  roots inside a document, and references by address, id, pointer and anchor.
+  members changes nothing else. They cover all five drafts, alone and mixed, every keyword that
+  holds a subschema, roots inside a document, and references by address, id, pointer and anchor.
 - On random documents whose ids collide, the order of supply matters only as described under Order.
 - Python's jsonschema gives the same verdicts for a bundle as for its sources, in all five drafts,
   with and without ids and anchors. That test is skipped where it isn't installed.
+- It does so too for each older draft translated into each newer one, and finds each such bundle
+  valid in its draft, whatever valid sources put under the keywords that they ignore. A source only
+  counts as valid if all that its references point to is too. It can't judge an unevaluated keyword
+  that looks into another draft, so only examples cover those.
 - 20,000 documents that are asked for together, 100,000 definitions and 10,000 levels of nesting
   each take under two seconds. So do 1,000 documents that are asked for one after another. The time
   grows with the square of that chain's length, and of the depth of nesting.
