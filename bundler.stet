@@ -31,11 +31,14 @@ pub type Bundler { catalog: Catalog, root: Place, id: Text?, root_document_diale
 // Starts from the schema at `root`, an absolute URI. `document` is the document at that address,
 // and a fragment such as `#/$defs/Order` picks one schema in it. The document is in the draft that
 // it declares, or else in `default_dialect`. So is the bundle, unless `bundle_dialect` is given.
+// `leave_out` lists keywords that the bundle mustn't have. An entry that ends in `*` matches every
+// keyword that begins with the rest of it.
 pub fn Bundler.new(
   root: Str,
   document: Tree,
   default_dialect: Dialect = :draft2020,
   bundle_dialect: Dialect? = none,
+  leave_out: [Text] = [],
 ) -> Bundler fails Refusal {
   target = address.parse(root) else fail refuse(root, :bad_address)
   own = if dialect.declared_by(document) is some(uri) {
@@ -44,7 +47,7 @@ pub fn Bundler.new(
     default_dialect
   }
 
-  var catalog = Catalog.new(bundle_dialect else own)
+  var catalog = Catalog.new(bundle_dialect else own, leave_out)
   top = catalog.add(target.address, document, own)
   place = catalog.find(top, target) else panic("the root's document was just added")
 

@@ -19,6 +19,8 @@ data Document { tree: Tree, top: Size }
 pub type Catalog {
   // The bundle's draft.
   pub readonly dialect: Dialect,
+  // The caller's list of keywords to leave out.
+  pub readonly listed: List<Text>,
   // A resource's number is its position here.
   resources: Map<Identity, Resource> = Map(),
   documents: Map<Text, Document> = Map(),
@@ -30,7 +32,7 @@ pub type Catalog {
   // Each resource is among those that its id names, however many others have that id.
   claim every number, identity in @resources.keys() { @names(identity.id, number) }
 
-pub fn Catalog.new(dialect: Dialect) -> Catalog { Catalog { dialect } }
+pub fn Catalog.new(dialect: Dialect, listed: [Text]) -> Catalog { Catalog { dialect, listed } }
 
 spec fn Catalog.names(self, uri: Str, resource: Size) -> Bool {
   @named.get(uri) is some(claimants) and claimants.has(resource)
@@ -129,7 +131,9 @@ fn Catalog.top_of(self, resource: Size) -> Place {
 }
 
 pub fn Catalog.translation(self, place: Place) -> Translation {
-  Translation { own: place.dialect, into: @dialect }
+  from self
+
+  Translation { own: place.dialect, into: @dialect, listed: @listed }
 }
 
 // Returns the URI that references at this place are relative to.

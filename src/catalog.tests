@@ -3,7 +3,7 @@ import ./helpers { tree }
 const site = "https://x.test/"
 
 fn catalog_of(documents: [(Str, Str)], dialect: Dialect = :draft2020) -> Catalog {
-  var catalog = Catalog.new(dialect)
+  var catalog = Catalog.new(dialect, [])
   _ = catalog.add(site + "root", tree(`{"$defs": {"a": true}}`), dialect)
   for (name, source) in documents { _ = catalog.add(site + name, tree(source), dialect) }
   catalog

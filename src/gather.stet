@@ -326,8 +326,9 @@ fn Search.check(self, place: Place, schema: Tree) {
   @catalog.check_dialect(place, schema)
 
   :object(fields) = schema else return
+  translation = @catalog.translation(place)
   for i, keyword in fields.names {
-    if @catalog.translation(place).sheds(schema, keyword) { continue }
+    if translation.sheds(schema, keyword) or translation.omits(schema, keyword) { continue }
 
     // Its target depends on the borders between documents, which a bundle doesn't have.
     if keyword is "$dynamicRef" | "$recursiveRef" {

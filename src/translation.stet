@@ -3,11 +3,13 @@
 import json { Tree }
 import ./dialect { Dialect, Entries, Role }
 import ./drafts { source_of }
+import ./listing
 import ./meaning
 import ./vocabulary
 
-// `own` is a schema's draft, and `into` is the bundle's.
-pub data Translation { own: Dialect, into: Dialect }
+// `own` is a schema's draft, and `into` is the bundle's. `listed` is what the caller wants left
+// out.
+pub data Translation { own: Dialect, into: Dialect, listed: [Text] = [] }
 
 pub fn Translation.is_needed(self) -> Bool { @own.is_before(@into) }
 
@@ -89,7 +91,7 @@ fn Translation.fate(self, parent: Role, object: Tree, name: Str, role: Role, val
     return if entries.include(value) { :stays } else { :left_out }
   }
 
-  if role is :definitions | :header { return :left_out }
+  if role is :definitions | :header or @omits(object, name) { return :left_out }
   if not @is_needed() { return :stays }
   if @sheds(object, name) { :left_out } else { @respelling(object, name) }
 }
@@ -137,6 +139,13 @@ pub fn Translation.sheds(self, schema: Tree, name: Str) -> Bool {
   would_take_effect or not @allows(schema, name)
 }
 
+// Whether a keyword goes because the caller listed it. One that can affect a verdict never does.
+pub fn Translation.omits(self, schema: Tree, name: Str) -> Bool {
+  if not listing.matches(@listed, name) { return false }
+  keyword = vocabulary.find(name) else return true
+  not keyword.has_effect or @ignores(schema, name)
+}
+
 fn Translation.ignores(self, schema: Tree, name: Str) -> Bool {
   keyword = vocabulary.find(name) else return true
   not keyword.is_in(@own) or (name != "$ref" and @own.ignores_siblings(schema))
@@ -148,11 +157,12 @@ pub fn Translation.allows(self, schema: Tree, name: Str) -> Bool {
   value = schema.get(name) else return true
   keyword.shape.allows(value, inner => {
     :object(fields) = inner else return inner is :bool(_)
-    nested = Translation { own: @own.unless_declared_by(inner), into: @into }
+    nested = Translation { ..self, own: @own.unless_declared_by(inner) }
 
     // An ignored keyword is judged when its own turn comes, and then it alone is left out.
     fields.names.all(
       each => nested.ignores(inner, each)
+        or nested.omits(inner, each)
         or nested.respelling(inner, each) is :left_out
         or nested.allows(inner, each)
     )
