@@ -11,6 +11,7 @@ import ./src/catalog { Catalog, Place }
 import ./src/dialect
 import ./src/gather
 import ./src/inlining
+import ./src/listing
 import ./src/location
 import ./src/promise
 import ./src/refusal
@@ -32,7 +33,7 @@ pub type Bundler { catalog: Catalog, root: Place, id: Text?, root_document_diale
 // and a fragment such as `#/$defs/Order` picks one schema in it. The document is in the draft that
 // it declares, or else in `default_dialect`. So is the bundle, unless `bundle_dialect` is given.
 // `leave_out` lists keywords that the bundle mustn't have. An entry that ends in `*` matches every
-// keyword that begins with the rest of it.
+// keyword that begins with the rest of it. One that the bundle turns out to need is refused.
 pub fn Bundler.new(
   root: Str,
   document: Tree,
@@ -62,7 +63,7 @@ pub fn Bundler.new(
 }
 
 // Returns the documents that are needed next, in order of their addresses. Supplying them may bring
-// up more. It fails if it meets a reference that no further document could mend.
+// up more. It fails if it meets a schema that no further document could mend.
 pub fn Bundler.needs(self) -> List<Request> fails Refusal {
   gather.gather(@catalog, @root).requests
 }
@@ -79,7 +80,8 @@ pub fn Bundler.supply(edit self, uri: Str, document: Tree, default_dialect: Dial
   _ = @catalog.add(target.address, document, default_dialect else @root_document_dialect)
 }
 
-// Makes the bundle. It fails as `needs` does, or if any document is still needed.
+// Makes the bundle. It fails as `needs` does, if any document is still needed, or if the bundle's
+// own `$schema` or list of definitions is among the keywords to leave out.
 pub fn Bundler.bundle(self, budget: Budget = Budget {}) -> Bundle fails Refusal {
   // Every reference in it resolves inside it.
   claim if succeeds { promise.is_self_contained(result.schema, @catalog.dialect) } by {
@@ -94,10 +96,21 @@ pub fn Bundler.bundle(self, budget: Budget = Budget {}) -> Bundle fails Refusal 
     fail Refusal { at: request.wanted_by, reason: :missing_document(request.address) }
   }
 
-  bundle.write(@catalog, gathered.definitions, @id, budget)
+  written = bundle.write(@catalog, gathered.definitions, @id, budget)
+
+  // Without the first it could be read in another draft, and without the second its references
+  // would dangle.
+  for keyword in ["$schema", @catalog.dialect.definitions_keyword] {
+    if written.schema.get(keyword) is not none { @catalog.check_unlisted(@root, keyword) }
+  }
+
+  written
 }
 
 fn id_to_keep(document: Tree, translation: Translation) -> Text? {
+  drafts = [translation.own, translation.into]
+  if drafts.any(draft => listing.matches(translation.listed, draft.id_keyword())) { return none }
+
   id = try document.get(translation.own.id_keyword())?.as_text()
   if not translation.is_needed() { return id }
 

@@ -3,6 +3,7 @@
 import json { Tree }
 import ./address { Target }
 import ./dialect { Dialect }
+import ./listing
 import ./location { Location }
 import ./pointer
 import ./refusal { Refusal }
@@ -233,6 +234,11 @@ fn Catalog.check_declared(self, place: Place, schema: Tree) {
 
 fn Catalog.check_age(self, place: Place) {
   if @dialect.is_before(place.dialect) { fail @refusal(place, :newer_dialect(place.dialect)) }
+}
+
+// Refuses a keyword that the bundle needs, if the caller wants it left out.
+pub fn Catalog.check_unlisted(self, place: Place, keyword: Str) {
+  if listing.matches(@listed, keyword) { fail @refusal(place, :needed_keyword(keyword)) }
 }
 
 // Refuses a reference that would lead elsewhere if an id between it and the top of its resource

@@ -341,4 +341,11 @@ fn Search.check(self, place: Place, schema: Tree) {
       fail @catalog.refusal(@catalog.below(place, "/{keyword}"), :misplaced_reference)
     }
   }
+
+  // A listed keyword that's still there can affect a verdict. Both of its names count.
+  if @catalog.listed.is_empty() { return }
+  for kept in translation.members(:schema, schema) {
+    @catalog.check_unlisted(place, fields.names[kept.index])
+    @catalog.check_unlisted(place, kept.name)
+  }
 }

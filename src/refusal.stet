@@ -20,6 +20,7 @@ pub type Reason =
   | other_dialect(Text)            // This `$schema` can't be translated into the bundle's.
   | newer_dialect(Dialect)         // A schema is in this draft, which is newer than the bundle's.
   | sees_contains(Location)        // Once translated, `unevaluatedItems` would see this `contains`.
+  | needed_keyword(Text)           // This keyword is listed, and the bundle can't do without it.
 
 pub Refusal is Shown {
   fn text(self) -> Text {
@@ -39,6 +40,7 @@ pub Refusal is Shown {
       :other_dialect(uri) => "a bundle has one dialect, and this schema is in another, {uri}"
       :newer_dialect(draft) => "this schema's draft, {draft.uri}, is newer than the bundle's"
       :sees_contains(other) => "in 2020-12, this unevaluatedItems would see the contains at {other}"
+      :needed_keyword(keyword) => "leaving out {keyword} could change what the bundle accepts"
     }
 
     "{@at}: {why}"

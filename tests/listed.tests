@@ -115,3 +115,104 @@ test "nothing that the list leaves out is refused" {
   started = translated([keyword], dialect, dialect, "\{\"{keyword}\": {value}}")
   expect body_of(started.bundle()) == tree(`{}`)
 }
+
+// Says which keyword the bundle can't do without, and where.
+fn needed(started: Bundler, budget: Budget = Budget {}) -> Text? {
+  _ = started.bundle(budget) catch Refusal { at, reason: :needed_keyword(keyword) } {
+    return "{keyword} at {at}".replace(site, "")
+  }
+
+  none
+}
+
+test "a keyword that can affect a verdict is refused where it's reached, and only there" {
+  root = `{"not": {"$ref": "a#/$defs/b"}, "contentSchema": {"type": "null"}}`
+  others = [("a", `{"type": "object", "$defs": {"b": {"minimum": 1}}}`)]
+  expect needed(without([each("minimum", "m*")], root, others)) == "minimum at a#/$defs/b"
+  expect needed(without(["$ref"], root, others)) == "$ref at root#/not"
+  expect needed(without(["$ref"], `{"$ref": "a"}`, others)) == "$ref at root"
+  expect needed(without(["*"], root, others)) == "not at root"
+  expect needed(without(["type", "contentSchema"], root, others)) is none
+}
+
+test "that refusal comes before any request, and names the keyword" {
+  _ = without(["not"], `{"not": {"$ref": "a"}}`).needs() catch Refusal(refusal) {
+    expect "{refusal}" == "{site}root: leaving out not could change what the bundle accepts"
+    return
+  }
+
+  panic("it wasn't refused")
+}
+
+test "it's refused just in the drafts that act on it" {
+  (keyword, value, first, last) = each(
+    ("const", `1`, Dialect.draft6, Dialect.draft2020),
+    ("if", `{}`, Dialect.draft7, Dialect.draft2020),
+    ("dependencies", `{"a": ["b"]}`, Dialect.draft4, Dialect.draft7),
+    ("unevaluatedItems", `false`, Dialect.draft2019, Dialect.draft2020),
+  )
+
+  own = each(Dialect.all)
+  into = each(Dialect.all[Int(own)..])
+  started = translated([keyword], own, into, "\{\"{keyword}\": {value}}")
+  if Int(first) <= Int(own) <= Int(last) {
+    expect needed(started) == "{keyword} at root"
+  } else {
+    expect body_of(started.bundle()) == tree(`{}`)
+  }
+}
+
+test "it just goes beside an older $ref, or if translation leaves it out anyway" {
+  root = `{"not": {"$ref": "#/definitions/a", "maxLength": 1}, "definitions": {"a": {}}}`
+  started = translated(["maxLength"], :draft7, each(Dialect.all[2..]), root)
+  expect body_of(started.bundle()) == tree(`{"not": {}}`)
+  expect needed(without(["maxLength"], root)) == "maxLength at root#/not"
+
+  idle = `{"additionalItems": false, "exclusiveMinimum": false}`
+  expect body_of(translated(["a*", "e*"], :draft4, :draft2020, idle).bundle()) == tree(`{}`)
+}
+
+test "a renamed keyword is refused under either name" {
+  root = `
+    {"items": [{}], "additionalItems": false, "minimum": 0, "exclusiveMinimum": true,
+     "dependencies": {"a": ["b"], "c": {}}}
+    `
+  keyword = each(
+    "items",
+    "prefixItems",
+    "additionalItems",
+    "minimum",
+    "exclusiveMinimum",
+    "dependencies",
+    "dependentRequired",
+    "dependentSchemas",
+  )
+
+  expect needed(translated([keyword], :draft4, :draft2020, root)) == "{keyword} at root"
+}
+
+test "the bundle's $schema is refused, unless it has none" {
+  entry = each("$schema", "$*", "*")
+  expect needed(without([entry], `{"$comment": "a"}`)) == "$schema at root"
+  expect without([entry], `true`).bundle().schema == :bool(true)
+}
+
+test "its list of definitions is refused just if one is left after inlining" {
+  (dialect, own, other) =
+    each((Dialect.draft7, "definitions", "$defs"), (Dialect.draft2020, "$defs", "definitions"))
+  root = `{"not": {"$ref": "#/@/a"}, "@": {"a": {}}}`.replace("@", each(own, other))
+  no_inlining = Budget { max_size: 0 }
+  expect body_of(translated([own], dialect, dialect, root).bundle()) == tree(`{"not": {}}`)
+  expect needed(translated([own], dialect, dialect, root), no_inlining) == "{own} at root"
+  expect needed(translated([other], dialect, dialect, root), no_inlining) is none
+}
+
+test "its id goes under either name, and still says where references lead" {
+  var started = translated([each("id", "$id")], :draft4, :draft7, `
+    {"id": "v2/", "not": {"$ref": "a"}}
+    `)
+  started.supply(site + "v2/a", tree(`{}`))
+  expect body_of(started.bundle()) == tree(`{"not": {}}`)
+  expect body_of(without(["$id"], `{"$id": "a", "id": "b"}`).bundle()) == tree(`{"id": "b"}`)
+  expect body_of(without(["id"], `{"$id": "a", "id": "b"}`).bundle()) == tree(`{"$id": "a"}`)
+}
