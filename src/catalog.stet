@@ -55,7 +55,7 @@ pub fn Catalog.add(edit self, address: Str, document: Tree, default_dialect: Dia
   claim @keeps_names_of(old self)
   claim if succeeds and not (old @documents).has(address) { @names(address, result.resource) }
 
-  found = resources.find_all(address, document, default_dialect, @dialect)
+  found = resources.find_all(address, document, default_dialect, @dialect, @listed)
   if @documents.get(address) is some(earlier) {
     if @known_top(found) == earlier.top { return @top_of(earlier.top) }
     fail Refusal { at: Location { document: address }, reason: :supplied_twice }

@@ -40,10 +40,14 @@ pub fn Resource.identity(self) -> Identity {
     dialect: @dialect,
     other_dialect: @other_dialect,
     // The id that was taken out of its contents may have had an anchor in it.
-    anchors: @anchors.keys().filter(anchor => @anchors[anchor].has("")),
+    anchors: @own_anchors(),
     embedded: @embedded.map((at, number) => (copy at, number)).sorted(),
     contents: @contents,
   }
+}
+
+fn Resource.own_anchors(self) -> List<Text> {
+  @anchors.keys().filter(anchor => @anchors[anchor].has(""))
 }
 
 // Replaces the number of each resource that it embeds with the one at that position in `numbers`.
@@ -59,15 +63,19 @@ pub fn find_all(
   document: Tree,
   default_dialect: Dialect,
   bundle_dialect: Dialect,
+  listed: [Text],
 ) -> List<Resource> {
-  var scan = Scan { bundle_dialect }
+  var scan = Scan { bundle_dialect, listed }
   dialect = default_dialect.unless_declared_by(document)
   home = Location { document: address }
   id = own_id(address, document, home, dialect) else address
-  _ = scan.add(Resource { id, home, dialect, other_dialect: none }, document)
+  top = Resource { id, home, dialect, other_dialect: none }
+  _ = scan.add(top, document)
+
+  var rest = copy document
+  if scan.has_hidden { scan.respell_hidden(top, edit rest) }
 
   // Each is cut out before the one around it, so no part of the document is written twice.
-  var rest = copy document
   for edit resource in scan.found {
     var own = rest.edit_at(pointer.steps(resource.home.pointer), part => replace(edit part, :null))
       else panic("a resource is a part of its document")
@@ -120,7 +128,42 @@ fn own_id(base: Str, schema: Tree, at: Location, dialect: Dialect) -> Text? {
   target.address
 }
 
-type Scan { bundle_dialect: Dialect, found: List<Resource> = [] }
+type Scan {
+  bundle_dialect: Dialect,
+  listed: [Text],
+  found: List<Resource> = [],
+  // Whether the list has kept it out of any keyword.
+  has_hidden: Bool = false,
+}
+
+// Gives one spelling to the id and `$schema` of each resource that the list hides. Those stay in
+// the contents of another, whose copies mustn't differ where they wouldn't with no list.
+fn Scan.respell_hidden(self, top: Resource, edit document: Tree) {
+  var whole = Scan { bundle_dialect: @bundle_dialect, listed: [] }
+
+  // With no list, a bad id would have had the document refused, and never compared.
+  _ = whole.add(top, document) catch Refusal(_) { return }
+
+  counted = Set.of(@found.map(resource => copy resource.home.pointer))
+  for resource in whole.found {
+    if counted.has(resource.home.pointer) { continue }
+    _ = document.edit_at(pointer.steps(resource.home.pointer), part => {
+      _ = part.put("$schema", :text(resource.other_dialect else resource.dialect.uri))
+      part.put(resource.dialect.id_keyword(), :text("{resource.id} {resource.own_anchors()}"))
+    }) else panic("a resource is a part of its document")
+  }
+}
+
+// Whether the ids and anchors in a keyword count.
+fn Scan.enters(edit self, own: Dialect, schema: Tree, keyword: Str) -> Bool {
+  // This is judged with no list, which could otherwise make two different sources the same.
+  translation = Translation { own, into: @bundle_dialect }
+  if translation.sheds(schema, keyword) { return false }
+
+  is_hidden = Translation { ..translation, listed: @listed }.hides_ids(schema, keyword)
+  if is_hidden { @has_hidden = true }
+  not is_hidden
+}
 
 fn Scan.add(edit self, take resource: Resource, schema: Tree) -> Size {
   other_dialect = other_dialect_of(schema, resource.other_dialect)
@@ -146,13 +189,12 @@ fn Scan.visit(
   own: Dialect,
   inherited: Text?,
 ) {
-  translation = Translation { own, into: @bundle_dialect }
-  for anchor in own.anchors_of(schema, keyword => not translation.sheds(schema, keyword)) {
+  for anchor in own.anchors_of(schema, keyword => @enters(own, schema, keyword)) {
     resource.anchors.get_or_insert(anchor, Set()).add(at)
   }
 
   other_dialect = other_dialect_of(schema, inherited)
-  for inner in own.subschemas(schema, keyword => not translation.sheds(schema, keyword)) {
+  for inner in own.subschemas(schema, keyword => @enters(own, schema, keyword)) {
     inner_at = at + inner.at
     home = resource.home.below(inner_at)
     dialect = own.unless_declared_by(inner.schema)

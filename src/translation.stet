@@ -146,6 +146,12 @@ pub fn Translation.omits(self, schema: Tree, name: Str) -> Bool {
   not keyword.has_effect or @ignores(schema, name)
 }
 
+// Whether the ids and anchors in a keyword name nothing because it's listed. As with one that's
+// shed, that's so if it's another draft's keyword, or is ignored beside a `$ref`.
+pub fn Translation.hides_ids(self, schema: Tree, name: Str) -> Bool {
+  listing.matches(@listed, name) and vocabulary.find(name) is not none and @ignores(schema, name)
+}
+
 fn Translation.ignores(self, schema: Tree, name: Str) -> Bool {
   keyword = vocabulary.find(name) else return true
   not keyword.is_in(@own) or (name != "$ref" and @own.ignores_siblings(schema))

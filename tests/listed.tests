@@ -216,3 +216,82 @@ test "its id goes under either name, and still says where references lead" {
   expect body_of(without(["$id"], `{"$id": "a", "id": "b"}`).bundle()) == tree(`{"id": "b"}`)
   expect body_of(without(["id"], `{"$id": "a", "id": "b"}`).bundle()) == tree(`{"$id": "a"}`)
 }
+
+test "ids and anchors in it count just if its own draft reads them" {
+  (keyword, value, reference) = each(
+    ("contentSchema", `{"$id": "a"}`, "a"),
+    ("contentSchema", `{"$id": "#a"}`, "#a"),
+    ("$anchor", `"a"`, "#a"),
+  )
+
+  root = "\{\"not\": \{\"$ref\": \"{reference}\"}, \"if\": \{\"{keyword}\": {value}}}"
+  expect body_of(without([keyword], root).bundle()) == tree(`{"not": {}, "if": {}}`)
+  expect translated([keyword], :draft7, each(Dialect.all[2..]), root).bundle() fails Refusal {
+    reason: :missing_document(_) | :no_target(_),
+    ..,
+  }
+}
+
+test "listing ids or definitions hides none of them" {
+  dialect = each(Dialect.all[1..])
+  root =
+    `{"not": {"$ref": "a"}, "@": {"b": {"$id": "a"}}}`.replace("@", each("$defs", "definitions"))
+  expect body_of(translated(["$id", "$defs", "definitions"], dialect, dialect, root).bundle())
+    == tree(`{"not": {}}`)
+}
+
+test "a bad id that it hides is passed over, and one that could redirect a reference isn't" {
+  bad = `{"if": {"$id": "https://[a"}}`
+  expect translated([], :draft6, :draft6, bad) fails Refusal { reason: :bad_uri(_), .. }
+  expect body_of(translated(["if"], :draft6, :draft6, bad).bundle()) == tree(`{}`)
+
+  root = `{"not": {"$ref": "#/if"}, "if": {"$id": "v2/", "not": {"$ref": "a"}}}`
+  expect translated(["if"], :draft6, :draft6, root).bundle() fails Refusal {
+    reason: :uncertain_id("v2/"),
+    ..,
+  }
+}
+
+test "sources that differ only in a listed keyword are still different schemas" {
+  first = `{"$id": "c", "$comment": "1"}`
+  second = `{"$id": "c", "$comment": "2"}`
+  var started = without(["$comment"], `{"$ref": "c"}`, [("a", first), ("b", second)])
+  expect started.bundle() fails Refusal { reason: :ambiguous(_, _), .. }
+  expect started.supply(site + "a", tree(second)) fails Refusal { reason: :supplied_twice, .. }
+}
+
+fn are_same(listed: [Text], own: Dialect, first: Str, second: Str) -> Bool {
+  var started = translated(listed, own, :draft2020, first)
+  started.supply(site + "root", tree(second)) catch Refusal { reason: :supplied_twice, .. } {
+    return false
+  }
+
+  true
+}
+
+test "the list plays no part in that, however the ids under it are spelled" {
+  sources = [
+    `{}`,
+    `{"$id": "a"}`,
+    `{"$id": "./a#"}`,
+    `{"$id": "a#b"}`,
+    `{"$id": "a#%62"}`,
+    `{"$id": "b"}`,
+    `{"$id": "a", "title": 1}`,
+    `{"title": 1, "$id": "/a"}`,
+    `{"$id": "a", "$schema": "https://json-schema.org/draft-07/schema"}`,
+    `{"$id": "a", "$schema": "https://json-schema.org/draft-06/schema"}`,
+    `{"$id": "a", "$schema": "urn:mine"}`,
+    `{"$id": "v2/", "not": {"$id": "a"}}`,
+    `{"$id": "/v2/", "not": {"$id": "/v2/a"}}`,
+  ].map(inner => "\{\"contentSchema\": {inner}}")
+
+  entry = each("contentSchema", "title", "$id")
+  own = each(Dialect.draft7, Dialect.draft2020)
+  expect are_same([entry], own, sources[1], sources[2])
+  for first in sources {
+    for second in sources {
+      expect are_same([entry], own, first, second) == are_same([], own, first, second)
+    }
+  }
+}
