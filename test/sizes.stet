@@ -29,9 +29,15 @@ fn borrowed(file: Int, document: fn() -> Tree fails json.Error) -> Tree {
 }
 
 // Supplies each document when it's asked for, and checks how many parts the bundle has.
-fn run(title: Str, parts: Int, budget: Budget, document: fn(Int) -> Tree fails json.Error) {
+fn run(
+  title: Str,
+  parts: Int,
+  budget: Budget,
+  document: fn(Int) -> Tree fails json.Error,
+  leave_out: [Text] = [],
+) {
   start = Clock.monotonic()
-  var gatherer = Bundler.new("file:///0", document(0))
+  var gatherer = Bundler.new("file:///0", document(0), leave_out: leave_out)
   loop {
     requests = gatherer.needs()
     if requests.is_empty() { break }
@@ -99,4 +105,14 @@ fn main() {
   run("an ignored keyword above every level", 1, Budget {}, file => borrowed(file, () => {
     tree(`{"dependencies": {"a":` + `{"not":`.repeat(9997) + "true" + "}".repeat(9999))
   }))
+
+  listed = List.filled_by(98, i => "unused{i}") + ["x-*", "dependencies"]
+  run("100,000 definitions with a listed keyword", 100_001, Budget {}, _ => {
+    with_definitions(100_000, i => "\{\"x-{i}\": 1, \"not\": {next_definition(i)}}")
+  }, listed)
+
+  run("a listed keyword above an id at every level", 1, Budget {}, _ => {
+    levels = List.filled_by(9997, i => "\{\"$id\": \"id{i}\", \"not\":")
+    tree(`{"dependencies": {"a":` + levels.join("") + "true" + "}".repeat(9999))
+  }, listed)
 }

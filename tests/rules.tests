@@ -1,9 +1,9 @@
 // Checks each rule in NOTES.md on random documents, against the graph that they were written from.
-import bundler { Budget, Bundle, Bundler, Location }
+import bundler { Budget, Bundle, Bundler, Location, Refusal }
 import json { Tree }
 import random { Rng }
 import ./sites { sorted }
-import ./worlds { World, address_of, id_keyword, list_keyword, random_world }
+import ./worlds { World, address_of, id_keyword, is_older, list_keyword, random_world }
 
 // Each seed makes ten worlds in one draft, and ten of mixed drafts.
 const mixtures: List<Bool> = List.filled(10, false) + List.filled(10, true)
@@ -16,12 +16,17 @@ fn random_budget(edit rng: Rng) -> Budget {
   }
 }
 
-fn with_root(world: World) -> Bundler {
-  Bundler.new(world.root_uri(), world.documents[0].1, bundle_dialect: world.dialect)
+fn with_root(world: World, leave_out: [Text] = []) -> Bundler {
+  Bundler.new(
+    world.root_uri(),
+    world.documents[0].1,
+    bundle_dialect: world.dialect,
+    leave_out: leave_out,
+  )
 }
 
-fn with_all_documents(world: World) -> Bundler {
-  var started = with_root(world)
+fn with_all_documents(world: World, leave_out: [Text] = []) -> Bundler {
+  var started = with_root(world, leave_out)
   for (address, document) in world.documents { started.supply(address, document) }
   started
 }
@@ -205,5 +210,54 @@ test "the order of members changes nothing else, under any budget" (seed: u64) {
     bundle = with_all_documents(world).bundle(budget)
     expect bundle.origins == expected.origins
     expect sorted(bundle.schema) == sorted(expected.schema)
+  }
+}
+
+// No world has data or names that could be taken for these keywords.
+fn deleted_by_hand(value: Tree, keywords: [Text]) -> Tree {
+  match value {
+    :list(items) => :list(items.map(item => deleted_by_hand(item, keywords)))
+    :object(fields) => {
+      var members = List<(Str, Tree)>()
+      for i, name in fields.names {
+        if keywords.has(name) { continue }
+        members.push((name, deleted_by_hand(fields.values[i], keywords)))
+      }
+
+      json.from_members(members)
+    }
+    else => value
+  }
+}
+
+test "a list is as good as deleting its keywords from the sources, or is refused" (seed: u64) {
+  var rng = random.new(seed)
+  for is_mixed in mixtures {
+    world = random_world(is_mixed, edit rng)
+    var keywords = List<Text>(), entries: List<Text> = ["x-*", "x-*", "Title", "*f", "a_b"]
+    for keyword in ["title", "contentSchema", "minimum"] {
+      if rng.chance(0.5) { continue }
+      keywords.push(keyword)
+      entries.push(if rng.chance(0.5) { keyword } else { "{keyword.first_bytes(5)}*" })
+    }
+
+    // A world's `minimum` is beside a `$ref`, so only the older drafts can do without it.
+    var edited = copy world
+    for file, dialect in world.file_dialects {
+      idle = keywords.filter(keyword => keyword != "minimum" or is_older(dialect))
+      edited.documents[file].1 = deleted_by_hand(world.documents[file].1, idle)
+    }
+
+    rng.shuffle(edit entries)
+    budget = random_budget(edit rng)
+    expected = with_all_documents(edited).bundle(budget)
+    started = with_all_documents(world, entries)
+    if expected.schema.json().contains(`"minimum"`) and keywords.has("minimum") {
+      expect started.bundle(budget) fails Refusal { reason: :needed_keyword("minimum"), .. }
+    } else {
+      bundle = started.bundle(budget)
+      expect bundle.schema == expected.schema and bundle.origins == expected.origins
+      expect with_root(world, entries).needs() == with_root(edited).needs()
+    }
   }
 }

@@ -36,7 +36,7 @@ pub fn address_of(file: Int) -> Text { "https://x.test/{files[file]}" }
 
 fn World.dialect_of(self, node: Node) -> Dialect { @file_dialects[node.file] }
 
-fn is_older(dialect: Dialect) -> Bool { dialect is :draft4 | :draft6 | :draft7 }
+pub fn is_older(dialect: Dialect) -> Bool { dialect is :draft4 | :draft6 | :draft7 }
 
 pub fn id_keyword(dialect: Dialect) -> Str {
   if dialect is :draft4 { "id" } else { "$id" }
