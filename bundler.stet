@@ -28,6 +28,7 @@ pub type Refusal = refusal.Refusal
 pub type Request = gather.Request
 
 pub type Bundler { catalog: Catalog, root: Place, id: Text?, root_document_dialect: Dialect }
+  claim if listing.is_listed(@catalog.listed, @catalog.dialect.id_keyword()) { @id is none }
 
 // Starts from the schema at `root`, an absolute URI. `document` is the document at that address,
 // and a fragment such as `#/$defs/Order` picks one schema in it. The document is in the draft that
@@ -41,6 +42,8 @@ pub fn Bundler.new(
   bundle_dialect: Dialect? = none,
   leave_out: [Text] = [],
 ) -> Bundler fails Refusal {
+  claim if succeeds { result.catalog.listed == leave_out }
+
   target = address.parse(root) else fail refuse(root, :bad_address)
   own = if dialect.declared_by(document) is some(uri) {
     dialect.from_uri(uri) else fail refuse(target.address, :unknown_dialect(uri))
@@ -74,6 +77,7 @@ pub fn Bundler.needs(self) -> List<Request> fails Refusal {
 pub fn Bundler.supply(edit self, uri: Str, document: Tree, default_dialect: Dialect? = none)
     fails Refusal {
   claim if fails { identical(self, old self) }
+  claim @catalog.listed == old @catalog.listed
 
   target = address.parse(uri) else fail refuse(uri, :bad_address)
   if not target.fragment.is_empty() { fail refuse(uri, :bad_address) }
@@ -90,6 +94,13 @@ pub fn Bundler.bundle(self, budget: Budget = Budget {}) -> Bundle fails Refusal 
 
   // It says what the root does, and each reference in it leads to a copy of what it led to before.
   claim if succeeds { promise.is_faithful(result.schema, @catalog, @root) }
+
+  // No schema in it has a keyword that the caller listed.
+  claim if succeeds {
+    promise.has_nothing_listed(result.schema, @catalog.dialect, @catalog.listed)
+  } by {
+    promise.faithful_is_unlisted(result.schema, @catalog, @root)
+  }
 
   gathered = gather.gather(@catalog, @root)
   if gathered.requests.first() is some(request) {

@@ -45,6 +45,10 @@ pub fn write(catalog: Catalog, definitions: [Definition], id: Text?, budget: Bud
     }
   }
 
+  claim if id is none {
+    result.schema.member_named(catalog.dialect.id_keyword()) is none
+  }
+
   dialect = catalog.dialect
 
   // Names are chosen before inlining, so that they're the same under any budget.
@@ -211,6 +215,8 @@ fn assemble(dialect: Dialect, id: Text?, top: Tree, take listed: Tree) -> Tree {
   } else {
     result == top
   }
+
+  claim if id is none { result.member_named(dialect.id_keyword()) is none }
 
   :object(fields) = top else return top
 

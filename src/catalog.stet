@@ -50,6 +50,7 @@ spec fn Catalog.keeps_names_of(self, earlier: Catalog) -> Bool {
 // Adds a document, and returns the place of its top. A refusal changes nothing.
 pub fn Catalog.add(edit self, address: Str, document: Tree, default_dialect: Dialect) -> Place {
   claim if fails { identical(self, old self) }
+  claim @listed == old @listed and @dialect == old @dialect
 
   // A later document never takes a URI away from an earlier one.
   claim @keeps_names_of(old self)

@@ -4,6 +4,7 @@
 // forward. It relies on the code only to say which values the bundle's draft allows.
 import json { Tree }
 import ./dialect { Dialect, Role }
+import ./listing { is_listed }
 import ./meaning { role_of }
 import ./translation { Translation }
 
@@ -72,6 +73,11 @@ pub spec fn is_shed(translation: Translation, schema: Tree, name: Str) -> Bool {
       or (translation.allows(schema, name) returns _ and not translation.allows(schema, name)))
 }
 
+// Whether the caller listed a keyword, and it can go.
+pub spec fn is_omitted(translation: Translation, schema: Tree, name: Str) -> Bool {
+  is_listed(translation.listed, name) and not takes_effect(translation.own, schema, name)
+}
+
 // Whether the bundle's draft can't have a keyword under the name that it has.
 pub spec fn is_outdated(translation: Translation, name: Str, value: Tree) -> Bool {
   translation.is_needed() and match name {
@@ -103,9 +109,10 @@ pub spec fn has_entry(object: Tree, is_list: Bool) -> Bool {
 // A member of an object in the sources.
 pub spec data Written { name: Text, role: Role, value: Tree }
 
-spec fn unless_shed(translation: Translation, schema: Tree, name: Str, role: Role) -> Written? {
+spec fn unless_gone(translation: Translation, schema: Tree, name: Str, role: Role) -> Written? {
   value = try schema.member_named(name)
-  if is_shed(translation, schema, name) { none } else { Written { name, role, value } }
+  if is_shed(translation, schema, name) or is_omitted(translation, schema, name) { return none }
+  Written { name, role, value }
 }
 
 // The keyword that translation gives this name to.
@@ -116,15 +123,15 @@ pub spec fn renamed_to(translation: Translation, schema: Tree, name: Str) -> Wri
     schema.member_named("items") is some(items) and is_outdated(translation, "items", items)
   match name {
     "exclusiveMinimum" if is_exclusive(translation, schema, "minimum") =>
-      unless_shed(translation, schema, "minimum", :other)
+      unless_gone(translation, schema, "minimum", :other)
     "exclusiveMaximum" if is_exclusive(translation, schema, "maximum") =>
-      unless_shed(translation, schema, "maximum", :other)
+      unless_gone(translation, schema, "maximum", :other)
     "dependentRequired" if splits and has_entry(dependencies, true) =>
-      unless_shed(translation, schema, "dependencies", :named_schemas(:lists))
+      unless_gone(translation, schema, "dependencies", :named_schemas(:lists))
     "dependentSchemas" if splits and has_entry(dependencies, false) =>
-      unless_shed(translation, schema, "dependencies", :named_schemas(:others))
-    "prefixItems" if has_prefix => unless_shed(translation, schema, "items", :schemas)
-    "items" if has_prefix => unless_shed(translation, schema, "additionalItems", :schemas)
+      unless_gone(translation, schema, "dependencies", :named_schemas(:others))
+    "prefixItems" if has_prefix => unless_gone(translation, schema, "items", :schemas)
+    "items" if has_prefix => unless_gone(translation, schema, "additionalItems", :schemas)
     else => none
   }
 }
@@ -142,7 +149,7 @@ pub spec fn source_of(translation: Translation, parent: Role, object: Tree, name
   }
 
   if renamed_to(translation, object, name) is some(renamed) { return renamed }
-  same = try unless_shed(translation, object, name, role_of(translation.own, parent, name))
+  same = try unless_gone(translation, object, name, role_of(translation.own, parent, name))
   is_dropped = same.role is :definitions | :header
     or is_outdated(translation, name, same.value)
     or is_exclusive(translation, object, name)
@@ -165,7 +172,16 @@ pub proof fn nothing_starts_or_stops_counting(translation: Translation, schema: 
   }
 }
 
-// With no translation, only ids, anchors, `$schema` and definitions are left out.
+// No list takes away a keyword that takes effect.
+pub proof fn list_spares_what_counts(translation: Translation, schema: Tree, name: Str) {
+  spec with_no_list = source_of(Translation { ..translation, listed: [] }, :schema, schema, name)
+
+  claim if with_no_list is some(written) and takes_effect(translation.own, schema, written.name) {
+    source_of(translation, :schema, schema, name) == written
+  }
+}
+
+// With no translation and no list, only ids, anchors, `$schema` and definitions are left out.
 pub proof fn own_draft_changes_nothing(dialect: Dialect, schema: Tree, name: Str) {
   spec found = source_of(Translation { own: dialect, into: dialect }, :schema, schema, name)
 

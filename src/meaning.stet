@@ -6,6 +6,7 @@ import ./address
 import ./catalog { Catalog, Place }
 import ./dialect { Dialect, Role }
 import ./drafts { source_of }
+import ./listing { is_listed }
 import ./pointer
 import ./translation { Translation }
 
@@ -40,12 +41,23 @@ pub spec fn is_alias(translation: Translation, schema: Tree) -> Bool {
 }
 
 // Whether a schema's own keywords, once translated, mean the same in any document of the bundle's
-// dialect.
+// dialect, and the caller's list allows them.
 pub spec fn is_movable(catalog: Catalog, place: Place, schema: Tree) -> Bool {
   (if dialect.declared_by(schema) is some(uri) { dialect.from_uri(uri) == place.dialect })
     and not catalog.dialect.is_before(place.dialect)
     and source_of(catalog.translation(place), :schema, schema, "$dynamicRef") is none
     and source_of(catalog.translation(place), :schema, schema, "$recursiveRef") is none
+    and keeps_nothing_listed(catalog.translation(place), schema)
+}
+
+pub spec fn keeps_nothing_listed(translation: Translation, schema: Tree) -> Bool {
+  opaque
+
+  every name: Text {
+    if source_of(translation, :schema, schema, name) is some(written) {
+      not is_listed(translation.listed, name) and not is_listed(translation.listed, written.name)
+    }
+  }
 }
 
 // These three are none only where the code that they call would panic.

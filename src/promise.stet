@@ -1,10 +1,11 @@
 // What's promised of a bundle, in the terms that the claims use. None of it runs.
-part proofs/promise
+part proofs/promise, proofs/unlisted
 
 import json { Tree }
 import ./catalog { Catalog, Place }
 import ./dialect { Dialect, Role }
 import ./drafts { source_of }
+import ./listing { is_listed }
 import ./meaning {
   is_alias, is_movable, leads_to, place_of_item, place_of_member, role_of, schema_at, stands_for,
 }
@@ -56,6 +57,51 @@ spec fn member_stays_inside(
     :other => name is not "$dynamicRef" | "$recursiveRef"
     inner_role => stays_inside(bundle, dialect, inner_role, value)
   }
+}
+
+// Whether no schema in a bundle has a keyword that the list matches, even one that the bundler
+// adds. This too looks only at the bundle.
+pub spec fn has_nothing_listed(bundle: Tree, dialect: Dialect, listed: [Text]) -> Bool {
+  copies_are_unlisted(bundle, dialect, listed) and every name: Text {
+    if is_added(dialect, name) and is_listed(listed, name) { bundle.member_named(name) is none }
+  }
+}
+
+pub spec fn copies_are_unlisted(bundle: Tree, dialect: Dialect, listed: [Text]) -> Bool {
+  every name: Text {
+    (is_added(dialect, name) or member_is_unlisted(dialect, listed, :schema, bundle, name))
+      and if definition_in(bundle, dialect, name) is some(schema) {
+        is_unlisted(dialect, listed, :schema, schema)
+      }
+  }
+}
+
+spec fn is_unlisted(dialect: Dialect, listed: [Text], role: Role, value: Tree) -> Bool {
+  decreases (value.weight(), 1)
+
+  match value {
+    :list(items) if role is :schemas => every item in items {
+      is_unlisted(dialect, listed, :schema, item)
+    }
+    :object(_) if role is :schema | :schemas | :named_schemas(_) => every name: Text {
+      member_is_unlisted(dialect, listed, role, value, name)
+    }
+    else => true
+  }
+}
+
+spec fn member_is_unlisted(
+  dialect: Dialect,
+  listed: [Text],
+  role: Role,
+  object: Tree,
+  name: Str,
+) -> Bool {
+  decreases (object.weight(), 0)
+
+  value = object.member_named(name) else return true
+  (role is :named_schemas(_) or not is_listed(listed, name))
+    and is_unlisted(dialect, listed, role_of(dialect, role, name), value)
 }
 
 // Whether a bundle is a copy of the schema at `root`, in which each reference leads to a copy of

@@ -141,6 +141,8 @@ pub fn Translation.sheds(self, schema: Tree, name: Str) -> Bool {
 
 // Whether a keyword goes because the caller listed it. One that can affect a verdict never does.
 pub fn Translation.omits(self, schema: Tree, name: Str) -> Bool {
+  claim result == drafts.is_omitted(self, schema, name)
+
   if not listing.matches(@listed, name) { return false }
   keyword = vocabulary.find(name) else return true
   not keyword.has_effect or @ignores(schema, name)
