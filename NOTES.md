@@ -27,7 +27,7 @@
 - A `$dynamicRef` in a draft that doesn't have it is left out if the bundle's draft would follow it, or if it's listed. Otherwise it's refused. `$recursiveRef` works alike.
 - Ids and anchors don't count in a left-out keyword that the schema's own draft ignores, so draft 7's `$anchor` names nothing in a 2020-12 bundle. They do count where its own draft reads them, as under an `additionalItems` that has no list. They also do under `$defs` and `definitions`, even beside a `$ref`.
 - A listed keyword counts as one that translation left out. So ids under a listed `contentSchema` count in 2020-12, and don't in draft 7. The list never makes an id count that otherwise wouldn't.
-- The list plays no part in whether two sources are the same schema.
+- The list plays no part in whether two sources are the same schema. Rule 7 makes one exception: if it hides an `$anchor` that just one copy also has in its id's fragment, they answer to different names, and so differ.
 - A 2019-09 `unevaluatedItems` is refused in a 2020-12 bundle if it would see a `contains`: beside it, or through `$ref`, `allOf`, `anyOf`, `oneOf`, `if`, or the `then` or `else` of an `if`.
 - Nothing is translated or refused over `format`, the content keywords, or whether 1.0 is an integer.
 - The bundle keeps the root document's id, unless a fragment picked the root. A translated root's id loses its fragment, and goes if that was all of it. It's kept even beside a `$ref`, where drafts 4 to 7 ignore it. Every other id and anchor is dropped.

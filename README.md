@@ -3,7 +3,7 @@ Gathers a JSON Schema that's spread over many documents into one self-contained 
 for each document that the root leads to, copies only the definitions that are reached, settles
 name clashes, inlines small definitions, and maps every part back to its source. It reads no files
 and calls no servers. It takes drafts 4, 6, 7, 2019-09 and 2020-12, and translates schemas that are
-older than the bundle.
+older than the bundle. It can leave out keywords that aren't meant for outsiders.
 
 ## Using it
 Add this folder to your project with `stet add DIR schemas/bundler`.
@@ -16,14 +16,15 @@ import schemas/bundler { Bundler }
 fn load(address: Str) -> Tree? {
   json.parse(match address {
     "https://example.com/order.json" => `{"properties": {"total": {"$ref": "money.json"}}}`
-    "https://example.com/money.json" => `{"type": "integer"}`
+    "https://example.com/money.json" => `{"type": "integer", "$comment": "Cents", "x-team": "pay"}`
     else => return none
   }).tree()
 }
 
 fn main() {
   root = "https://example.com/order.json"
-  var gatherer = Bundler.new(root, load(root) else panic("there's no root"))
+  first = load(root) else panic("there's no root")
+  var gatherer = Bundler.new(root, first, leave_out: ["$comment", "x-*"])
   loop {
     // A request that can't be loaded may be for an id, which another document will bring.
     var supplied = 0
@@ -60,7 +61,7 @@ inlining, and each reference into the middle of a schema gets its own copy of th
 
 | Call | What it does |
 |-|-|
-| `Bundler.new(root, document, default_dialect, bundle_dialect)` | Starts from an absolute URI, such as `file:///a/order.json`. A fragment picks one schema in the document. If that declares no `$schema`, it's read as `default_dialect`, which is `:draft2020` unless you pass another. The bundle is in that document's draft, unless you pass `bundle_dialect`. |
+| `Bundler.new(root, document, default_dialect, bundle_dialect, leave_out)` | Starts from an absolute URI, such as `file:///a/order.json`. A fragment picks one schema in the document. If that declares no `$schema`, it's read as `default_dialect`, which is `:draft2020` unless you pass another. The bundle is in that document's draft, unless you pass `bundle_dialect`. `leave_out` lists keywords that the bundle mustn't have, and is empty unless you pass it. |
 | `needs()` | Lists the documents to supply next, each with a place that refers to it. It searches from the root each time, so supply all that you can before you ask again. |
 | `supply(uri, document, default_dialect)` | Adds a document, asked for or not. References can then name it by its address or by any `$id` in it. If it declares no `$schema`, it's read as `default_dialect` if you pass that, or else in the root document's draft. |
 | `bundle(budget)` | Returns the `schema`, and its `origins`: the source of the root, each definition, each inlined copy and each renamed keyword, by JSON Pointer. |
@@ -69,7 +70,8 @@ inlining, and each reference into the middle of a schema gets its own copy of th
 Each of the first four can fail with a `Refusal`, which has a place and a reason, and prints as a
 sentence. Besides broken references, it refuses what might change its meaning in a bundle:
 `$dynamicRef` and `$recursiveRef`, a schema that's newer than the bundle, a custom `$schema`, a URI
-that two different schemas claim, and a reference that depends on an id under an unknown keyword.
+that two different schemas claim, a reference that depends on an id under an unknown keyword, and a
+listed keyword that the bundle can't do without.
 
 **Drafts.** A schema is in the draft of the nearest `$schema` at or above it, or else in its
 document's. If that's older than the bundle's, it's translated:
@@ -87,10 +89,24 @@ Pointers in references and refusals, and the names of definitions, go by the sou
 
 A bundle's verdicts can still differ from its sources' in these ways:
 - Drafts and validators differ on whether `format` and the content keywords are checked, and on
-  whether 1.0 is an integer. Nothing is translated or refused over those.
-- Every draft's keywords are searched for references and ids in each draft, unless translation
-  leaves them out. A strict validator may read ids there differently. In draft 7 it ignores an id
+  whether 1.0 is an integer. Nothing is translated or refused over those. If you list `format` or a
+  content keyword, it goes, even though your validator may have checked it.
+- Every draft's keywords are searched for references and ids in each draft, unless they're
+  left out. A strict validator may read ids there differently. In draft 7 it ignores an id
   under `$defs`, so it can send a relative reference there to another document than the bundle does.
+
+**Leaving keywords out.** An entry of `leave_out` matches a keyword exactly, case included. One that
+ends in `*` matches every keyword that begins with the rest of it. A keyword that matches goes, with
+its value, from every schema in the bundle. What only it leads to is neither asked for nor copied, a
+schema that's left with only its `$ref` is an alias, and the budget measures what's written. Names
+of properties and definitions stay, and data, such as the value of `default` or of an unknown
+keyword, is copied whole. Sources that differ only in a listed keyword are still different schemas.
+
+You get the refusal `needed_keyword` if the list matches:
+- a keyword that can affect a verdict, such as `type` or `$ref`, in a schema that's reached. If
+  translation renames it, both names count. One that its own draft ignores just goes.
+- the bundle's own `$schema`, or its `$defs` or `definitions` if it has any. So list `$comment`, and
+  not `$*`. The bundle's id just goes.
 
 **Names.** A definition is named after the last step of its pointer, or else its file. The root
 document's definitions keep their names. Others that clash take on as much of their addresses as
@@ -118,13 +134,19 @@ only tested.
   subschemas in any of the drafts. It points to the top or to a definition that's there. No anchor,
   dynamic reference or id below the top is left to send it elsewhere.
 - **The returned schema is a faithful copy of the root.** Each schema in it has its source's keywords
-  and data, apart from ids, anchors, `$schema`, definitions and the changes in the table of drafts.
-  None comes from a newer draft. Each reference points to a copy of what it led to before, past any
-  aliases, or is replaced by one if it was left with no other keywords.
+  and data, apart from ids, anchors, `$schema`, definitions, listed keywords that take no effect and
+  the changes in the table of drafts. None comes from a newer draft. Each reference points to a copy
+  of what it led to before, past any aliases, or is replaced by one if it was left with no other
+  keywords.
   The proof relies on the code that keeps the documents, and says which source schema a URI names,
   which draft that's in and which values a draft allows. That code is only tested. So are the choice
   of the root and of the bundle's id, the refusal of `unevaluatedItems`, and that a validator gives
   a faithful copy the same verdicts.
+- **No schema in the returned bundle has a keyword that you listed,** at the top, among the
+  definitions, or under any keyword that holds subschemas in any of the drafts.
+- **No list takes away a keyword that can affect a verdict in its own draft.** `format` and the
+  content keywords aren't among those. That a list is refused only as described above, and which
+  ids count in a listed keyword, are only tested.
 - **A keyword that's copied takes effect in the bundle's draft just if it did in its own,** going by
   a list of each draft's keywords. The exception is an invalid `dependencies` that isn't an object.
 - **Writing out inlined definitions comes to an end.**
@@ -137,8 +159,8 @@ only tested.
   telling different schemas from copies of one, are only tested.
 - **A document that's refused changes nothing.**
 
-The first two are the claims on `Bundler.bundle`. src/promise.stet, src/meaning.stet and
-src/drafts.stet define their terms, with lists of keywords of their own.
+The first three are the claims on `Bundler.bundle`. src/promise.stet, src/meaning.stet,
+src/drafts.stet and src/listing.stet define their terms, with lists of keywords of their own.
 
 ## What's only tested
 - On random documents, against the graphs that they were written from: each reference leads where it
@@ -146,6 +168,8 @@ src/drafts.stet define their terms, with lists of keywords of their own.
   JSON keeps to the budget, the map is right, the order of supply changes nothing, and the order of
   members changes nothing else. They cover all five drafts, alone and mixed, every keyword that
   holds a subschema, roots inside a document, and references by address, id, pointer and anchor.
+- On the same documents, a list gives the bundle and the map that deleting its keywords from the
+  sources would, or a refusal if one of them takes effect.
 - On random documents whose ids collide, the order of supply matters only as described under Order.
 - Python's jsonschema gives the same verdicts for a bundle as for its sources, in all five drafts,
   with and without ids and anchors. That test is skipped where it isn't installed.
@@ -155,4 +179,5 @@ src/drafts.stet define their terms, with lists of keywords of their own.
   that looks into another draft, so only examples cover those.
 - 20,000 documents that are asked for together, 100,000 definitions and 10,000 levels of nesting
   each take under two seconds. So do 1,000 documents that are asked for one after another. The time
-  grows with the square of that chain's length, and of the depth of nesting.
+  grows with the square of that chain's length, and of the depth of nesting. Each keyword is
+  compared with every entry of `leave_out`, and those 100,000 definitions are also timed with 100.
