@@ -130,34 +130,40 @@ isn't recursive and it fits the `Budget`. Sizes are in bytes of translated JSON 
 These hold for every call that returns. That a valid schema is accepted, and that nothing panics, is
 only tested.
 
-- **Every reference in the returned schema resolves inside it,** under any keyword that holds
-  subschemas in any of the drafts. It points to the top or to a definition that's there. No anchor,
-  dynamic reference or id below the top is left to send it elsewhere.
-- **The returned schema is a faithful copy of the root.** Each schema in it has its source's keywords
-  and data, apart from ids, anchors, `$schema`, definitions, listed keywords that take no effect and
-  the changes in the table of drafts. None comes from a newer draft. Each reference points to a copy
-  of what it led to before, past any aliases, or is replaced by one if it was left with no other
-  keywords.
-  The proof relies on the code that keeps the documents, and says which source schema a URI names,
-  which draft that's in and which values a draft allows. That code is only tested. So are the choice
-  of the root and of the bundle's id, the refusal of `unevaluatedItems`, and that a validator gives
-  a faithful copy the same verdicts.
-- **No schema in the returned bundle has a keyword that you listed,** at the top, among the
-  definitions, or under any keyword that holds subschemas in any of the drafts.
-- **No list takes away a keyword that can affect a verdict in its own draft.** `format` and the
-  content keywords aren't among those. That a list is refused only as described above, and which
-  ids count in a listed keyword, are only tested.
-- **A keyword that's copied takes effect in the bundle's draft just if it did in its own,** going by
-  a list of each draft's keywords. The exception is an invalid `dependencies` that isn't an object.
-- **Writing out inlined definitions comes to an end.**
-- **The choice of what to inline keeps to all three limits of the budget,** given the size and depth
-  of each definition and reference. That those match the JSON that's written is only tested.
-- **No two definitions get the same name, and the same definitions get the same names in any order.**
-  That every order of supply leads to the same definitions is only tested.
-- **A later document never takes a URI from an earlier one,** and looking up a URI that two schemas
-  claim never picks one of them, except from inside that schema. Finding the ids in a document, and
-  telling different schemas from copies of one, are only tested.
-- **A document that's refused changes nothing.**
+- **Every reference in the bundle resolves inside it.** It points to the top or to a definition
+  that's there. No anchor, dynamic reference or id below the top is left to send it elsewhere.
+- **The bundle is a faithful copy of the root.** Each schema in it has its source's keywords and
+  data, apart from ids, anchors, `$schema`, definitions, what you listed and the changes in the
+  table of drafts. None comes from a newer draft. Each reference leads to a copy of what it led to
+  before, or is replaced by that copy if it has no other keywords left.
+- **No schema in the bundle has a keyword that you listed.**
+- **Your list never takes away a keyword that can affect a verdict in its own draft.** That a list is
+  refused only as described above is only tested.
+- **A keyword that's copied takes effect in the bundle's draft just if it did in its own.** The
+  exception is an invalid `dependencies` that isn't an object.
+- **Inlining comes to an end,** even if definitions are recursive.
+- **What's chosen for inlining keeps to all three limits of the budget.** That sizes and depths are
+  measured rightly, and that what fits does get inlined, are only tested.
+- **No two definitions get the same name, and the order in which they're found changes no name.**
+  That every order of supply finds the same definitions, in the same places, is only tested.
+- **If two different schemas claim one address or id, a reference to it never just picks one,**
+  whichever came first. The exception is a reference from inside one of them, which means that one.
+  Only the documents that you've supplied count. That a repeated anchor is refused is only tested.
+- **A call of `supply` that fails changes nothing.** But it doesn't catch every fault. A document
+  that `needs()` or `bundle()` refuses later stays in the Bundler, and can't be replaced.
+
+These rules share three gaps:
+- **Data isn't covered.** A "schema" is the top, a definition, or what's under a keyword that holds
+  subschemas in any of the drafts. Other values, such as those of `default` and of unknown keywords,
+  are copied whole. So a `$ref` there may lead nowhere, and a listed keyword there stays.
+- **Verdicts are only tested.** The proofs go by a list of the keywords that take effect in each
+  draft, and not by what a validator does. `format` and the content keywords aren't on that list,
+  though your validator may check them.
+- **Reading the sources is only tested.** The proofs trust the code that keeps the documents, finds
+  their ids, tells copies from different schemas, and says what a reference names and which draft
+  that's in. They also trust the choice of the bundle's root, draft and id, and the code that says
+  which values a draft allows, and so which ignored keywords are left out. The map and the refusal
+  of `unevaluatedItems` are only tested too.
 
 The first three are the claims on `Bundler.bundle`. src/promise.stet, src/meaning.stet,
 src/drafts.stet and src/listing.stet define their terms, with lists of keywords of their own.
