@@ -1,9 +1,7 @@
 # Notes
 
 ## Open questions about the spec
-- **What if I list a keyword that can affect a verdict, such as `type` or `$ref`?** Leaving it out would break rule 2, and keeping it would break rule 9, so a reached schema that has one is refused. That goes by the keyword and not by its value or its schema's place, so `"minLength": 0` is refused too. Where its own draft ignores it, or translation leaves it out anyway, it just goes.
-- **What if the list matches a keyword that the bundler writes, as `$*` does?** The bundle's id just goes. `$schema` is refused at the root, since a bundle without it could be read in another draft. So is the bundle's `$defs` or `definitions`, if a definition is left after inlining.
-- **Does the list go by a keyword's name before translation, or after?** By both. A list under draft 7's `items` is refused in a 2020-12 bundle if `items` or `prefixItems` is listed, and a draft 4 root's id goes if `id` or the bundle's `$id` is.
+None.
 
 ## Rules that must always hold
 1. Every reference in my bundle resolves inside it.
@@ -26,6 +24,9 @@
 - A number under draft 4's `exclusiveMinimum` means nothing in that draft, so translation leaves it out, and `minimum` stays. The maximum works alike.
 - A `$dynamicRef` in a draft that doesn't have it is left out if the bundle's draft would follow it, or if it's listed. Otherwise it's refused. `$recursiveRef` works alike.
 - Ids and anchors don't count in a left-out keyword that the schema's own draft ignores, so draft 7's `$anchor` names nothing in a 2020-12 bundle. They do count where its own draft reads them, as under an `additionalItems` that has no list. They also do under `$defs` and `definitions`, even beside a `$ref`.
+- A reached schema is refused if it has a listed keyword that can affect a verdict, such as `type` or `$ref`. That goes by the keyword and not by its value or its schema's place, so `"minLength": 0` is refused too. Where its own draft ignores it, or translation leaves it out anyway, it just goes.
+- If the list matches a keyword that the bundler writes, as `$*` does, the bundle's id just goes. `$schema` is refused at the root, since a bundle without it could be read in another draft. So is the bundle's `$defs` or `definitions`, if a definition is left after inlining.
+- The list goes by a keyword's name both before translation and after. A list under draft 7's `items` is refused in a 2020-12 bundle if `items` or `prefixItems` is listed, and a draft 4 root's id goes if `id` or the bundle's `$id` is.
 - A listed keyword counts as one that translation left out. So ids under a listed `contentSchema` count in 2020-12, and don't in draft 7. The list never makes an id count that otherwise wouldn't.
 - The list plays no part in whether two sources are the same schema. Rule 7 makes one exception: if it hides an `$anchor` that just one copy also has in its id's fragment, they answer to different names, and so differ.
 - A 2019-09 `unevaluatedItems` is refused in a 2020-12 bundle if it would see a `contains`: beside it, or through `$ref`, `allOf`, `anyOf`, `oneOf`, `if`, or the `then` or `else` of an `if`.
