@@ -2,7 +2,7 @@
 import bundler { Budget, Bundle, Bundler, Dialect, Refusal }
 import json { Tree }
 import random { Rng }
-import ./sites { body_of, bundler_of, site, sorted, tree }
+import ./sites { body_of, bundler_of, mixed, site, sorted, tree }
 
 const no_inlining = Budget { max_size: 0 }
 
@@ -67,6 +67,37 @@ test "an anchor in an id isn't lost to a lookalike that lacks it" {
   b = ("b", `{"$id": "urn:same#c", "type": "null"}`)
   expect body_of(bundler_of(each([root, a, b], [root, b, a])).bundle())
     == tree(`{"not": {"type": "null"}}`)
+}
+
+test "an id with a fragment doesn't stand for its document" {
+  root = ("r", Dialect.draft7, `{"properties":{"a":{"$id":"t#a","type":"null"},"b":{"$ref":"t"}}}`)
+  t = ("t", Dialect.draft7, `{"type":"string"}`)
+  expected = tree(`{"properties":{"a":{"type":"null"},"b":{"type":"string"}}}`)
+
+  var started = mixed(none, [root])
+  expect started.needs().map(request => request.address) == [site + "t"]
+  expect outcome_of(started) == "r#/properties/b: this needs t, which hasn't been supplied"
+  started.supply(site + "t", tree(t.2))
+  expect body_of(started.bundle()) == expected
+  expect body_of(mixed(none, [root, t]).bundle()) == expected
+}
+
+test "nor does it stand for a pointer in its document" {
+  root = `{"properties":{"a":{"$id":"t#a","items":{"type":"null"}},"b":{"$ref":"t#/items"}}}`
+  var started = mixed(none, [("r", :draft7, root)])
+  expect started.needs().map(request => request.address) == [site + "t"]
+  started.supply(site + "t", tree(`{"items":{"type":"string"}}`))
+  expect body_of(started.bundle())
+    == tree(`{"properties":{"a":{"items":{"type":"null"}},"b":{"type":"string"}}}`)
+}
+
+test "it does name its anchor, and an empty fragment counts as none" {
+  (id, reference) = each(("t#a", "t#a"), ("t#", "t"))
+  root = `{"properties":{"a":{"$id":"ID","type":"null"},"b":{"$ref":"TO"}}}`
+  started = mixed(none, [("r", :draft7, root.replace("ID", id).replace("TO", reference)[..])])
+  expect started.needs().is_empty()
+  expect body_of(started.bundle())
+    == tree(`{"properties":{"a":{"type":"null"},"b":{"type":"null"}}}`)
 }
 
 test "a # at the end of an id doesn't make a copy into another schema" {
