@@ -97,6 +97,42 @@ test "an id leads to the one schema that has it, and is refused if there are mor
   expect catalog_of([("a", source[..])]).leads("b") == expected
 }
 
+test "a URI or a pointer leads only to a schema that claims the whole URI, in any order" {
+  // Each id's `true` says that it claims all of b wherever it is. At the top, any of them does.
+  ids = [("", false), ("b", true), ("/b#", true), ("b#c", false), ("b#/not", false)]
+  var documents = List<(Str, Text)>(), claimants = List<Text>()
+  for (name, at) in [("a", ""), ("d", "/if"), ("e", "/not/not")] {
+    (id, is_whole) = each(ids)
+    var document = titled(["{at}/not"])
+    if not id.is_empty() { put_text(edit document, "{at}/$id", id) }
+    documents.push((name, document.json()))
+    if is_whole or (at.is_empty() and not id.is_empty()) { claimants.push("{name}#{at}") }
+  }
+
+  if each(false, true) {
+    documents.push(("b", `{"not": {}}`))
+    claimants.push("b#")
+  }
+
+  if each(false, true) { documents.reverse() }
+  catalog = catalog_of(documents.map(((name, source)) => (name, source[..])), :draft7)
+  for fragment in ["", "/not"] {
+    expect catalog.leads("b#{fragment}") == match claimants.sorted() {
+      [] => "missing"
+      [only] => "{only}{fragment}".trim_suffix("#")
+      [first, second, ..] =>
+        "root: this could mean either {first.trim_suffix("#")} or " + second.trim_suffix("#")
+    }
+  }
+}
+
+test "a copy at the top of a document claims the URI that the same id below the top doesn't" {
+  below = ("a", `{"not": {"$id": "c#d"}}`)
+  top = ("b", `{"$id": "c#d"}`)
+  expect catalog_of([below], :draft7).leads("c") == "missing"
+  expect catalog_of(each([below, top], [top, below]), :draft7).leads(each("c", "c#d")) == "a#/not"
+}
+
 test "an id that only names a place in its resource is no second claim to the URI" {
   source = `{"not": {"$id": "ID"}}`.replace("ID", each("", "#", "#b", "a#b", "#/not", "a#/not"))
   expect catalog_of([("a", source[..])], :draft7).leads("a") == "a"

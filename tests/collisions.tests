@@ -100,6 +100,19 @@ test "it does name its anchor, and an empty fragment counts as none" {
     == tree(`{"properties":{"a":{"type":"null"},"b":{"type":"null"}}}`)
 }
 
+test "references to anchors, and from inside it, still go by such an id" {
+  root = `
+    {"not": {"$id": "v2/t#a", "if": {"$id": "#b", "title": "inner"}, "then": {"$ref": "TO"}},
+     "if": {"$ref": "v2/t#b"}}
+    `.replace("TO", each("#/if", "t#/if", "#b", "u"))
+  documents = [("r", Dialect.draft7, root[..]), ("v2/u", Dialect.draft7, `{"title": "inner"}`)]
+  inner = `{"title": "inner"}`
+  expect body_of(mixed(none, documents).bundle())
+    == tree(`{"not": {"if": @, "then": @}, "if": @}`.replace("@", inner))
+  expect outcome_of(mixed(none, documents + [("v2/t", Dialect.draft7, `{}`)]))
+    == "r#/if: this could mean either r#/not or v2/t"
+}
+
 test "a # at the end of an id doesn't make a copy into another schema" {
   root = ("root", `{"$schema": "http://json-schema.org/draft-04/schema#", "not": {"$ref": "b"}}`)
   b = ("b", `{"id": "b#", "type": "null"}`)
@@ -161,6 +174,8 @@ fn random_documents(edit rng: Rng) -> Map<Text, Tree> {
       if inner.get("$id") is none { _ = inner.put("$id", :text(other)) }
     } else if rng.chance(0.7) {
       _ = inner.put("$id", :text(ids[rng.below(ids.size)]))
+    } else if rng.chance(0.5) {
+      _ = inner.put("$id", :text("{ids[rng.below(ids.size)]}#e"))
     }
 
     var document = json.from_members([("not", reference_to("#/$defs/e"))])
