@@ -34,6 +34,7 @@ None.
 - The bundle keeps the root document's id, unless a fragment picked the root. A translated root's id loses its fragment, and goes if that was all of it. It's kept even beside a `$ref`, where drafts 4 to 7 ignore it. Every other id and anchor is dropped.
 - An alias is a schema that's only a `$ref`, once it's translated, or a second name given by an id or an anchor. Both are followed.
 - An id stands for a document that isn't supplied. If `a` has the id `b`, supplying `a` ends the request for `b`.
+- Below the top of a document, an id such as `t#a`, whose fragment isn't empty, is no claim to `t` or to a pointer in `t`, so a reference to either asks for `t`. References inside that subschema still take their base from it, so there `t` and `#` mean the subschema. A reference to an anchor in `t` still goes by the id, and is refused if a different `t` is supplied too.
 - Limiting what a hostile schema can cost is the caller's job. The budget only covers inlining, and measures the translated JSON.
 - Aliases don't appear in the bundle. A root that's an alias is replaced by its target, and a loop of aliases is refused.
 - A `$ref` inside `const`, `enum`, `default`, `examples` or an unknown keyword is data, and is copied as it is. A reference may still point into such a value, and then that part is copied as a schema, but ids and anchors in it don't count. Some validators do count them, so a reference there is refused if an id above it could send it elsewhere. The same goes for a reference into an ignored keyword that's left out.

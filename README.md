@@ -115,7 +115,9 @@ tells them apart, as in `billing_Address` and `shipping_Address`, and are number
 **Order.** The same documents give the same bundle, or the same refusal, in any order. But an `$id`
 stands for a document that you haven't supplied. If `a` has the id `b`, then once you supply `a`, `b`
 is no longer needed, and a different schema at that address goes unnoticed. Supplying all that you
-can of `needs()` before you ask again, as above, gives one outcome in every order.
+can of `needs()` before you ask again, as above, gives one outcome in every order. Below the top of a
+document, an id with a fragment, such as `b#c`, only stands for the anchors in `b`. A reference from
+outside it to `b`, or to a pointer in `b`, still asks for `b`.
 
 **Inlining.** A definition replaces each `$ref` to it that has no other keywords beside it, if it
 isn't recursive and it fits the `Budget`. Sizes are in bytes of translated JSON with no whitespace.

@@ -25,13 +25,18 @@ pub type Catalog {
   // A resource's number is its position here.
   resources: Map<Identity, Resource> = Map(),
   documents: Map<Text, Document> = Map(),
-  // The resources that each URI names, as an address or as an id.
+  // The resources that each URI names, as an address or as an id. Its anchors are sought in these.
   named: Map<Text, Set<Size>> = Map(),
+  // Those of them that claim the whole URI. It, or a pointer in it, can only mean one of these.
+  claimed: Map<Text, Set<Size>> = Map(),
   // Where the copies of each resource are.
   homes: Map<Size, List<Location>> = Map(),
 }
   // Each resource is among those that its id names, however many others have that id.
-  claim every number, identity in @resources.keys() { @names(identity.id, number) }
+  claim every number, identity in @resources.keys() {
+    @names(identity.id, number)
+      and if @resources.value_at(number).claims_id { @claims(identity.id, number) }
+  }
 
 pub fn Catalog.new(dialect: Dialect, listed: [Text]) -> Catalog { Catalog { dialect, listed } }
 
@@ -39,10 +44,15 @@ spec fn Catalog.names(self, uri: Str, resource: Size) -> Bool {
   @named.get(uri) is some(claimants) and claimants.has(resource)
 }
 
+spec fn Catalog.claims(self, uri: Str, resource: Size) -> Bool {
+  @claimed.get(uri) is some(claimants) and claimants.has(resource)
+}
+
 spec fn Catalog.keeps_names_of(self, earlier: Catalog) -> Bool {
   every uri: Text {
     every resource: Size {
-      if earlier.names(uri, resource) { @names(uri, resource) }
+      (if earlier.names(uri, resource) { @names(uri, resource) })
+        and if earlier.claims(uri, resource) { @claims(uri, resource) }
     }
   }
 }
@@ -54,7 +64,9 @@ pub fn Catalog.add(edit self, address: Str, document: Tree, default_dialect: Dia
 
   // A later document never takes a URI away from an earlier one.
   claim @keeps_names_of(old self)
-  claim if succeeds and not (old @documents).has(address) { @names(address, result.resource) }
+  claim if succeeds and not (old @documents).has(address) {
+    @names(address, result.resource) and @claims(address, result.resource)
+  }
 
   found = resources.find_all(address, document, default_dialect, @dialect, @listed)
   if @documents.get(address) is some(earlier) {
@@ -64,6 +76,8 @@ pub fn Catalog.add(edit self, address: Str, document: Tree, default_dialect: Dia
 
   var numbers = List<Size>()
   for resource in take found {
+    invariant @keeps_names_of(old self)
+
     home = resource.home
     number = @register(resource.renumbered(numbers))
     @homes.get_or_insert(number, []).push(home)
@@ -73,6 +87,7 @@ pub fn Catalog.add(edit self, address: Str, document: Tree, default_dialect: Dia
   top = numbers[numbers.size - 1]
   @documents[address] = Document { tree: document, top }
   @named.get_or_insert(address, Set()).add(top)
+  @claimed.get_or_insert(address, Set()).add(top)
   @top_of(top)
 }
 
@@ -89,8 +104,15 @@ fn Catalog.known_top(self, take found: List<Resource>) -> Size? {
 // Copies of one resource get one number. Otherwise the names would depend on whether the caller
 // supplied a document before or after another one that embeds it.
 fn Catalog.register(edit self, take resource: Resource) -> Size {
+  claim @keeps_names_of(old self)
+
+  // One copy's claim counts, even if the copy that's kept makes none.
+  claim if (old resource).claims_id { @claims((old resource).id, result) }
+
   identity = resource.identity()
-  if @resources.position(identity) is some(number) {
+  number = @resources.position(identity) else @resources.size
+  if resource.claims_id { @claimed.get_or_insert(resource.id, Set()).add(number) }
+  if number < @resources.size {
     kept = @resources.value_at(number).home
     if resource.home < kept and not @is_root_document(kept.document) {
       @resources.value_at(number) = resource
@@ -99,7 +121,6 @@ fn Catalog.register(edit self, take resource: Resource) -> Size {
     return number
   }
 
-  number = @resources.size
   @named.get_or_insert(resource.id, Set()).add(number)
   _ = @resources.put(identity, resource)
   number
@@ -116,7 +137,8 @@ pub fn Catalog.first_homes(self) -> List<Location> {
   })
 }
 
-// Whether this address would name the same schema if its document hadn't been supplied.
+// Whether this address, or an anchor in it, would name the same schema if its document hadn't been
+// supplied.
 fn Catalog.is_repeat(self, address: Str) -> Bool {
   top = @documents[address].top
   @resources.value_at(top).id == address and @homes[top].size > 1
@@ -172,7 +194,7 @@ pub fn Catalog.find(self, source: Place, target: Target) -> Place? {
     @schema(place) returns _ and @schema(place) is :object(_) | :bool(_)
   }
 
-  top = try @find_resource(source, target.address)
+  top = try @find_resource(source, target)
   if @resource(top).other_dialect is some(uri) { fail @refusal(top, :other_dialect(uri)) }
 
   found = if target.is_pointer() {
@@ -187,15 +209,28 @@ pub fn Catalog.find(self, source: Place, target: Target) -> Place? {
   place
 }
 
-fn Catalog.find_resource(self, source: Place, address: Str) -> Place? {
+fn Catalog.find_resource(self, source: Place, target: Target) -> Place? {
   // It never picks between two resources that claim a URI, so it can't matter which came first.
-  claim if succeeds and address != @base(source) {
-    every resource: Size { @names(address, resource) == (result?.resource == resource) }
+  claim if succeeds and target.address != @base(source) {
+    every resource: Size {
+      (result?.resource == resource)
+        == if target.is_pointer() {
+          @claims(target.address, resource)
+        } else {
+          @names(target.address, resource)
+        }
+    }
   }
 
   // Files often share an id that was pasted into each, and `#/…` still means the file it's in.
-  if address == @base(source) { return @top_of(source.resource) }
-  @only_one(source, (try @named.get(address)).map(resource => @top_of(resource)))
+  if target.address == @base(source) { return @top_of(source.resource) }
+  candidates = if target.is_pointer() {
+    @claimed.get(target.address)
+  } else {
+    @named.get(target.address)
+  }
+
+  @only_one(source, (try candidates).map(resource => @top_of(resource)))
 }
 
 fn Catalog.only_one(self, source: Place, candidates: [Place]) -> Place? {

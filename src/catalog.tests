@@ -37,7 +37,8 @@ test "a reference finds a schema by its address, id, pointer or anchor" {
 test "an older draft makes an anchor with its id" {
   catalog = catalog_of([("a", `{"definitions": {"b": {"id": "#b"}, "c": {"id": "c#d"}}}`)], :draft4)
   expect catalog.leads("a#b") == "a#/definitions/b"
-  expect catalog.leads(each("c", "c#d")) == "a#/definitions/c"
+  expect catalog.leads("c#d") == "a#/definitions/c"
+  expect catalog.leads("c") == "missing"
 }
 
 test "an anchor in an id may be escaped, or have a % that isn't" {
@@ -131,6 +132,15 @@ test "a copy at the top of a document claims the URI that the same id below the 
   top = ("b", `{"$id": "c#d"}`)
   expect catalog_of([below], :draft7).leads("c") == "missing"
   expect catalog_of(each([below, top], [top, below]), :draft7).leads(each("c", "c#d")) == "a#/not"
+}
+
+test "documents differ if just one claims a URI, even where their anchors are the same" {
+  claiming = ("a", `{"not": {"$id": "c", "$anchor": "d"}}`)
+  other = ("a", `{"not": {"$id": "c#d", "$anchor": "d"}}`)
+  expect catalog_of(each([claiming, other], [other, claiming])) fails Refusal {
+    reason: :supplied_twice,
+    ..,
+  }
 }
 
 test "an id that only names a place in its resource is no second claim to the URI" {

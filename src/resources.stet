@@ -1,6 +1,6 @@
 // A resource is a schema with a URI of its own: the top of a document, or a subschema with an id.
 import json { Tree }
-import ./address
+import ./address { Target }
 import ./dialect { Dialect }
 import ./location { Location }
 import ./pointer
@@ -9,6 +9,8 @@ import ./translation { Translation }
 
 pub data Resource {
   id: Text,
+  // Below the top of a document, the id `t#a` gives a base and an anchor, but is no claim to `t`.
+  claims_id: Bool = true,
   home: Location,
   dialect: Dialect,
   // The draft that begins at each pointer, where a `$schema` with no id beside it changes that.
@@ -19,7 +21,8 @@ pub data Resource {
   anchors: Map<Text, Set<Text>> = Map(),
   // The number of the resource at each pointer, for those that are directly inside this one.
   embedded: Map<Text, Size> = Map(),
-  // Its JSON in sorted order, without its id or `$schema`, and with null for each that it embeds.
+  // Its JSON in sorted order, without its id or `$schema`. Each resource that it embeds is reduced
+  // to whether that claims its id.
   contents: Text = "",
 }
 
@@ -68,7 +71,7 @@ pub fn find_all(
   var scan = Scan { bundle_dialect, listed }
   dialect = default_dialect.unless_declared_by(document)
   home = Location { document: address }
-  id = own_id(address, document, home, dialect) else address
+  id = own_id(address, document, home, dialect)?.address else address
   top = Resource { id, home, dialect, other_dialect: none }
   _ = scan.add(top, document)
 
@@ -77,7 +80,8 @@ pub fn find_all(
 
   // Each is cut out before the one around it, so no part of the document is written twice.
   for edit resource in scan.found {
-    var own = rest.edit_at(pointer.steps(resource.home.pointer), part => replace(edit part, :null))
+    stub = Tree.bool(resource.claims_id)
+    var own = rest.edit_at(pointer.steps(resource.home.pointer), part => replace(edit part, stub))
       else panic("a resource is a part of its document")
     _ = own.remove("$schema")
     _ = own.remove(resource.dialect.id_keyword())
@@ -118,14 +122,14 @@ fn find_dialects(
 
 // Returns the URI of the resource that a schema begins, or none if it's a part of the one at
 // `base`.
-fn own_id(base: Str, schema: Tree, at: Location, dialect: Dialect) -> Text? {
+fn own_id(base: Str, schema: Tree, at: Location, dialect: Dialect) -> Target? {
   written = try dialect.id_of(schema)
   if address.is_local(written) { return none }
   target = address.resolve(base, written) else fail Refusal { at, reason: :bad_uri(written) }
 
   // Inside `a`, the id `a#b` is just an anchor, but the id `a` is a second claim to that URI.
   if target.address == base and not target.fragment.is_empty() { return none }
-  target.address
+  target
 }
 
 type Scan {
@@ -149,7 +153,8 @@ fn Scan.respell_hidden(self, top: Resource, edit document: Tree) {
     if counted.has(resource.home.pointer) { continue }
     _ = document.edit_at(pointer.steps(resource.home.pointer), part => {
       _ = part.put("$schema", :text(resource.other_dialect else resource.dialect.uri))
-      part.put(resource.dialect.id_keyword(), :text("{resource.id} {resource.own_anchors()}"))
+      id = "{resource.id} {resource.claims_id} {resource.own_anchors()}"
+      part.put(resource.dialect.id_keyword(), :text(id))
     }) else panic("a resource is a part of its document")
   }
 }
@@ -199,7 +204,8 @@ fn Scan.visit(
     home = resource.home.below(inner_at)
     dialect = own.unless_declared_by(inner.schema)
     if own_id(resource.id, inner.schema, home, dialect) is some(id) {
-      embedded = Resource { id, home, dialect, other_dialect }
+      claims_id = id.fragment.is_empty()
+      embedded = Resource { id: id.address, claims_id, home, dialect, other_dialect }
       resource.embedded[inner_at] = @add(embedded, inner.schema)
     } else {
       @visit(edit resource, inner_at, inner.schema, dialect, other_dialect)

@@ -276,6 +276,8 @@ test "the list plays no part in that, however the ids under it are spelled" {
     `{"$id": "./a#"}`,
     `{"$id": "a#b"}`,
     `{"$id": "a#%62"}`,
+    `{"$id": "a", "$anchor": "b"}`,
+    `{"$id": "a#b", "$anchor": "b"}`,
     `{"$id": "b"}`,
     `{"$id": "a", "title": 1}`,
     `{"title": 1, "$id": "/a"}`,

@@ -51,6 +51,17 @@ fn World.goes_by_id(self, node: Node) -> Bool {
   node.has_id and not (is_older(@dialect_of(node)) and node.is_alias)
 }
 
+// An older draft's id holds the anchor too, and below the top of a file it then names only that.
+// So half of those ids have no anchor, and the rest can't be used without it.
+fn World.has_anchor(self, number: Int) -> Bool { not @must_choose(number) or number % 2 == 0 }
+
+fn World.claims_id(self, number: Int) -> Bool { not @must_choose(number) or number % 2 == 1 }
+
+fn World.must_choose(self, number: Int) -> Bool {
+  node = @nodes[number]
+  node.has_id and node.name is not none and is_older(@dialect_of(node))
+}
+
 pub fn World.pointer(self, node: Node) -> Text {
   if node.name is some(name) {
     "/{list_keyword(@dialect_of(node))}/{escaped_names[name]}"
@@ -140,7 +151,8 @@ fn World.written(self, number: Int, edit rng: Rng) -> Text {
   id = if node.has_id { "/ids/{number}" } else { "" }
   var members = List<Text>()
   if is_older(own) {
-    members.push("\"{id_keyword(own)}\": \"{id}#n{number}\"")
+    anchor = if @has_anchor(number) { "n{number}" } else { "" }
+    members.push("\"{id_keyword(own)}\": \"{id}#{anchor}\"")
   } else {
     anchor = if own is :draft2020 and rng.chance(0.3) { "$dynamicAnchor" } else { "$anchor" }
     members.push("\"{anchor}\": \"n{number}\"")
@@ -181,7 +193,8 @@ fn World.spelling(self, from: Int, to: Int, edit rng: Rng) -> Text {
   source = @nodes[from]
   target = @nodes[to]
   if @goes_by_id(target) and rng.chance(0.5) {
-    return if rng.chance(0.5) { "/ids/{to}" } else { "/ids/{to}#n{to}" }
+    is_plain = @claims_id(to) and (not @has_anchor(to) or rng.chance(0.5))
+    return if is_plain { "/ids/{to}" } else { "/ids/{to}#n{to}" }
   }
 
   is_under_id = @goes_by_id(source) or @goes_by_id(@nodes[@top_of(source)])
