@@ -1,5 +1,5 @@
 // Documents whose ids collide with each other, and with other documents' addresses.
-import bundler { Budget, Bundle, Bundler, Dialect, Refusal }
+import bundler { Budget, Bundle, Bundler, Dialect, Location, Refusal }
 import json { Tree }
 import random { Rng }
 import ./sites { body_of, bundler_of, mixed, site, sorted, tree }
@@ -150,6 +150,21 @@ test "copies are one schema, however they spell their id and dialect" {
     // Nor is it a different document at the same address.
     started.supply(site + "b", spelled)
   }
+}
+
+test "a document that changes a schema called id is a different document" {
+  integer = tree(`{"id":{"type":"integer"}}`)
+  var started = mixed(none, [("r", :draft4, `{"items":{"$ref":"c#/id"}}`)])
+  started.supply(site + "c", integer)
+  expect started.supply(site + "c", tree(`{"id":{"type":"string"}}`)) fails Refusal {
+    at: Location { document: "https://x.test/c", pointer: "" },
+    reason: :supplied_twice,
+  }
+
+  expect body_of(started.bundle()) == tree(`{"items":{"type":"integer"}}`)
+  before = outcome_of(started)
+  started.supply(site + "c", integer)
+  expect outcome_of(started) == before
 }
 
 fn outcome_of(started: Bundler) -> Text {
