@@ -167,6 +167,57 @@ test "a document that changes a schema called id is a different document" {
   expect outcome_of(started) == before
 }
 
+// No two of these mean the same under any name. The first is for a member that isn't there.
+const different_values: List<Text> = [
+  "",
+  `null`,
+  `true`,
+  `1`,
+  `"urn:one"`,
+  `"urn:two"`,
+  `[]`,
+  `{}`,
+  `{"type": "null"}`,
+]
+
+test "a change to any member, at any place, makes a different document" {
+  dialect = each(Dialect.all)
+  name = each("id", "$id", "$schema", "$anchor", "$ref", "definitions", "key")
+  holder = each(
+    `{@}`,
+    `{"$ref": "urn:x", @}`,
+    `{"not": {@}}`,
+    `{"not": {"id": "urn:x", "$id": "urn:x", @}}`,
+    `{"contentSchema": {"id": "urn:x", "$id": "urn:x", @}}`,
+  )
+
+  listed: List<Text> = if each(false, true) { ["contentSchema"] } else { [] }
+  if holder.contains("\"{name}\"") { return }
+  versions = different_values.map(value => {
+    member = if value.is_empty() { "" } else { "\"{name}\": {value}, " }
+    tree(holder.replace("@", member + `"title": "c"`))
+  })
+
+  for first in versions {
+    var started = Bundler.new(site + "root", tree(`{}`), dialect, leave_out: listed)
+    started.supply(site + "c", first)
+    for second in versions {
+      if second == first {
+        expect started.supply(site + "c", second) succeeds
+      } else {
+        expect started.supply(site + "c", second) fails Refusal { reason: :supplied_twice, .. }
+      }
+    }
+  }
+}
+
+test "an id that's ignored beside a $ref may still be spelled in any way" {
+  var started =
+    mixed(none, [("b", :draft7, `{"$ref": "a"}`), ("c", :draft7, `{"$id": "b", "$ref": "a"}`)])
+  spelled = tree(`{"$id": "ID", "$ref": "a"}`.replace("ID", each(spellings_of_b) + each("", "#")))
+  expect started.supply(site + each("b", "c"), spelled) succeeds
+}
+
 fn outcome_of(started: Bundler) -> Text {
   bundle = started.bundle(no_inlining) catch e { return "{e}".replace(site, "") }
   "{bundle.schema.json()} from {bundle.origins}"
