@@ -44,6 +44,6 @@ None.
 - Copies of a schema with the same id, draft and contents are one definition. The map names the one in the root document, or else the first by address. Contents may differ in the order of members and in how they spell ids and `$schema`, but `1.0` isn't `1`.
 - A subschema that repeats its parent's URI is a second claim to it, and `#` inside that subschema means the subschema.
 - Addresses that differ in their escapes, as `%7Ea` and `~a` do, are different documents.
-- Supplying the same document again does nothing, and a different one at the same address is refused, as is the same text in another draft. So is a document with an id that isn't a URI, even if nothing reaches it.
+- Supplying the same document again does nothing, and a different one at the same address is refused, as is the same text in another draft. So is a document with an id that isn't a URI, even if nothing reaches it. A document is different even if it only changes an id that's ignored beside a `$ref`, or a member named like an id or `$schema` that isn't a string.
 - Numbered names go in the order of their schemas' ids, then pointers, then places in the documents. A document that only repeats a part of another doesn't count there, since it's only asked for in some orders.
 - Names don't depend on the budget. If the budget can't cover every definition, those that others are built from come first, and then those whose references come first by pointer, as translated. The order of a schema's members plays no part.

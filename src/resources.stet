@@ -21,8 +21,8 @@ pub data Resource {
   anchors: Map<Text, Set<Text>> = Map(),
   // The number of the resource at each pointer, for those that are directly inside this one.
   embedded: Map<Text, Size> = Map(),
-  // Its JSON in sorted order, without its id or `$schema`. Each resource that it embeds is reduced
-  // to whether that claims its id.
+  // Its JSON in sorted order, after `drop_spellings`. Each resource that it embeds is reduced to
+  // whether that claims its id.
   contents: Text = "",
 }
 
@@ -51,6 +51,22 @@ pub fn Resource.identity(self) -> Identity {
 
 fn Resource.own_anchors(self) -> List<Text> {
   @anchors.keys().filter(anchor => @anchors[anchor].has(""))
+}
+
+// Takes out of the resource's schema what its identity has in one spelling. Any other value under
+// those names stays, since a reference may point into it.
+fn Resource.drop_spellings(self, edit schema: Tree) {
+  if schema.get("$schema") is some(:text(_)) { _ = schema.remove("$schema") }
+
+  keyword = @dialect.id_keyword()
+  written = schema.get(keyword)?.as_text() else return
+  target = address.resolve(@id, written)
+  if @dialect.id_of(schema) is not none or target == Target { address: @id, fragment: "" } {
+    _ = schema.remove(keyword)
+  } else if target is some(ignored) {
+    // It's beside a `$ref`, so it isn't in the identity, but a root passes it on to the bundle.
+    _ = schema.put(keyword, :text("{ignored.address}#{ignored.fragment}"))
+  }
 }
 
 // Replaces the number of each resource that it embeds with the one at that position in `numbers`.
@@ -83,8 +99,7 @@ pub fn find_all(
     stub = Tree.bool(resource.claims_id)
     var own = rest.edit_at(pointer.steps(resource.home.pointer), part => replace(edit part, stub))
       else panic("a resource is a part of its document")
-    _ = own.remove("$schema")
-    _ = own.remove(resource.dialect.id_keyword())
+    resource.drop_spellings(edit own)
     own.sort()
     resource.contents = own.json()
 
@@ -152,8 +167,9 @@ fn Scan.respell_hidden(self, top: Resource, edit document: Tree) {
   for resource in whole.found {
     if counted.has(resource.home.pointer) { continue }
     _ = document.edit_at(pointer.steps(resource.home.pointer), part => {
-      _ = part.put("$schema", :text(resource.other_dialect else resource.dialect.uri))
-      id = "{resource.id} {resource.claims_id} {resource.own_anchors()}"
+      resource.drop_spellings(edit part)
+      draft = resource.other_dialect else resource.dialect.uri
+      id = "{resource.id} {resource.claims_id} {resource.own_anchors()} {draft}"
       part.put(resource.dialect.id_keyword(), :text(id))
     }) else panic("a resource is a part of its document")
   }
