@@ -1,8 +1,8 @@
 // Schemas that are kept under an unknown keyword, as OpenAPI's components are. Validators disagree
 // on whether an id counts there.
-import bundler { Refusal }
+import bundler { Location, Refusal }
 import json { Tree }
-import ./sites { bundler_of }
+import ./sites { bundler_of, tree }
 
 test "a reference isn't bundled as if an id under an unknown keyword weren't there" {
   started = bundler_of([
@@ -13,6 +13,19 @@ test "a reference isn't bundled as if an id under an unknown keyword weren't the
   ])
 
   expect started.bundle() fails Refusal { reason: :uncertain_id("v2/"), .. }
+}
+
+test "nor is it where two ids together would send it elsewhere" {
+  root = `{"$ref":"#/c/a","c":{"a":{"$id":"a/i","items":{"$id":"b/j","items":{"$ref":"../x"}}}}}`
+  others = [("x", `{"const":1}`), ("a/x", `{"const":2}`)]
+  expect bundler_of([("r", root)] + others).bundle() fails Refusal {
+    at: Location { document: "https://x.test/r", pointer: "/c/a/items/items" },
+    reason: :uncertain_id("b/j"),
+  }
+
+  absolute = root.replace("../x", "https://x.test/x")
+  expect bundler_of([("r", absolute[..])] + others).bundle().schema.get("$defs")
+    == tree(`{"a": {"items": {"items": {"const": 1}}}}`)
 }
 
 // The id goes at one of the numbers. `KEPT` is the keyword that the schema is kept under.
