@@ -1,8 +1,8 @@
 // Schemas that are kept under an unknown keyword, as OpenAPI's components are. Validators disagree
 // on whether an id counts there.
-import bundler { Location, Refusal }
+import bundler { Bundler, Location, Refusal }
 import json { Tree }
-import ./sites { bundler_of, tree }
+import ./sites { bundler_of, origin, site, tree }
 
 test "a reference isn't bundled as if an id under an unknown keyword weren't there" {
   started = bundler_of([
@@ -63,4 +63,53 @@ test "a reference is refused just where it matters whether such an id counts" {
 
   // `#` is the whole document, whose copy has the id in it as data.
   if has_one_meaning and reference != "#" { expect found == without_id }
+}
+
+const nested = `
+  {"if": {"title": "outer"}, "then": {"title": "outer"}, "else": {"title": "only outer"},
+   "KEPT": {"a": {"$id": "<0>", "if": {}, "not": {"$id": "<1>", "not":
+    {"$id": "<2>", "then": {}, "not": {"$ref": "TO"}}}}}}
+  `
+
+// Says what the reference leads to, or returns none if it's refused.
+fn meaning_of(address: Str, keyword: Str, ids: [Text], reference: Str) -> Text? {
+  var source = nested.replace("KEPT", keyword).replace("TO", reference)
+  for level, id in ids { source = source.replace("<{level}>", id) }
+
+  started = Bundler.new("{site}{address}#/{keyword}/a", tree(source))
+  requests = started.needs() catch Refusal { reason: :uncertain_id(_) | :no_target(_), .. } {
+    return none
+  }
+
+  if requests.first() is some(request) { return request.address }
+  origin(started.bundle(), "/not/not/not")
+}
+
+test "that holds for any number of ids, whichever of them a validator counts" {
+  address = each("api", "v1/api")
+  reference = each("b", "../b", "../../b", "%2E./b", "/b", "#/if", "#/then", "#/else")
+  choices: List<Text> = ["", "#c", "api", "/api#c", "/c?d/e", "v2/c", "../c"]
+
+  var if_counted = Map<List<Text>, Text?>()
+  for first in choices {
+    for second in choices {
+      for third in choices {
+        ids: List<Text> = [first, second, third]
+        if_counted[ids] = meaning_of(address, "$defs", ids, reference)
+      }
+    }
+  }
+
+  if_ignored = meaning_of(address, "$defs", ["", "", ""], reference)
+  expect if_ignored is not none
+  for ids in if_counted.keys() {
+    has_one_meaning = List
+      .filled_by(8, subset => {
+        if_counted[List.filled_by(3, i => if (subset >> i) % 2 == 1 { copy ids[i] } else { "" })]
+      })
+      .all(meaning => meaning is none or meaning == if_ignored)
+
+    found = meaning_of(address, "components", ids, reference)
+    expect (ids, found) == (ids, if has_one_meaning { if_ignored } else { none })
+  }
 }
