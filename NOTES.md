@@ -37,7 +37,7 @@ None.
 - Below the top of a document, an id such as `t#a`, whose fragment isn't empty, is no claim to `t` or to a pointer in `t`, so a reference to either asks for `t`. References inside that subschema still take their base from it, so there `t` and `#` mean the subschema. A reference to an anchor in `t` still goes by the id, and is refused if a different `t` is supplied too.
 - Limiting what a hostile schema can cost is the caller's job. The budget only covers inlining, and measures the translated JSON.
 - Aliases don't appear in the bundle. A root that's an alias is replaced by its target, and a loop of aliases is refused.
-- A `$ref` inside `const`, `enum`, `default`, `examples` or an unknown keyword is data, and is copied as it is. A reference may still point into such a value, and then that part is copied as a schema, but ids and anchors in it don't count. Some validators do count them, so a reference there is refused if an id above it could send it elsewhere. The same goes for a reference into an ignored keyword that's left out.
+- A `$ref` inside `const`, `enum`, `default`, `examples` or an unknown keyword is data, and is copied as it is. A reference may still point into such a value, and then that part is copied as a schema, but ids and anchors in it don't count. Some validators do count them, so a reference there is refused if an id above it, or any number of them together, could send it elsewhere. For `#`, that includes an id that repeats its parent's URI. A reference with a URI goes by that URI alone, so under such an id `b`, a reference to `b` asks for `b`. The same goes for a reference into an ignored keyword that's left out.
 - Keywords of any of the five drafts are searched for references and ids in all of them, unless they're left out. So are the keywords beside a `$ref` in drafts 4 to 7, where validators should ignore them. An id beside a `$ref` doesn't count in those drafts.
 - A reference to the middle of a schema gets its own copy of that part, and the original stays where it was.
 - Pointers in references and refusals, and the names of definitions, go by the sources as written.

@@ -21,6 +21,12 @@ pub fn resolve(base: Str, reference: Str) -> Target? {
 // Whether a reference has nothing before its fragment, and so stays in the resource that it's in.
 pub fn is_local(reference: Str) -> Bool { reference.cut('#').0.is_empty() }
 
+// Whether a reference might go up a folder. It may escape the dots of `..`.
+pub fn may_climb(reference: Str) -> Bool { reference.contains("..") or reference.has('%') }
+
+// Among the addresses of one site, this is larger for those that are more folders down.
+pub fn depth(address: Str) -> Int { address.cut('?').0.count("/") }
+
 // Reads an absolute URI. Returns none if it's relative, or isn't a URI.
 pub fn parse(uri: Str) -> Target? {
   parts = try url.parse(try url.repair(uri))
