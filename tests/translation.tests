@@ -75,6 +75,25 @@ test "what's beside an older $ref isn't asked for, and doesn't keep it from bein
     `)
 }
 
+test "a remark stays if only later drafts would object to its value" {
+  old = `{"type":"string","deprecated":"Use total"}`
+  root = `{"properties":{"a":{"$ref":"old"}}}`
+  expect body_of(mixed(none, [("r", :draft7, root), ("old", :draft4, old)]).bundle())
+    == tree(`{"properties":{"a":{"type":"string","deprecated":"Use total"}}}`)
+}
+
+test "each goes from the first draft that has it" {
+  root = `{"readOnly":"admins","deprecated":"Use total","prefixItems":"x"}`
+  (into, expected) = each(
+    (Dialect.draft6, root),
+    (Dialect.draft7, `{"deprecated":"Use total","prefixItems":"x"}`),
+    (Dialect.draft2019, `{"prefixItems":"x"}`),
+    (Dialect.draft2020, `{}`),
+  )
+
+  expect body_of(mixed(into, [("r", :draft4, root)]).bundle()) == tree(expected)
+}
+
 test "the budget measures the translated JSON" {
   started = mixed(none, [
     ("root", :draft2020, `{"not": {"$ref": "one"}}`),
