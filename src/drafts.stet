@@ -47,6 +47,13 @@ pub spec fn is_keyword(name: Str) -> Bool {
     or only_notes(:draft2020, name)
 }
 
+// Whether this draft or an earlier one has a keyword. If not, it allows any value under that name.
+spec fn is_known_by(dialect: Dialect, name: Str) -> Bool {
+  any other: Dialect {
+    not dialect.is_before(other) and (acts_on(other, name) or only_notes(other, name))
+  }
+}
+
 spec fn is_hidden_by_reference(dialect: Dialect, schema: Tree, name: Str) -> Bool {
   dialect is :draft4 | :draft6 | :draft7
     and name != "$ref"
@@ -66,7 +73,7 @@ spec fn is_ignored(dialect: Dialect, schema: Tree, name: Str) -> Bool {
 // or have a value that isn't allowed there.
 pub spec fn is_shed(translation: Translation, schema: Tree, name: Str) -> Bool {
   translation.is_needed()
-    and is_keyword(name)
+    and is_known_by(translation.into, name)
     and (is_ignored(translation.own, schema, name) or name == "writeOnly")
     and (((acts_on(translation.own, name) or acts_on(translation.into, name))
         and not is_hidden_by_reference(translation.into, schema, name))

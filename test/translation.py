@@ -55,6 +55,11 @@ def leaves_of(draft):
     return [leaf for leaf in LEAVES if is_allowed(draft, leaf)]
 
 
+@functools.cache
+def allows_anything(draft, keyword):
+    return all(is_allowed(draft, {keyword: value}) for value in ODD_VALUES)
+
+
 def random_schema(draft, targets, has_unevaluated, depth=2):
     schema = dict(rng.choice(leaves_of(draft))) if depth == 0 or rng.random() < 0.4 else {}
     if targets and rng.random() < 0.4:
@@ -156,4 +161,12 @@ with tempfile.TemporaryDirectory() as scratch:
     for own, pairs in itertools.groupby(PAIRS, lambda pair: pair[0]):
         root = {"allOf": [schema for schema in odd if is_allowed(own, schema)]}
         for _, into in pairs:
-            assert bundle_of({"0": (own, root), "1": (own, {})}, into)
+            bundle = bundle_of({"0": (own, root), "1": (own, {})}, into)
+
+            # A keyword that only later drafts have is kept, whatever its value. Anchors never are.
+            drafts = list(DRAFTS)[:list(DRAFTS).index(into) + 1]
+            later = [keyword for keyword in KEYWORDS
+                     if keyword not in ["$defs", "const"] and not keyword.lower().endswith("anchor")
+                     and all(allows_anything(draft, keyword) for draft in drafts)]
+            for source, copy in zip(root["allOf"], bundle["allOf"], strict=True):
+                assert all(keyword in copy for keyword in later if keyword in source), (into, source)
