@@ -20,7 +20,7 @@ None.
 - The bundle's draft is the root document's, unless the caller names another. The bundle always declares it, unless it's just `true` or `false`.
 - A schema's own draft is that of the nearest `$schema` at or above it, or else the one that its document was supplied as, or else the root document's. Its ids and references are read in that draft.
 - A reached schema that's older than the bundle is translated. One that's newer is refused at its own place, but a pointer may pass through it to an older one. Custom dialects and dynamic references are refused. So is a pointer through another draft's `$schema` that stands among names, as directly under `properties`.
-- Translation respells draft 4's exclusive bounds, `dependencies` and lists of `items`. It leaves out a keyword that its own draft ignores, if the bundle's would let it affect a verdict or a reference, or wouldn't allow its value. A value that holds schemas is judged as it would be translated.
+- Translation respells draft 4's exclusive bounds, `dependencies` and lists of `items`. It leaves out a keyword that its own draft ignores, if the bundle's would let it affect a verdict or a reference, or wouldn't allow its value. A value that holds schemas is judged as it would be translated. Any value is allowed if only drafts later than the bundle's have the keyword.
 - A number under draft 4's `exclusiveMinimum` means nothing in that draft, so translation leaves it out, and `minimum` stays. The maximum works alike.
 - A `$dynamicRef` in a draft that doesn't have it is left out if the bundle's draft would follow it, or if it's listed. Otherwise it's refused. `$recursiveRef` works alike.
 - Ids and anchors don't count in a left-out keyword that the schema's own draft ignores, so draft 7's `$anchor` names nothing in a 2020-12 bundle. They do count where its own draft reads them, as under an `additionalItems` that has no list. They also do under `$defs` and `definitions`, even beside a `$ref`.

@@ -81,7 +81,7 @@ document's. If that's older than the bundle's, it's translated:
 | 4 | 6 or later | `"exclusiveMinimum": true` takes over the number of `minimum`, and any other `exclusiveMinimum` is left out. The maximum works alike. |
 | 4 to 7 | 2019-09 or later | `dependencies` splits into `dependentRequired` and `dependentSchemas`. |
 | Any | 2020-12 | A list under `items` becomes `prefixItems`, and its `additionalItems` becomes `items`. Any other `additionalItems` is left out. |
-| Any | Any later one | A keyword that its own draft ignores is left out if the bundle's would let it affect a verdict or a reference, or wouldn't allow its value. Examples are `const` in draft 4, and `maxLength` beside a `$ref` in draft 7. The root's id loses its fragment. |
+| Any | Any later one | A keyword that its own draft ignores is left out if the bundle's would let it affect a verdict or a reference, or wouldn't allow its value. Examples are `const` in draft 4, and `maxLength` beside a `$ref` in draft 7. One that only drafts later than the bundle's have stays, whatever its value. The root's id loses its fragment. |
 
 Pointers in references and refusals, and the names of definitions, go by the sources as written.
 `unevaluatedProperties` and `unevaluatedItems` see an older schema as it's translated. A 2019-09

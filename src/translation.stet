@@ -162,6 +162,8 @@ fn Translation.ignores(self, schema: Tree, name: Str) -> Bool {
 // Whether the bundle's draft allows a keyword's value, once the schemas in that are translated.
 pub fn Translation.allows(self, schema: Tree, name: Str) -> Bool {
   keyword = vocabulary.find(name) else return true
+  if @into.is_before(keyword.first) { return true }
+
   value = schema.get(name) else return true
   keyword.shape.allows(value, inner => {
     :object(fields) = inner else return inner is :bool(_)

@@ -57,6 +57,8 @@ def leaves_of(draft):
 
 @functools.cache
 def allows_anything(draft, keyword):
+    if (draft, keyword) == ("draft7", "writeOnly"):
+        return False  # Draft 7 has it, though jsonschema's copy of that draft's schema doesn't.
     return all(is_allowed(draft, {keyword: value}) for value in ODD_VALUES)
 
 
