@@ -1,4 +1,4 @@
-import bundler { Budget }
+import bundler { Budget, Bundler }
 import json { Tree }
 import ./keywords { slots }
 import ./sites { body_of, bundler_of, origin, tree }
@@ -84,6 +84,36 @@ test "growth of exactly the budget is allowed" {
   expect growth > 0
   expect inlined(source, Budget { max_growth: growth }) == inlined(source)
   expect inlined(source, Budget { max_growth: growth - 1 }) == tree(source)
+}
+
+// Makes a root whose first properties refer to x, and whose last refers to y.
+fn x_then_y(names: [Str], last: Str = "z") -> Bundler {
+  to_x = names.map(name => "\"{name}\":" + `{"$ref":"x"}`).join(",")
+  root = `{"properties":{` + "{to_x},\"{last}\":" + `{"$ref":"y"}}}`
+  bundler_of([
+    ("r", root[..]),
+    ("x", `{"type":"string","format":"date-time"}`),
+    ("y", `{"type":"null"}`),
+  ])
+}
+
+test "what one definition saves can pay for another, whichever comes first" {
+  started = x_then_y(["b", "c", "d"], each("a", "z"))
+  expect started.bundle(Budget { max_size: 0 }).schema.json().size == 246
+  schema = started.bundle(Budget { max_growth: 0 }).schema
+  expect schema.json().size == 222 and schema.get("$defs") is none
+}
+
+test "so can the list of definitions, if it goes" {
+  started = x_then_y(["b", "c", "d", "e", "f"])
+  expect started.bundle(Budget { max_size: 0 }).schema.json().size == 296
+
+  both = started.bundle(Budget { max_growth: 12 }).schema
+  expect both.json().size == 308 and both.get("$defs") is none
+
+  only_y = started.bundle(Budget { max_growth: 11 }).schema
+  expect only_y.json().size == 271
+  expect only_y.get("$defs") == tree(`{"x":{"type":"string","format":"date-time"}}`)
 }
 
 test "definitions that double at every step stay within the budget" {
