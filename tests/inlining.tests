@@ -1,7 +1,7 @@
-import bundler { Budget, Bundler }
+import bundler { Budget, Bundler, Dialect }
 import json { Tree }
 import ./keywords { slots }
-import ./sites { body_of, bundler_of, origin, tree }
+import ./sites { body_of, bundler_of, mixed, origin, tree }
 
 const unlimited = Budget { max_size: 1 << 56, max_growth: 1 << 56 }
 
@@ -116,8 +116,26 @@ test "so can the list of definitions, if it goes" {
   expect only_y.get("$defs") == tree(`{"x":{"type":"string","format":"date-time"}}`)
 }
 
+test "that's counted to the byte, whatever the list is called" {
+  root = `{"allOf": [{"$ref": "x"}, {"$ref": "x"}]}`
+  dialect = each(Dialect.all)
+  x = "\{\"title\": \"{"a".repeat(100)}\"}"
+  started = mixed(none, [("r", dialect, root), ("x", dialect, x[..])])
+  plain = started.bundle(Budget { max_size: 0 }).schema
+  whole = started.bundle(unlimited).schema
+  growth = whole.json().size - plain.json().size
+  expect started.bundle(Budget { max_growth: growth }).schema == whole
+  expect started.bundle(Budget { max_growth: growth - 1 }).schema == plain
+}
+
 test "definitions that double at every step stay within the budget" {
   source = chain(80, 2)
+  plain = inlined(source, Budget { max_size: 0 }).json().size
+  expect inlined(source, Budget { ..unlimited, max_growth: 10_000 }).json().size <= plain + 10_000
+}
+
+test "so do those that would be too large for any number to measure" {
+  source = chain(each(7, 8, 20), each(300, 1000))
   plain = inlined(source, Budget { max_size: 0 }).json().size
   expect inlined(source, Budget { ..unlimited, max_growth: 10_000 }).json().size <= plain + 10_000
 }

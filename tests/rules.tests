@@ -155,6 +155,26 @@ test "inlining keeps to its budget, renames nothing and leaves recursion alone" 
   }
 }
 
+test "the bundle with no limit on growth is the one given, just if it's within the limit" (
+  seed: u64,
+) {
+  var rng = random.new(seed)
+  for is_mixed in mixtures {
+    started = with_all_documents(random_world(is_mixed, edit rng))
+    budget = random_budget(edit rng)
+    plain_size = started.bundle(Budget { max_size: 0 }).schema.json().size
+    unlimited = started.bundle(Budget { ..budget, max_growth: 1 << 56 })
+    growth = unlimited.schema.json().size - plain_size
+
+    exact = started.bundle(Budget { ..budget, max_growth: max(growth, 0) })
+    expect exact.schema == unlimited.schema and exact.origins == unlimited.origins
+    if growth > 0 {
+      short = started.bundle(Budget { ..budget, max_growth: growth - 1 })
+      expect short.schema.json().size < plain_size + growth
+    }
+  }
+}
+
 test "just the documents that are reached are asked for, and their order changes nothing" (
   seed: u64,
 ) {
