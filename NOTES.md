@@ -46,4 +46,4 @@ None.
 - Addresses that differ in their escapes, as `%7Ea` and `~a` do, are different documents.
 - Supplying the same document again does nothing, and a different one at the same address is refused, as is the same text in another draft. So is a document with an id that isn't a URI, even if nothing reaches it. A document is different even if it only changes an id that's ignored beside a `$ref`, or a member named like an id or `$schema` that isn't a string.
 - Numbered names go in the order of their schemas' ids, then pointers, then places in the documents. A document that only repeats a part of another doesn't count there, since it's only asked for in some orders.
-- Names don't depend on the budget. If the budget can't cover every definition, those that others are built from come first, and then those whose references come first by pointer, as translated. The order of a schema's members plays no part.
+- Names don't depend on the budget. If the bundle that I'd get with no limit on growth is within my limit, I get that bundle. Otherwise each definition has to fit in what's left at its turn: those that others are built from come first, and then those whose references come first by pointer, as translated. The order of a schema's members plays no part.

@@ -121,6 +121,10 @@ outside it to `b`, or to a pointer in `b`, still asks for `b`.
 
 **Inlining.** A definition replaces each `$ref` to it that has no other keywords beside it, if it
 isn't recursive and it fits the `Budget`. Sizes are in bytes of translated JSON with no whitespace.
+If the bundle that you'd get with no limit on growth is within `max_growth`, you get that bundle.
+Otherwise the definitions take turns, starting with those that others are built from, and each is
+inlined if it fits in what's left. That choice isn't always the best one, since a definition that's
+passed over isn't tried again when a later one saves bytes.
 
 | Field | Default | Limits |
 |-|-|-|
@@ -145,7 +149,7 @@ only tested.
   exception is an invalid `dependencies` that isn't an object.
 - **Inlining comes to an end,** even if definitions are recursive.
 - **What's chosen for inlining keeps to all three limits of the budget.** That sizes and depths are
-  measured rightly, and that what fits does get inlined, are only tested.
+  measured rightly, and that you get the unlimited bundle if it fits, are only tested.
 - **No two definitions get the same name, and the order in which they're found changes no name.**
   That every order of supply finds the same definitions, in the same places, is only tested.
 - **If two different schemas claim one address or id, a reference to it never just picks one,**

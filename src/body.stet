@@ -38,8 +38,9 @@ pub spec fn Body.weight(self) -> Int {
   }
 }
 
-// Bytes of JSON with no whitespace, and levels of nesting.
-pub data Extent { size: Int, depth: Int }
+// Bytes of JSON with no whitespace, and levels of nesting. A definition is measured as if all that
+// it refers to were inlined, and if each of those is near the largest budget, an Int won't do.
+pub data Extent { size: i128, depth: Int }
 
 // Measures a body as it's written with nothing inlined. `references` has one for each definition.
 pub fn Body.extent(self, references: [Text]) -> Extent {

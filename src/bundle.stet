@@ -63,6 +63,8 @@ pub fn write(catalog: Catalog, definitions: [Definition], id: Text?, budget: Bud
       label_size: json.quote(names[i]).size + ":,".size,
       level: pointer.depth(homes[i]),
     }),
+    // The comma before it is counted with its last entry, which has none of its own.
+    json.quote(dialect.definitions_keyword).size + ":\{}".size,
     budget,
   )
 

@@ -113,17 +113,23 @@ spec fn Account.fits(self, outlines: [Outline], is_inlined: [Bool], budget: Budg
 }
 
 // The root is never inlined, since it can't be left out.
-spec fn is_within_budget(outlines: [Outline], is_inlined: [Bool], budget: Budget) -> Bool {
+spec fn is_within(outlines: [Outline], is_inlined: [Bool], budget: Budget, growth: Int) -> Bool {
   opaque
 
   is_inlined.first() != true and any account: Account {
-    account.fits(outlines, is_inlined, budget) and account.growth(outlines) <= budget.max_growth
+    account.fits(outlines, is_inlined, budget) and account.growth(outlines) <= growth
   }
+}
+
+// Whether there would be a list of definitions with no inlining, and there's none now.
+spec fn Plan.drops_list(self) -> Bool {
+  @ranks.size > 1 and every number in @referred_to { number == 0 }
 }
 
 const above_all_labels: Size = 1 << 32
 
-pub fn plan(outlines: [Outline], budget: Budget) -> Plan {
+// `list_size` is the bytes that the list of definitions takes, beyond those of its entries.
+pub fn plan(outlines: [Outline], list_size: Size, budget: Budget) -> Plan {
   require has_every_target(outlines)
 
   claim result.ranks.size == outlines.size
@@ -135,7 +141,8 @@ pub fn plan(outlines: [Outline], budget: Budget) -> Plan {
   }
 
   // It keeps to the budget, and really leaves out each definition whose bytes it counts as saved.
-  claim is_within_budget(outlines, result.is_inlined, budget)
+  spec allowed = budget.max_growth + if result.drops_list() { list_size } else { 0 }
+  claim is_within(outlines, result.is_inlined, budget, allowed)
   claim every number in result.referred_to {
     any outline in outlines {
       any link in outline.links { link.target == number and not result.inlines(link) }
@@ -149,10 +156,21 @@ pub fn plan(outlines: [Outline], budget: Budget) -> Plan {
   })
 
   components = references.strongly_connected_components()
-  is_inlined = choose(outlines, components, budget)
+
+  // A definition that doesn't fit at its turn may be paid for by later ones, so all are tried
+  // first.
+  var choice = choose(outlines, components, budget, limits_growth: false)
+  var referred_to = targets_that_remain(outlines, choice.is_inlined)
+  saved = if outlines.size > 1 and referred_to.all(number => number == 0) { list_size } else { 0 }
+  if choice.growth - saved > budget.max_growth {
+    choice = choose(outlines, components, budget, limits_growth: true)
+    referred_to = targets_that_remain(outlines, choice.is_inlined)
+  }
+
+  is_inlined = choice.is_inlined
   Plan {
     is_inlined,
-    referred_to: targets_that_remain(outlines, is_inlined),
+    referred_to,
     ranks: List.filled_by(outlines.size, i => if is_inlined[i] {
       Size(components.labels[i])
     } else {
@@ -190,19 +208,28 @@ fn targets_that_remain(outlines: [Outline], is_inlined: [Bool]) -> Set<Size> {
   targets
 }
 
+// `growth` is in bytes, and counts the list of definitions as staying, even if it's left empty.
+data Choice { is_inlined: List<Bool>, growth: i128 }
+
 // Goes from the definitions that refer to nothing up to the root, and inlines each one that fits in
 // what's left of the budget. That way a definition's final size is known when its turn comes.
-fn choose(outlines: [Outline], components: Components, budget: Budget) -> List<Bool> {
+fn choose(
+  outlines: [Outline],
+  components: Components,
+  budget: Budget,
+  limits_growth: Bool,
+) -> Choice {
   proved require components.labels.size == outlines.size and has_every_target(outlines)
 
-  claim result.size == outlines.size
+  claim result.is_inlined.size == outlines.size
   claim every number, outline in outlines {
-    if result[number] {
+    if result.is_inlined[number] {
       every link in outline.links { components.labels[link.target] < components.labels[number] }
     }
   }
 
-  claim is_within_budget(outlines, result, budget)
+  claim is_within(outlines, result.is_inlined, budget, result.growth)
+  claim if limits_growth { result.growth <= budget.max_growth }
 
   uses = uses_of(outlines)
   var extents = outlines.map(outline => outline.extent)
@@ -214,7 +241,8 @@ fn choose(outlines: [Outline], components: Components, budget: Budget) -> List<B
   for done, number in order {
     invariant is_inlined.size == outlines.size == extents.size and is_inlined.first() != true
     invariant account.fits(outlines, is_inlined, budget)
-    invariant account.growth(outlines) == growth <= budget.max_growth
+    invariant account.growth(outlines) == growth
+    invariant if limits_growth { growth <= budget.max_growth }
     invariant every i in done..order.size { not is_inlined[order[i]] }
     invariant every n, outline in outlines {
       if is_inlined[n] {
@@ -237,7 +265,7 @@ fn choose(outlines: [Outline], components: Components, budget: Budget) -> List<B
     if uses[number].bare > 0
         and extent.size <= budget.max_size
         and uses[number].deepest + extent.depth <= budget.max_depth
-        and growth + cost <= budget.max_growth {
+        and (not limits_growth or growth + cost <= budget.max_growth) {
       spec gain = extent.size - outline.reference_size
       proof one_gain(outlines, account.gains, number, gain)
       prove every n, other in outlines {
@@ -257,7 +285,7 @@ fn choose(outlines: [Outline], components: Components, budget: Budget) -> List<B
     }
   }
 
-  is_inlined
+  Choice { is_inlined, growth }
 }
 
 fn extent_with_inlined(
