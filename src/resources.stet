@@ -59,12 +59,17 @@ fn Resource.drop_spellings(self, edit schema: Tree) {
   if schema.get("$schema") is some(:text(_)) { _ = schema.remove("$schema") }
 
   keyword = @dialect.id_keyword()
-  written = schema.get(keyword)?.as_text() else return
-  target = address.resolve(@id, written)
-  if @dialect.id_of(schema) is not none or target == Target { address: @id, fragment: "" } {
+  if @dialect.id_of(schema) is not none {
     _ = schema.remove(keyword)
-  } else if target is some(ignored) {
-    // It's beside a `$ref`, so it isn't in the identity, but a root passes it on to the bundle.
+    return
+  }
+
+  // An id beside a `$ref` isn't in the identity, but a root passes it on to the bundle.
+  written = schema.get(keyword)?.as_text() else return
+  ignored = address.resolve(@id, written) else return
+  if ignored == Target { address: @id, fragment: "" } {
+    _ = schema.remove(keyword)
+  } else {
     _ = schema.put(keyword, :text("{ignored.address}#{ignored.fragment}"))
   }
 }
@@ -167,9 +172,11 @@ fn Scan.respell_hidden(self, top: Resource, edit document: Tree) {
   for resource in whole.found {
     if counted.has(resource.home.pointer) { continue }
     _ = document.edit_at(pointer.steps(resource.home.pointer), part => {
-      resource.drop_spellings(edit part)
-      draft = resource.other_dialect else resource.dialect.uri
-      id = "{resource.id} {resource.claims_id} {resource.own_anchors()} {draft}"
+      if part.get("$schema") is none | some(:text(_)) {
+        _ = part.put("$schema", :text(resource.other_dialect else resource.dialect.uri))
+      }
+
+      id = "{resource.id} {resource.claims_id} {resource.own_anchors()}"
       part.put(resource.dialect.id_keyword(), :text(id))
     }) else panic("a resource is a part of its document")
   }

@@ -252,6 +252,12 @@ test "a bad id that it hides is passed over, and one that could redirect a refer
   }
 }
 
+test "a resource that it hides is still read in its own draft" {
+  old = `{"$schema": "http://json-schema.org/draft-04/schema#", "id": "a", "const": 1}`
+  root = `{"not": {"$ref": "#/dependencies/a"}, "dependencies": {"a": @}}`.replace("@", old)
+  expect body_of(without(["dependencies"], root).bundle()) == tree(`{"not": {}}`)
+}
+
 test "sources that differ only in a listed keyword are still different schemas" {
   first = `{"$id": "c", "$comment": "1"}`
   second = `{"$id": "c", "$comment": "2"}`
