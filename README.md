@@ -70,7 +70,7 @@ inlining, and each reference into the middle of a schema gets its own copy of th
 Each of the first four can fail with a `Refusal`, which has a place and a reason, and prints as a
 sentence. Besides broken references, it refuses what might change its meaning in a bundle:
 `$dynamicRef` and `$recursiveRef`, a schema that's newer than the bundle, a custom `$schema`, a URI
-that two different schemas claim, a reference that depends on an id under an unknown keyword, and a
+that two different schemas claim, a reference that depends on ids under an unknown keyword, and a
 listed keyword that the bundle can't do without.
 
 **Drafts.** A schema is in the draft of the nearest `$schema` at or above it, or else in its
@@ -147,6 +147,8 @@ only tested.
   refused only as described above is only tested.
 - **A keyword that's copied takes effect in the bundle's draft just if it did in its own.** The
   exception is an invalid `dependencies` that isn't an object.
+- **Translation never leaves out a keyword over its value if only drafts later than the bundle's
+  have it.**
 - **Inlining comes to an end,** even if definitions are recursive.
 - **What's chosen for inlining keeps to all three limits of the budget.** That sizes and depths are
   measured rightly, and that you get the unlimited bundle if it fits, are only tested.
@@ -154,7 +156,8 @@ only tested.
   That every order of supply finds the same definitions, in the same places, is only tested.
 - **If two different schemas claim one address or id, a reference to it never just picks one,**
   whichever came first. The exception is a reference from inside one of them, which means that one.
-  Only the documents that you've supplied count. That a repeated anchor is refused is only tested.
+  Only the documents that you've supplied count. That a repeated anchor is refused is only tested,
+  and so is which ids claim a whole document.
 - **A call of `supply` that fails changes nothing.** But it doesn't catch every fault. A document
   that `needs()` or `bundle()` refuses later stays in the Bundler, and can't be replaced.
 
@@ -182,7 +185,11 @@ src/drafts.stet and src/listing.stet define their terms, with lists of keywords 
   holds a subschema, roots inside a document, and references by address, id, pointer and anchor.
 - On the same documents, a list gives the bundle and the map that deleting its keywords from the
   sources would, or a refusal if one of them takes effect.
+- On the same documents, the bundle with no limit on growth is given just if it's within the limit.
 - On random documents whose ids collide, the order of supply matters only as described under Order.
+- Each kind of id, at the top and below it, claims what it should. A change to any kind of member
+  makes a different document. A reference below up to three ids under an unknown keyword is refused
+  just if counting some of them would change where it leads.
 - Python's jsonschema gives the same verdicts for a bundle as for its sources, in all five drafts,
   with and without ids and anchors. That test is skipped where it isn't installed.
 - It does so too for each older draft translated into each newer one, and finds each such bundle
@@ -190,6 +197,7 @@ src/drafts.stet and src/listing.stet define their terms, with lists of keywords 
   counts as valid if all that its references point to is too. It can't judge an unevaluated keyword
   that looks into another draft, so only examples cover those.
 - 20,000 documents that are asked for together, 100,000 definitions and 10,000 levels of nesting
-  each take under two seconds. So do 1,000 documents that are asked for one after another. The time
-  grows with the square of that chain's length, and of the depth of nesting. Each keyword is
-  compared with every entry of `leave_out`, and those 100,000 definitions are also timed with 100.
+  each take under two seconds, or about three with an id at every level. 1,000 documents that are
+  asked for one after another take under two as well. The time grows with the square of that chain's
+  length, and of the depth of nesting. Each keyword is compared with every entry of `leave_out`, and
+  those 100,000 definitions are also timed with 100.

@@ -86,6 +86,25 @@ fn main() {
     tree(levels.join("") + `{"$id": "last"}` + "}".repeat(9999))
   })
 
+  run("20,000 ids that are only anchors in one document", 20_002, Budget {}, file => if file == 0 {
+    tree(
+      all_of(
+        List.filled_by(20_000, i => {
+          "\{\"not\": {reference("1")}, \"if\": \{\"$id\": \"1#a{i}\"}}"
+        }) + [reference("1")]
+      )
+    )
+  } else {
+    tree(`{"type": "null"}`)
+  })
+
+  run("an uncounted id at every level", 3, Budget {}, file => if file == 0 {
+    levels = `{"$id": "a", "not":`.repeat(9998) + reference("../1") + "}".repeat(9998)
+    tree(`{"$ref": "#/x-kept", "x-kept": ` + levels + "}")
+  } else {
+    tree(`{"type": "null"}`)
+  })
+
   run("100,000 translated definitions in a row", 200_001, Budget {}, file => borrowed(file, () => {
     with_definitions(100_000, i => "\{\"items\": [{next_definition(i)}]}")
   }))
