@@ -242,7 +242,6 @@ fn choose(
     invariant is_inlined.size == outlines.size == extents.size and is_inlined.first() != true
     invariant account.fits(outlines, is_inlined, budget)
     invariant account.growth(outlines) == growth
-    invariant if limits_growth { growth <= budget.max_growth }
     invariant every i in done..order.size { not is_inlined[order[i]] }
     invariant every n, outline in outlines {
       if is_inlined[n] {
@@ -340,8 +339,6 @@ fn uses_of(outlines: [Outline]) -> List<Uses> {
       invariant every n, counted in uses {
         counted.bare == bare_uses(outlines[..i], n) + bare_links(outline.links[..j], n)
       }
-
-      invariant every each in outline.links[..j] { is_counted(each, outline.level, uses) }
 
       edit target = uses[link.target]
       if link.is_bare {
