@@ -1,12 +1,16 @@
 # bundler
-Gathers a JSON Schema that's spread over many documents into one self-contained schema. It asks you
-for each document that the root leads to, copies only the definitions that are reached, settles
-name clashes, inlines small definitions, and maps every part back to its source. It reads no files
-and calls no servers. It takes drafts 4, 6, 7, 2019-09 and 2020-12, and translates schemas that are
-older than the bundle. It can leave out keywords that aren't meant for outsiders.
+A JSON Schema that's spread over thirty documents is awkward to send to anyone. This package gathers
+it into one self-contained schema, called the bundle. It copies only the definitions that the root
+leads to, settles clashes between their names, inlines the small ones, and maps every part of the
+bundle back to its source.
 
-## Using it
-Add this folder to your project with `stet add DIR schemas/bundler`.
+It takes drafts 4, 6, 7, 2019-09 and 2020-12, and translates schemas that are older than the bundle.
+It can also leave out keywords that aren't meant for outsiders. It reads no files and calls no
+servers: it tells you which documents it needs, and you supply them.
+
+## Making a bundle
+Add this folder to your project with `stet add DIR schemas/bundler`. This program then bundles an
+order with the money that it refers to, and says where one value came from:
 
 ```stet
 import json { Tree }
@@ -48,156 +52,156 @@ fn main() {
 https://example.com/money.json#/type
 ```
 
-A schema can name any address, so if you don't trust it, limit what `load` will fetch.
-demo/main.stet does that for a folder of files:
+demo/main.stet does the same for a folder of files. Run it from this folder like this, with a third
+argument such as `draft2020` if you want to name the bundle's draft:
 
     stet build demo/main.stet -o tmp/demo
     tmp/demo demo/schemas order.json
 
-A third argument, such as `draft2020`, names the bundle's draft.
-
-Limit an untrusted schema's time and memory too, as `tasks.isolated` does. The budget only covers
-inlining, and each reference into the middle of a schema gets its own copy of that part.
-
 | Call | What it does |
 |-|-|
-| `Bundler.new(root, document, default_dialect, bundle_dialect, leave_out)` | Starts from an absolute URI, such as `file:///a/order.json`. A fragment picks one schema in the document. If that declares no `$schema`, it's read as `default_dialect`, which is `:draft2020` unless you pass another. The bundle is in that document's draft, unless you pass `bundle_dialect`. `leave_out` lists keywords that the bundle mustn't have, and is empty unless you pass it. |
+| `Bundler.new(root, document, default_dialect, bundle_dialect, leave_out)` | Starts from the document at `root`, which is an absolute URI such as `file:///a/order.json`. A fragment picks one schema in the document. The last three arguments are optional, and are explained below. |
 | `needs()` | Lists the documents to supply next, each with a place that refers to it. It searches from the root each time, so supply all that you can before you ask again. |
-| `supply(uri, document, default_dialect)` | Adds a document, asked for or not. References can then name it by its address or by any `$id` in it. If it declares no `$schema`, it's read as `default_dialect` if you pass that, or else in the root document's draft. |
-| `bundle(budget)` | Returns the `schema`, and its `origins`: the source of the root, each definition, each inlined copy and each renamed keyword, by JSON Pointer. |
-| `bundle.origin_of(pointer)` | Returns the document and pointer that any value in the bundle was copied from. |
+| `supply(uri, document, default_dialect)` | Adds a document, whether or not it was asked for. References can then name it by its address, or by an `$id` in it. The last argument is optional. |
+| `bundle(budget)` | Returns the `schema` and its `origins`, which give the source of the root, each definition, each inlined copy and each renamed keyword, by JSON Pointer. The budget is optional. |
+| `bundle.origin_of(pointer)` | Returns the document and pointer that a value in the bundle was copied from. |
 
 Each of the first four can fail with a `Refusal`, which has a place and a reason, and prints as a
-sentence. Besides broken references, it refuses what might change its meaning in a bundle:
-`$dynamicRef` and `$recursiveRef`, a schema that's newer than the bundle, a custom `$schema`, a URI
-that two different schemas claim, a reference that depends on ids under an unknown keyword, and a
-listed keyword that the bundle can't do without.
+sentence. The package refuses broken references, and also what might change its meaning in a bundle,
+such as `$dynamicRef`, `$recursiveRef`, a custom `$schema`, or a URI that two different schemas claim.
 
-**Drafts.** A schema is in the draft of the nearest `$schema` at or above it, or else in its
-document's. If that's older than the bundle's, it's translated:
+The sections below give the common rules, and NOTES.md has those for rare cases.
 
-| From | Into | What changes |
-|-|-|-|
-| 4 | 6 or later | `"exclusiveMinimum": true` takes over the number of `minimum`, and any other `exclusiveMinimum` is left out. The maximum works alike. |
-| 4 to 7 | 2019-09 or later | `dependencies` splits into `dependentRequired` and `dependentSchemas`. |
-| Any | 2020-12 | A list under `items` becomes `prefixItems`, and its `additionalItems` becomes `items`. Any other `additionalItems` is left out. |
-| Any | Any later one | A keyword that its own draft ignores is left out if the bundle's would let it affect a verdict or a reference, or wouldn't allow its value. Examples are `const` in draft 4, and `maxLength` beside a `$ref` in draft 7. One that only drafts later than the bundle's have stays, whatever its value. The root's id loses its fragment. |
-
-Pointers in references and refusals, and the names of definitions, go by the sources as written.
-`unevaluatedProperties` and `unevaluatedItems` see an older schema as it's translated. A 2019-09
-`unevaluatedItems` is refused if, in 2020-12, it would start to see a `contains` on the same array.
-
-A bundle's verdicts can still differ from its sources' in these ways:
-- Drafts and validators differ on whether `format` and the content keywords are checked, and on
-  whether 1.0 is an integer. Nothing is translated or refused over those. If you list `format` or a
-  content keyword, it goes, even though your validator may have checked it.
-- Every draft's keywords are searched for references and ids in each draft, unless they're
-  left out. A strict validator may read ids there differently. In draft 7 it ignores an id
-  under `$defs`, so it can send a relative reference there to another document than the bundle does.
-
-**Leaving keywords out.** An entry of `leave_out` matches a keyword exactly, case included. One that
-ends in `*` matches every keyword that begins with the rest of it. A keyword that matches goes, with
-its value, from every schema in the bundle. What only it leads to is neither asked for nor copied, a
-schema that's left with only its `$ref` is an alias, and the budget measures what's written. Names
-of properties and definitions stay, and data, such as the value of `default` or of an unknown
-keyword, is copied whole. Sources that differ only in a listed keyword are still different schemas.
-
-You get the refusal `needed_keyword` if the list matches:
-- a keyword that can affect a verdict, such as `type` or `$ref`, in a schema that's reached. If
-  translation renames it, both names count. One that its own draft ignores just goes.
-- the bundle's own `$schema`, or its `$defs` or `definitions` if it has any. So list `$comment`, and
-  not `$*`. The bundle's id just goes.
-
-**Names.** A definition is named after the last step of its pointer, or else its file. The root
-document's definitions keep their names. Others that clash take on as much of their addresses as
+### Names
+A definition is named after the last step of its pointer, or else after its file. When names clash,
+the root document's definitions get the first pick. The others take on as much of their addresses as
 tells them apart, as in `billing_Address` and `shipping_Address`, and are numbered as a last resort.
 
-**Order.** The same documents give the same bundle, or the same refusal, in any order. But an `$id`
-stands for a document that you haven't supplied. If `a` has the id `b`, then once you supply `a`, `b`
-is no longer needed, and a different schema at that address goes unnoticed. Supplying all that you
-can of `needs()` before you ask again, as above, gives one outcome in every order. Below the top of a
-document, an id with a fragment, such as `b#c`, only stands for the anchors in `b`. A reference from
-outside it to `b`, or to a pointer in `b`, still asks for `b`.
+### Inlining
+A definition replaces each `$ref` to it that has no other keywords beside it, if it isn't recursive
+and it fits the `Budget`. Sizes are in bytes of JSON as it's written, with no whitespace.
 
-**Inlining.** A definition replaces each `$ref` to it that has no other keywords beside it, if it
-isn't recursive and it fits the `Budget`. Sizes are in bytes of translated JSON with no whitespace.
-If the bundle that you'd get with no limit on growth is within `max_growth`, you get that bundle.
-Otherwise the definitions take turns, starting with those that others are built from, and each is
-inlined if it fits in what's left. That choice isn't always the best one, since a definition that's
-passed over isn't tried again when a later one saves bytes.
-
-| Field | Default | Limits |
+| Field | Default | What it limits |
 |-|-|-|
 | `max_size` | 256 | The size of a definition that's inlined. `Budget { max_size: 0 }` turns inlining off. |
 | `max_growth` | 4096 | How much larger the bundle may be than with no inlining. |
 | `max_depth` | 100 | The levels of nesting that inlining may lead to. |
 
+If the bundle that you'd get with no limit on growth is within `max_growth`, you get that bundle.
+Otherwise the definitions take turns, and each is inlined if it fits in what's left. That choice
+isn't always the best one.
+
+### Drafts
+A schema is in the draft of the nearest `$schema` at or above it. If there's none, it's in the
+`default_dialect` that you passed with its document. If you passed none, the root document is in
+`:draft2020`, and any other is in the root document's draft.
+
+The bundle is in the root document's draft too, unless you pass `bundle_dialect`. A schema that's
+newer than the bundle is refused, and one that's older is translated:
+
+| From | Into | What changes |
+|-|-|-|
+| 4 | 6 or later | `"exclusiveMinimum": true` takes over the number of `minimum`. The maximum works alike. |
+| 4 to 7 | 2019-09 or later | `dependencies` splits into `dependentRequired` and `dependentSchemas`. |
+| Any | 2020-12 | A list under `items` becomes `prefixItems`, and its `additionalItems` becomes `items`. |
+| Any | Any later one | A keyword that its own draft ignores is left out if the bundle's would let it affect a verdict or a reference, or wouldn't allow its value. Examples are `const` in draft 4, and `maxLength` beside a `$ref` in draft 7. |
+
+### Leaving keywords out
+`leave_out` lists keywords that the bundle mustn't have. An entry matches a keyword exactly, case
+included, and one that ends in `*` matches every keyword that begins with the rest of it. A keyword
+that matches goes, with its value, from every schema in the bundle, and what only it leads to is
+neither asked for nor copied. The names of properties and definitions aren't keywords, so they stay.
+
+You get the refusal `needed_keyword` if the list matches a keyword that can affect a verdict, such
+as `type` or `$ref`, in a schema that's reached. You also get it if the list matches the bundle's own
+`$schema` or `$defs`, so list `$comment`, and not `$*`.
+
+### The order of documents
+The same documents give the same bundle, or the same refusal, in any order. But an `$id` stands for
+a document that you haven't supplied. If `a` has the id `b`, then once you supply `a`, `b` is no
+longer needed, and a different schema at that address goes unnoticed. Supplying all that you can of
+`needs()` before you ask again, as the example does, gives one outcome in every order.
+
+## Limits
+- **A schema that you don't trust needs limits of your own.** It can name any address, so limit what
+  `load` will fetch, as the demo does. The budget only covers inlining, so limit its time and memory
+  too, as `tasks.isolated` does.
+- **Data is copied whole.** Data is any value that doesn't stand where one of the drafts has a
+  schema, such as that of `const`, `enum`, `default`, `examples` or an unknown keyword. A `$ref` there
+  isn't followed, and may lead nowhere in the bundle. A listed keyword there stays.
+- **Outside references into the root's definitions may not carry over to the bundle.** A definition
+  goes if it's inlined or isn't reached, and it can lose its name if the root has another copy of it.
+  The name of one that's only a `$ref` can go to another schema.
+- **A document can't be taken back.** One that `supply` accepts, and that `needs()` or `bundle()`
+  refuses later, stays in the Bundler. To replace it, you have to start again.
+
+Your validator's verdicts on a bundle can differ from those on its sources in these ways:
+- A document with no `$schema` takes the root's draft, and not that of the document that refers to
+  it. `http://json-schema.org/schema#` counts as no `$schema`. Pass `default_dialect` if you know
+  better.
+- Drafts and validators differ on whether `format` and the content keywords are checked, and on
+  whether 1.0 is an integer. Nothing is translated or refused over those. If you list `format` or a
+  content keyword, it goes, even though your validator may have checked it.
+- A strict validator may count fewer ids than this package does. In draft 7 it ignores an id under
+  `$defs`, so it can send a relative reference there to another document than the bundle does.
+
 ## What's proved
-These hold for every call that returns. That a valid schema is accepted, and that nothing panics, is
-only tested.
+The compiler proves these for every input, on every call that returns. They speak of schemas, and
+not of data.
 
-- **Every reference in the bundle resolves inside it.** It points to the top or to a definition
-  that's there. No anchor, dynamic reference or id below the top is left to send it elsewhere.
-- **The bundle is a faithful copy of the root.** Each schema in it has its source's keywords and
-  data, apart from ids, anchors, `$schema`, definitions, what you listed and the changes in the
-  table of drafts. None comes from a newer draft. Each reference leads to a copy of what it led to
-  before, or is replaced by that copy if it has no other keywords left.
-- **No schema in the bundle has a keyword that you listed.**
-- **Your list never takes away a keyword that can affect a verdict in its own draft.** That a list is
-  refused only as described above is only tested.
-- **A keyword that's copied takes effect in the bundle's draft just if it did in its own.** The
-  exception is an invalid `dependencies` that isn't an object.
-- **Translation never leaves out a keyword over its value if only drafts later than the bundle's
-  have it.**
-- **Inlining comes to an end,** even if definitions are recursive.
-- **What's chosen for inlining keeps to all three limits of the budget.** That sizes and depths are
-  measured rightly, and that you get the unlimited bundle if it fits, are only tested.
-- **No two definitions get the same name, and the order in which they're found changes no name.**
-  That every order of supply finds the same definitions, in the same places, is only tested.
-- **If two different schemas claim one address or id, a reference to it never just picks one,**
-  whichever came first. The exception is a reference from inside one of them, which means that one.
-  Only the documents that you've supplied count. That a repeated anchor is refused is only tested,
-  and so is which ids claim a whole document.
-- **A call of `supply` that fails changes nothing.** But it doesn't catch every fault. A document
-  that `needs()` or `bundle()` refuses later stays in the Bundler, and can't be replaced.
+The first three are claims on `Bundler.bundle`, in bundler.stet. Their terms are defined in
+src/promise.stet, src/meaning.stet, src/drafts.stet and src/listing.stet, apart from the
+code that they check.
 
-These rules share three gaps:
-- **Data isn't covered.** A "schema" is the top, a definition, or what's under a keyword that holds
-  subschemas in any of the drafts. Other values, such as those of `default` and of unknown keywords,
-  are copied whole. So a `$ref` there may lead nowhere, and a listed keyword there stays.
-- **Verdicts are only tested.** The proofs go by a list of the keywords that take effect in each
-  draft, and not by what a validator does. `format` and the content keywords aren't on that list,
-  though your validator may check them.
-- **Reading the sources is only tested.** The proofs trust the code that keeps the documents, finds
-  their ids, tells copies from different schemas, and says what a reference names and which draft
-  that's in. They also trust the choice of the bundle's root, draft and id, and the code that says
-  which values a draft allows, and so which ignored keywords are left out. The map and the refusal
-  of `unevaluatedItems` are only tested too.
-
-The first three are the claims on `Bundler.bundle`. src/promise.stet, src/meaning.stet,
-src/drafts.stet and src/listing.stet define their terms, with lists of keywords of their own.
+1. **Every reference in the bundle resolves inside it.** It points to the top or to a definition
+   that's there. No anchor, dynamic reference or id below the top is left to send it elsewhere.
+2. **The bundle is a faithful copy of the root.** Each schema in it has its source's keywords and
+   data, apart from ids, anchors, `$schema`, definitions, what you listed and what translation
+   changes. None comes from a newer draft. Each reference leads to a copy of what it led to before,
+   or is replaced by that copy if it has no other keywords left.
+3. **No schema in the bundle has a keyword that you listed.**
+4. **Your list never takes away a keyword that can affect a verdict in its own draft.**
+5. **A keyword that's copied takes effect in the bundle's draft just if it did in its own.** The
+   exception is an invalid `dependencies` that isn't an object.
+6. **Translation never leaves out a keyword over its value if only drafts later than the bundle's
+   have it.**
+7. **Inlining comes to an end,** even if definitions are recursive.
+8. **What's chosen for inlining keeps to all three limits of the budget,** going by the sizes and
+   depths that were measured.
+9. **No two definitions get the same name, and the order in which they're found changes no name.**
+10. **If two different schemas claim one address or id, a reference to it never just picks one,**
+    whichever came first. The exception is a reference from inside one of them, which means that
+    one. Only the documents that you've supplied count.
+11. **A call of `supply` that fails changes nothing.**
 
 ## What's only tested
-- On random documents, against the graphs that they were written from: each reference leads where it
-  did, only what's reached is asked for or copied, no recursive definition is inlined, the written
-  JSON keeps to the budget, the map is right, the order of supply changes nothing, and the order of
-  members changes nothing else. They cover all five drafts, alone and mixed, every keyword that
-  holds a subschema, roots inside a document, and references by address, id, pointer and anchor.
-- On the same documents, a list gives the bundle and the map that deleting its keywords from the
-  sources would, or a refusal if one of them takes effect.
-- On the same documents, the bundle with no limit on growth is given just if it's within the limit.
-- On random documents whose ids collide, the order of supply matters only as described under Order.
-- Each kind of id, at the top and below it, claims what it should. A change to any kind of member
-  makes a different document. A reference below up to three ids under an unknown keyword is refused
-  just if counting some of them would change where it leads.
-- Python's jsonschema gives the same verdicts for a bundle as for its sources, in all five drafts,
-  with and without ids and anchors. That test is skipped where it isn't installed.
-- It does so too for each older draft translated into each newer one, and finds each such bundle
-  valid in its draft, whatever valid sources put under the keywords that they ignore. A source only
-  counts as valid if all that its references point to is too. It can't judge an unevaluated keyword
-  that looks into another draft, so only examples cover those.
-- 20,000 documents that are asked for together, 100,000 definitions and 10,000 levels of nesting
-  each take under two seconds, or about three with an id at every level. 1,000 documents that are
-  asked for one after another take under two as well. The time grows with the square of that chain's
-  length, and of the depth of nesting. Each keyword is compared with every entry of `leave_out`, and
-  those 100,000 definitions are also timed with 100.
+The proofs leave these jobs to the tests:
+- **Giving the same verdicts.** The proofs go by a list of the keywords that take effect in each
+  draft, and not by what a validator does. `format` and the content keywords aren't on that list.
+- **Reading the sources.** The proofs trust the code that keeps the documents, finds their ids, says
+  which ids claim a whole document, tells copies from different schemas, and says what a reference
+  names and which draft that's in. They also trust the choice of the bundle's root, draft and id,
+  and the code that says which values a draft allows, and so which ignored keywords are left out.
+- **Accepting and refusing.** It's only tested that a valid schema is accepted, that nothing panics,
+  and that a list is refused only as described. So are the refusals of a repeated anchor, of a
+  reference that depends on ids in data, and of an `unevaluatedItems` that can't be translated.
+- **The map, the measuring and the order.** It's only tested that the map is right, that sizes and
+  depths are measured rightly, that you get the unlimited bundle if it fits, and that every order of
+  supply finds the same definitions in the same places.
+
+`stet test --scripts` runs the tests. Besides examples, they include these:
+- Random documents are checked against the graphs that they were written from, for their references,
+  requests, recursion, budget and map, and in any order of documents and of members. They cover all
+  five drafts, alone and mixed, every keyword that holds a subschema, and every way to refer to one.
+  A list has to give what deleting its keywords from them would, or a refusal if one takes effect.
+- Random documents whose ids collide are supplied in different orders. Other tests try each kind of
+  id in each place, a change to each kind of member, and references below up to three ids in data.
+- Python's jsonschema has to give the same verdicts for a bundle as for its sources, in all five
+  drafts and for each translation, and has to find the bundle of valid sources valid. It can't judge
+  an unevaluated keyword that looks into another draft, so only examples cover those. These tests are
+  skipped where it isn't installed.
+- Very large inputs are bundled and timed. 20,000 documents that are asked for together, 1,000 that
+  are asked for one after another, 100,000 definitions and 10,000 levels of nesting each take under
+  two seconds, or about three with an id at every level. The time grows with the square of that
+  chain's length, and of the depth of nesting. Each keyword is compared with every entry of
+  `leave_out`, so those definitions are also timed with 100 entries.
