@@ -2,7 +2,7 @@
 import bundler { Budget, Bundle, Bundler, Dialect, Location, Refusal }
 import json { Tree }
 import random { Rng }
-import ./sites { body_of, bundler_of, mixed, site, sorted, tree }
+import ./sites { body_of, bundler_of, declaring, site, sorted, tree }
 
 const no_inlining = Budget { max_size: 0 }
 
@@ -70,21 +70,21 @@ test "an anchor in an id isn't lost to a lookalike that lacks it" {
 }
 
 test "an id with a fragment doesn't stand for its document" {
-  root = ("r", Dialect.draft7, `{"properties":{"a":{"$id":"t#a","type":"null"},"b":{"$ref":"t"}}}`)
-  t = ("t", Dialect.draft7, `{"type":"string"}`)
+  root = declaring(:draft7, `{"properties":{"a":{"$id":"t#a","type":"null"},"b":{"$ref":"t"}}}`)
+  t = declaring(:draft7, `{"type":"string"}`)
   expected = tree(`{"properties":{"a":{"type":"null"},"b":{"type":"string"}}}`)
 
-  var started = mixed(none, [root])
+  var started = bundler_of([("r", root)])
   expect started.needs().map(request => request.address) == [site + "t"]
   expect outcome_of(started) == "r#/properties/b: this needs t, which hasn't been supplied"
-  started.supply(site + "t", tree(t.2))
+  started.supply(site + "t", tree(`{"type":"string"}`))
   expect body_of(started.bundle()) == expected
-  expect body_of(mixed(none, [root, t]).bundle()) == expected
+  expect body_of(bundler_of([("r", root), ("t", t)]).bundle()) == expected
 }
 
 test "nor does it stand for a pointer in its document" {
   root = `{"properties":{"a":{"$id":"t#a","items":{"type":"null"}},"b":{"$ref":"t#/items"}}}`
-  var started = mixed(none, [("r", :draft7, root)])
+  var started = bundler_of([("r", declaring(:draft7, root))])
   expect started.needs().map(request => request.address) == [site + "t"]
   started.supply(site + "t", tree(`{"items":{"type":"string"}}`))
   expect body_of(started.bundle())
@@ -94,7 +94,7 @@ test "nor does it stand for a pointer in its document" {
 test "it does name its anchor, and an empty fragment counts as none" {
   (id, reference) = each(("t#a", "t#a"), ("t#", "t"))
   root = `{"properties":{"a":{"$id":"ID","type":"null"},"b":{"$ref":"TO"}}}`
-  started = mixed(none, [("r", :draft7, root.replace("ID", id).replace("TO", reference)[..])])
+  started = bundler_of([("r", declaring(:draft7, root.replace("ID", id).replace("TO", reference)))])
   expect started.needs().is_empty()
   expect body_of(started.bundle())
     == tree(`{"properties":{"a":{"type":"null"},"b":{"type":"null"}}}`)
@@ -105,12 +105,13 @@ test "references to anchors, and from inside it, still go by such an id" {
     {"not": {"$id": "v2/t#a", "if": {"$id": "#b", "title": "inner"}, "then": {"$ref": "TO"}},
      "if": {"$ref": "v2/t#b"}}
     `.replace("TO", each("#/if", "t#/if", "#b", "u"))
-  documents = [("r", Dialect.draft7, root[..]), ("v2/u", Dialect.draft7, `{"title": "inner"}`)]
   inner = `{"title": "inner"}`
-  expect body_of(mixed(none, documents).bundle())
+  var started = bundler_of([("r", declaring(:draft7, root)), ("v2/u", declaring(:draft7, inner))])
+  expect body_of(started.bundle())
     == tree(`{"not": {"if": @, "then": @}, "if": @}`.replace("@", inner))
-  expect outcome_of(mixed(none, documents + [("v2/t", Dialect.draft7, `{}`)]))
-    == "r#/if: this could mean either r#/not or v2/t"
+
+  started.supply(site + "v2/t", tree(declaring(:draft7, `{}`)))
+  expect outcome_of(started) == "r#/if: this could mean either r#/not or v2/t"
 }
 
 test "a # at the end of an id doesn't make a copy into another schema" {
@@ -154,7 +155,7 @@ test "copies are one schema, however they spell their id and dialect" {
 
 test "a document that changes a schema called id is a different document" {
   integer = tree(`{"id":{"type":"integer"}}`)
-  var started = mixed(none, [("r", :draft4, `{"items":{"$ref":"c#/id"}}`)])
+  var started = bundler_of([("r", declaring(:draft4, `{"items":{"$ref":"c#/id"}}`))])
   started.supply(site + "c", integer)
   expect started.supply(site + "c", tree(`{"id":{"type":"string"}}`)) fails Refusal {
     at: Location { document: "https://x.test/c", pointer: "" },
@@ -212,8 +213,10 @@ test "a change to any member, at any place, makes a different document" {
 }
 
 test "an id that's ignored beside a $ref may still be spelled in any way" {
-  var started =
-    mixed(none, [("b", :draft7, `{"$ref": "a"}`), ("c", :draft7, `{"$id": "b", "$ref": "a"}`)])
+  var started = bundler_of([
+    ("b", declaring(:draft7, `{"$ref": "a"}`)),
+    ("c", declaring(:draft7, `{"$id": "b", "$ref": "a"}`)),
+  ])
   spelled = tree(`{"$id": "ID", "$ref": "a"}`.replace("ID", each(spellings_of_b) + each("", "#")))
   expect started.supply(site + each("b", "c"), spelled) succeeds
 }
@@ -230,7 +233,7 @@ fn reference_to(uri: Str) -> Tree { json.from_members([("$ref", :text(uri))]) }
 
 // Makes a root and a document for each address. Each has a definition, which may be a copy of
 // another document.
-fn random_documents(edit rng: Rng) -> Map<Text, Tree> {
+fn random_documents(edit rng: Rng) -> Map<Text, Text> {
   var documents = Map<Text, Tree>(), order = copy addresses
   rng.shuffle(edit order)
   for address in order {
@@ -257,13 +260,14 @@ fn random_documents(edit rng: Rng) -> Map<Text, Tree> {
   rng.shuffle(edit order)
   references = order[..2 + rng.below(3)].map(address => reference_to(address))
   documents["root"] = json.from_members([("allOf", :list(references))])
-  documents
+  Map.of_pairs(documents.map((address, document) => (copy address, document.json())))
 }
 
-fn supplied_in(order: [Text], documents: Map<Text, Tree>) -> Bundler {
-  var started = Bundler.new(site + "root", documents["root"])
-  for address in order { started.supply(site + address, documents[address]) }
-  started
+// Lists the sources of the root, and then of the documents at these addresses.
+fn in_order(order: [Text], documents: Map<Text, Text>) -> List<(Str, Str)> {
+  from order, documents
+
+  [("root", documents["root"][..])] + order.map(address => (address[..], documents[address][..]))
 }
 
 test "the same documents give the same bundle and map, or the same refusal, in any order" (
@@ -273,18 +277,18 @@ test "the same documents give the same bundle and map, or the same refusal, in a
   for _ in 0..10 {
     documents = random_documents(edit rng)
     var order = addresses.filter(_ => rng.chance(0.9))
-    expected = outcome_of(supplied_in(order, documents))
+    expected = outcome_of(bundler_of(in_order(order, documents)))
     rng.shuffle(edit order)
-    expect outcome_of(supplied_in(order, documents)) == expected
+    expect outcome_of(bundler_of(in_order(order, documents))) == expected
   }
 }
 
 // Answers one request at a time, until there are none or two documents turn out to claim one URI.
 // Returns the addresses in the order that they were supplied.
-fn random_answers(documents: Map<Text, Tree>, edit rng: Rng) -> List<Text> {
+fn random_answers(documents: Map<Text, Text>, edit rng: Rng) -> List<Text> {
   var order = List<Text>()
   loop {
-    started = supplied_in(order, documents)
+    started = bundler_of(in_order(order, documents))
     requests = started.needs() catch Refusal { reason: :ambiguous(_, _), .. } { return order }
     request = rng.choice(requests) else return order
     order.push(request.address.trim_prefix(site))
@@ -307,9 +311,10 @@ test "two orders of answering give one bundle, unless their documents together a
     documents = random_documents(edit rng)
     first = random_answers(documents, edit rng)
     second = random_answers(documents, edit rng)
-    expected = schema_unless_ambiguous(supplied_in(first + second, documents)) else continue
+    expected =
+      schema_unless_ambiguous(bundler_of(in_order(first + second, documents))) else continue
     for order in [first, second] {
-      expect supplied_in(order, documents).bundle(no_inlining).schema == expected
+      expect bundler_of(in_order(order, documents)).bundle(no_inlining).schema == expected
     }
   }
 }

@@ -1,6 +1,6 @@
 // Which draft a schema is read in, and which one the bundle is in.
 import bundler { Bundler, Dialect, Refusal }
-import ./sites { body_of, declaring, mixed, site, tree }
+import ./sites { body_of, bundler_of, declaring, site, tree }
 
 // Says where a newer schema is refused, and which draft it's in.
 fn too_new(started: Bundler) -> Text {
@@ -15,14 +15,16 @@ test "a schema that's newer than the bundle is refused, with its place and its d
   (reference, place) = each(("new", "new"), ("new#a", "new#/if"), ("new#/not", "new#/not"))
   root = `{"items": [{"$ref": "TO"}]}`.replace("TO", reference)
   new = `{"type": "null", "if": {"$anchor": "a"}, "not": false}`
-  expect too_new(mixed(none, [("root", :draft7, root[..]), ("new", :draft2020, new)]))
-    == "{place} draft2020"
+  expect too_new(bundler_of([
+    ("root", declaring(:draft7, root)),
+    ("new", declaring(:draft2020, new)),
+  ])) == "{place} draft2020"
 }
 
 test "so is a newer subschema, or a root that's newer than the draft that's named" {
-  root = `{"not": @}`.replace("@", declaring(:draft2019, `{}`).json())
-  expect too_new(mixed(none, [("root", :draft7, root[..])])) == "root#/not draft2019"
-  expect mixed(:draft6, [("root", :draft7, `{}`)]) fails Refusal {
+  root = `{"not": @}`.replace("@", declaring(:draft2019, `{}`))
+  expect too_new(bundler_of([("root", declaring(:draft7, root))])) == "root#/not draft2019"
+  expect bundler_of([("root", declaring(:draft7, `{}`))], into: :draft6) fails Refusal {
     reason: :newer_dialect(:draft7),
     ..,
   }
@@ -30,9 +32,9 @@ test "so is a newer subschema, or a root that's newer than the draft that's name
 
 test "a newer schema that isn't reached blocks nothing" {
   root = `{"not": {"$ref": "TO"}}`.replace("TO", each("new#/$defs/a", "new#a"))
-  new = `{"$defs": {"a": @}}`.replace("@", declaring(:draft4, `{"id": "#a", "title": "a"}`).json())
-  expect body_of(mixed(none, [("root", :draft4, root[..]), ("new", :draft2020, new[..])]).bundle())
-    == tree(`{"not": {"title": "a"}}`)
+  new = `{"$defs": {"a": @}}`.replace("@", declaring(:draft4, `{"id": "#a", "title": "a"}`))
+  started = bundler_of([("root", declaring(:draft4, root)), ("new", declaring(:draft2020, new))])
+  expect body_of(started.bundle()) == tree(`{"not": {"title": "a"}}`)
 }
 
 test "the nearest $schema counts, under any keyword and with or without an id" {
@@ -43,27 +45,27 @@ test "the nearest $schema counts, under any keyword and with or without an id" {
   )
 
   inner = declaring(:draft2019, each(`{"not": {}}`, `{"$id": "b", "not": {}}`))
-  lib = holder.replace("@", inner.json())
+  lib = holder.replace("@", inner)
   root = `{"$ref": "lib#AT/not"}`.replace("AT", at)
-  expect too_new(mixed(none, [("root", :draft7, root[..]), ("lib", :draft7, lib[..])]))
+  expect too_new(bundler_of([("root", declaring(:draft7, root)), ("lib", declaring(:draft7, lib))]))
     == "lib#{at}/not draft2019"
 }
 
 test "a property that's called $schema declares nothing" {
-  root = `{"properties": @}`.replace("@", declaring(:draft2020, `{"a": {}}`).json())
-  expect body_of(mixed(none, [("root", :draft7, root[..])]).bundle()) == tree(root)
+  root = `{"properties": @}`.replace("@", declaring(:draft2020, `{"a": {}}`))
+  expect body_of(bundler_of([("root", declaring(:draft7, root))]).bundle()) == tree(root)
 }
 
 test "a document that declares no draft is in the one that's given, or else the root's" {
-  var started = mixed(none, [("root", :draft7, `{"not": {"$ref": "a"}}`)])
+  var started = bundler_of([("root", declaring(:draft7, `{"not": {"$ref": "a"}}`))])
   given: Dialect? = each(none, some(Dialect.draft2019))
   is_declared = each(false, true)
-  started.supply(site + "a", if is_declared { declaring(:draft7, `{}`) } else { tree(`{}`) }, given)
+  started.supply(site + "a", tree(if is_declared { declaring(:draft7, `{}`) } else { `{}` }), given)
   expect too_new(started) == if given is none or is_declared { "none" } else { "a draft2019" }
 }
 
 test "the same text in two drafts is two different schemas" {
-  var started = mixed(none, [("root", :draft7, `{"not": {"$ref": "urn:a"}}`)])
+  var started = bundler_of([("root", declaring(:draft7, `{"not": {"$ref": "urn:a"}}`))])
   document = tree(`{"$id": "urn:a"}`)
   started.supply(site + "a", document)
   started.supply(site + "a", document, :draft7)

@@ -1,7 +1,7 @@
 import bundler { Budget, Bundler, Dialect }
 import json { Tree }
 import ./keywords { slots }
-import ./sites { body_of, bundler_of, mixed, origin, tree }
+import ./sites { body_of, bundler_of, declaring, origin, tree }
 
 const unlimited = Budget { max_size: 1 << 56, max_growth: 1 << 56 }
 
@@ -120,7 +120,7 @@ test "that's counted to the byte, whatever the list is called" {
   root = `{"allOf": [{"$ref": "x"}, {"$ref": "x"}]}`
   dialect = each(Dialect.all)
   x = "\{\"title\": \"{"a".repeat(100)}\"}"
-  started = mixed(none, [("r", dialect, root), ("x", dialect, x[..])])
+  started = bundler_of([("r", declaring(dialect, root)), ("x", declaring(dialect, x))])
   plain = started.bundle(Budget { max_size: 0 }).schema
   whole = started.bundle(unlimited).schema
   growth = whole.json().size - plain.json().size

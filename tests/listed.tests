@@ -2,22 +2,13 @@
 import bundler { Budget, Bundler, Dialect, Refusal }
 import json { Tree }
 import ./keywords { slots }
-import ./sites { body_of, origin, site, tree }
-
-fn without(listed: [Text], root: Str, others: [(Str, Str)] = []) -> Bundler {
-  var started = Bundler.new(site + "root", tree(root), leave_out: listed)
-  for (name, source) in others { started.supply(site + name, tree(source)) }
-  started
-}
-
-fn translated(listed: [Text], own: Dialect, into: Dialect, root: Str) -> Bundler {
-  Bundler.new(site + "root", tree(root), own, into, listed)
-}
+import ./sites { body_of, bundler_of, origin, site, tree }
 
 test "a listed keyword goes from every document, and from the map" {
   root = `{"title": "Order", "$comment": "Not final", "properties": {"total": {"$ref": "money"}}}`
   money = `{"type": "integer", "description": "Cents"}`
-  bundle = without(["description", "$comment"], root, [("money", money)]).bundle()
+  bundle =
+    bundler_of([("root", root), ("money", money)], leave_out: ["description", "$comment"]).bundle()
   expect body_of(bundle) == tree(`{"title": "Order", "properties": {"total": {"type": "integer"}}}`)
   expect origin(bundle, "/properties/total/type") == "money#/type"
   expect origin(bundle, "/properties/total/description") is none
@@ -26,33 +17,36 @@ test "a listed keyword goes from every document, and from the map" {
 test "a star matches keywords, and data is copied whole" {
   kept = `"X-Team": "pay", "x": 1, "default": {"x-team": 2}, "ui": {"x-order": 3}`
   root = `{"x-team": "pay", @, "items": {"x-": true}}`.replace("@", kept)
-  expect body_of(without(["x-*"], root).bundle()) == tree(`{@, "items": {}}`.replace("@", kept))
+  expect body_of(bundler_of([("root", root)], leave_out: ["x-*"]).bundle())
+    == tree(`{@, "items": {}}`.replace("@", kept))
 }
 
 test "a schema that's left with only its $ref is an alias" {
   root = `{"items": {"$ref": "name", "description": "Owner"}}`
-  others = [("name", `{"type": "string"}`)]
-  expect body_of(without(["description"], root, others).bundle())
+  documents = [("root", root), ("name", `{"type": "string"}`)]
+  expect body_of(bundler_of(documents, leave_out: ["description"]).bundle())
     == tree(`{"items": {"type": "string"}}`)
 
   whole = tree(`
     {"items": {"$ref": "#/$defs/name", "description": "Owner"},
      "$defs": {"name": {"type": "string"}}}
     `)
-  expect body_of(without([], root, others).bundle()) == whole
-  expect body_of(without(["desc*ion"], root, others).bundle()) == whole
+  expect body_of(bundler_of(documents).bundle()) == whole
+  expect body_of(bundler_of(documents, leave_out: ["desc*ion"]).bundle()) == whole
 }
 
 test "such an alias is followed at the root too, and refused in a loop" {
   root = `{"$ref": "a", "title": "Root"}`
-  expect without(["title"], root, [("a", `false`)]).bundle().schema == :bool(false)
-  expect without(["title"], root, [("a", `{"$ref": "root", "title": "A"}`)])
+  expect bundler_of([("root", root), ("a", `false`)], leave_out: ["title"]).bundle().schema
+    == :bool(false)
+  expect bundler_of([("root", root), ("a", `{"$ref": "root", "title": "A"}`)], leave_out: ["title"])
     .bundle() fails Refusal { reason: :alias_loop, .. }
 }
 
 test "the budget measures what's written" {
   nil = `{"type": "null", "examples": [null]}`
-  started = without(["examples"], `{"not": {"$ref": "nil"}}`, [("nil", nil)])
+  started =
+    bundler_of([("root", `{"not": {"$ref": "nil"}}`), ("nil", nil)], leave_out: ["examples"])
   expect body_of(started.bundle(Budget { max_size: 15 })) == tree(`{"not": {"type": "null"}}`)
   expect body_of(started.bundle(Budget { max_size: 14 }))
     == tree(`{"not": {"$ref": "#/$defs/nil"}, "$defs": {"nil": {"type": "null"}}}`)
@@ -60,12 +54,13 @@ test "the budget measures what's written" {
 
 test "it goes from a translated schema" {
   root = `{"title": "Pair", "items": [{"title": "First", "minimum": 0, "exclusiveMinimum": true}]}`
-  expect body_of(translated(["title"], :draft4, :draft2020, root).bundle())
+  expect body_of(bundler_of([("root", root)], :draft4, :draft2020, ["title"]).bundle())
     == tree(`{"prefixItems": [{"exclusiveMinimum": 0}]}`)
 }
 
 test "what only it leads to isn't asked for" {
-  started = without(["contentSchema"], `{"type": "string", "contentSchema": {"$ref": "gone"}}`)
+  root = `{"type": "string", "contentSchema": {"$ref": "gone"}}`
+  started = bundler_of([("root", root)], leave_out: ["contentSchema"])
   expect started.needs().is_empty()
   expect body_of(started.bundle()) == tree(`{"type": "string"}`)
 }
@@ -74,7 +69,7 @@ test "it goes under any keyword, in any draft" {
   dialect = each(Dialect.all)
   for (_, member) in slots {
     root = "\{{member.replace("@", `{"title": "a", "x-b": 1, "type": "null"}`)}}"
-    expect body_of(translated(["x-*", "title"], dialect, dialect, root).bundle())
+    expect body_of(bundler_of([("root", root)], dialect, dialect, ["x-*", "title"]).bundle())
       == tree("\{{member.replace("@", `{"type": "null"}`)}}")
   }
 }
@@ -84,7 +79,8 @@ test "the names of properties and definitions aren't keywords" {
     {"properties": {"title": {"$ref": "#/$defs/title"}}, "required": ["title"],
      "dependentRequired": {"title": ["a"]}, "$defs": {"title": {}}}
     `
-  expect body_of(without(["title"], root).bundle(Budget { max_size: 0 })) == tree(root)
+  expect body_of(bundler_of([("root", root)], leave_out: ["title"]).bundle(Budget { max_size: 0 }))
+    == tree(root)
 }
 
 test "what a reference points to is a schema, even in a listed keyword or in data" {
@@ -92,15 +88,15 @@ test "what a reference points to is a schema, even in a listed keyword or in dat
     {"not": {"$ref": "#/x-parts/a"}, "x-parts": {"a": {"x-b": 1, "type": "null"}, "b": {}},
      "if": {"$ref": "#/ui"}, "ui": {"x-b": 1}}
     `
-  bundle = without(["x-*"], root).bundle()
+  bundle = bundler_of([("root", root)], leave_out: ["x-*"]).bundle()
   expect body_of(bundle) == tree(`{"not": {"type": "null"}, "if": {}, "ui": {"x-b": 1}}`)
   expect origin(bundle, "/not/type") == "root#/x-parts/a/type"
 }
 
 test "a listed keyword's value doesn't count against an ignored keyword around it" {
   root = `{"contentSchema": {"$comment": ["a"], "type": "null"}}`
-  expect body_of(translated([], :draft7, :draft2020, root).bundle()) == tree(`{}`)
-  expect body_of(translated(["$comment"], :draft7, :draft2020, root).bundle())
+  expect body_of(bundler_of([("root", root)], :draft7, :draft2020).bundle()) == tree(`{}`)
+  expect body_of(bundler_of([("root", root)], :draft7, :draft2020, ["$comment"]).bundle())
     == tree(`{"contentSchema": {"type": "null"}}`)
 }
 
@@ -112,7 +108,7 @@ test "nothing that the list leaves out is refused" {
     (Dialect.draft2020, "contentSchema", `{"$schema": "urn:mine", "$dynamicRef": "#a"}`),
   )
 
-  started = translated([keyword], dialect, dialect, "\{\"{keyword}\": {value}}")
+  started = bundler_of([("root", "\{\"{keyword}\": {value}}")], dialect, dialect, [keyword])
   expect body_of(started.bundle()) == tree(`{}`)
 }
 
@@ -127,16 +123,19 @@ fn needed(started: Bundler, budget: Budget = Budget {}) -> Text? {
 
 test "a keyword that can affect a verdict is refused where it's reached, and only there" {
   root = `{"not": {"$ref": "a#/$defs/b"}, "contentSchema": {"type": "null"}}`
-  others = [("a", `{"type": "object", "$defs": {"b": {"minimum": 1}}}`)]
-  expect needed(without([each("minimum", "m*")], root, others)) == "minimum at a#/$defs/b"
-  expect needed(without(["$ref"], root, others)) == "$ref at root#/not"
-  expect needed(without(["$ref"], `{"$ref": "a"}`, others)) == "$ref at root"
-  expect needed(without(["*"], root, others)) == "not at root"
-  expect needed(without(["type", "contentSchema"], root, others)) is none
+  a = ("a", `{"type": "object", "$defs": {"b": {"minimum": 1}}}`)
+  documents = [("root", root), a]
+  expect needed(bundler_of(documents, leave_out: [each("minimum", "m*")]))
+    == "minimum at a#/$defs/b"
+  expect needed(bundler_of(documents, leave_out: ["$ref"])) == "$ref at root#/not"
+  expect needed(bundler_of([("root", `{"$ref": "a"}`), a], leave_out: ["$ref"])) == "$ref at root"
+  expect needed(bundler_of(documents, leave_out: ["*"])) == "not at root"
+  expect needed(bundler_of(documents, leave_out: ["type", "contentSchema"])) is none
 }
 
 test "that refusal comes before any request, and names the keyword" {
-  _ = without(["not"], `{"not": {"$ref": "a"}}`).needs() catch Refusal(refusal) {
+  _ = bundler_of([("root", `{"not": {"$ref": "a"}}`)], leave_out: ["not"])
+      .needs() catch Refusal(refusal) {
     expect "{refusal}" == "{site}root: leaving out not could change what the bundle accepts"
     return
   }
@@ -154,7 +153,7 @@ test "it's refused just in the drafts that act on it" {
 
   own = each(Dialect.all)
   into = each(Dialect.all[Int(own)..])
-  started = translated([keyword], own, into, "\{\"{keyword}\": {value}}")
+  started = bundler_of([("root", "\{\"{keyword}\": {value}}")], own, into, [keyword])
   if Int(first) <= Int(own) <= Int(last) {
     expect needed(started) == "{keyword} at root"
   } else {
@@ -164,12 +163,13 @@ test "it's refused just in the drafts that act on it" {
 
 test "it just goes beside an older $ref, or if translation leaves it out anyway" {
   root = `{"not": {"$ref": "#/definitions/a", "maxLength": 1}, "definitions": {"a": {}}}`
-  started = translated(["maxLength"], :draft7, each(Dialect.all[2..]), root)
+  started = bundler_of([("root", root)], :draft7, each(Dialect.all[2..]), ["maxLength"])
   expect body_of(started.bundle()) == tree(`{"not": {}}`)
-  expect needed(without(["maxLength"], root)) == "maxLength at root#/not"
+  expect needed(bundler_of([("root", root)], leave_out: ["maxLength"])) == "maxLength at root#/not"
 
   idle = `{"additionalItems": false, "exclusiveMinimum": false}`
-  expect body_of(translated(["a*", "e*"], :draft4, :draft2020, idle).bundle()) == tree(`{}`)
+  expect body_of(bundler_of([("root", idle)], :draft4, :draft2020, ["a*", "e*"]).bundle())
+    == tree(`{}`)
 }
 
 test "a renamed keyword is refused under either name" {
@@ -188,13 +188,14 @@ test "a renamed keyword is refused under either name" {
     "dependentSchemas",
   )
 
-  expect needed(translated([keyword], :draft4, :draft2020, root)) == "{keyword} at root"
+  expect needed(bundler_of([("root", root)], :draft4, :draft2020, [keyword])) == "{keyword} at root"
 }
 
 test "the bundle's $schema is refused, unless it has none" {
   entry = each("$schema", "$*", "*")
-  expect needed(without([entry], `{"$comment": "a"}`)) == "$schema at root"
-  expect without([entry], `true`).bundle().schema == :bool(true)
+  expect needed(bundler_of([("root", `{"$comment": "a"}`)], leave_out: [entry]))
+    == "$schema at root"
+  expect bundler_of([("root", `true`)], leave_out: [entry]).bundle().schema == :bool(true)
 }
 
 test "its list of definitions is refused just if one is left after inlining" {
@@ -202,19 +203,22 @@ test "its list of definitions is refused just if one is left after inlining" {
     each((Dialect.draft7, "definitions", "$defs"), (Dialect.draft2020, "$defs", "definitions"))
   root = `{"not": {"$ref": "#/@/a"}, "@": {"a": {}}}`.replace("@", each(own, other))
   no_inlining = Budget { max_size: 0 }
-  expect body_of(translated([own], dialect, dialect, root).bundle()) == tree(`{"not": {}}`)
-  expect needed(translated([own], dialect, dialect, root), no_inlining) == "{own} at root"
-  expect needed(translated([other], dialect, dialect, root), no_inlining) is none
+  expect body_of(bundler_of([("root", root)], dialect, dialect, [own]).bundle())
+    == tree(`{"not": {}}`)
+  expect needed(bundler_of([("root", root)], dialect, dialect, [own]), no_inlining)
+    == "{own} at root"
+  expect needed(bundler_of([("root", root)], dialect, dialect, [other]), no_inlining) is none
 }
 
 test "its id goes under either name, and still says where references lead" {
-  var started = translated([each("id", "$id")], :draft4, :draft7, `
-    {"id": "v2/", "not": {"$ref": "a"}}
-    `)
+  root = `{"id": "v2/", "not": {"$ref": "a"}}`
+  var started = bundler_of([("root", root)], :draft4, :draft7, [each("id", "$id")])
   started.supply(site + "v2/a", tree(`{}`))
   expect body_of(started.bundle()) == tree(`{"not": {}}`)
-  expect body_of(without(["$id"], `{"$id": "a", "id": "b"}`).bundle()) == tree(`{"id": "b"}`)
-  expect body_of(without(["id"], `{"$id": "a", "id": "b"}`).bundle()) == tree(`{"$id": "a"}`)
+
+  both = [("root", `{"$id": "a", "id": "b"}`)]
+  expect body_of(bundler_of(both, leave_out: ["$id"]).bundle()) == tree(`{"id": "b"}`)
+  expect body_of(bundler_of(both, leave_out: ["id"]).bundle()) == tree(`{"$id": "a"}`)
 }
 
 test "ids and anchors in it count just if its own draft reads them" {
@@ -225,28 +229,27 @@ test "ids and anchors in it count just if its own draft reads them" {
   )
 
   root = "\{\"not\": \{\"$ref\": \"{reference}\"}, \"if\": \{\"{keyword}\": {value}}}"
-  expect body_of(without([keyword], root).bundle()) == tree(`{"not": {}, "if": {}}`)
-  expect translated([keyword], :draft7, each(Dialect.all[2..]), root).bundle() fails Refusal {
-    reason: :missing_document(_) | :no_target(_),
-    ..,
-  }
+  expect body_of(bundler_of([("root", root)], leave_out: [keyword]).bundle())
+    == tree(`{"not": {}, "if": {}}`)
+  expect bundler_of([("root", root)], :draft7, each(Dialect.all[2..]), [keyword])
+    .bundle() fails Refusal { reason: :missing_document(_) | :no_target(_), .. }
 }
 
 test "listing ids or definitions hides none of them" {
   dialect = each(Dialect.all[1..])
   root =
     `{"not": {"$ref": "a"}, "@": {"b": {"$id": "a"}}}`.replace("@", each("$defs", "definitions"))
-  expect body_of(translated(["$id", "$defs", "definitions"], dialect, dialect, root).bundle())
-    == tree(`{"not": {}}`)
+  started = bundler_of([("root", root)], dialect, dialect, ["$id", "$defs", "definitions"])
+  expect body_of(started.bundle()) == tree(`{"not": {}}`)
 }
 
 test "a bad id that it hides is passed over, and one that could redirect a reference isn't" {
   bad = `{"if": {"$id": "https://[a"}}`
-  expect translated([], :draft6, :draft6, bad) fails Refusal { reason: :bad_uri(_), .. }
-  expect body_of(translated(["if"], :draft6, :draft6, bad).bundle()) == tree(`{}`)
+  expect bundler_of([("root", bad)], :draft6) fails Refusal { reason: :bad_uri(_), .. }
+  expect body_of(bundler_of([("root", bad)], :draft6, :draft6, ["if"]).bundle()) == tree(`{}`)
 
   root = `{"not": {"$ref": "#/if"}, "if": {"$id": "v2/", "not": {"$ref": "a"}}}`
-  expect translated(["if"], :draft6, :draft6, root).bundle() fails Refusal {
+  expect bundler_of([("root", root)], :draft6, :draft6, ["if"]).bundle() fails Refusal {
     reason: :uncertain_id("v2/"),
     ..,
   }
@@ -255,19 +258,21 @@ test "a bad id that it hides is passed over, and one that could redirect a refer
 test "a resource that it hides is still read in its own draft" {
   old = `{"$schema": "http://json-schema.org/draft-04/schema#", "id": "a", "const": 1}`
   root = `{"not": {"$ref": "#/dependencies/a"}, "dependencies": {"a": @}}`.replace("@", old)
-  expect body_of(without(["dependencies"], root).bundle()) == tree(`{"not": {}}`)
+  expect body_of(bundler_of([("root", root)], leave_out: ["dependencies"]).bundle())
+    == tree(`{"not": {}}`)
 }
 
 test "sources that differ only in a listed keyword are still different schemas" {
   first = `{"$id": "c", "$comment": "1"}`
   second = `{"$id": "c", "$comment": "2"}`
-  var started = without(["$comment"], `{"$ref": "c"}`, [("a", first), ("b", second)])
+  var started =
+    bundler_of([("root", `{"$ref": "c"}`), ("a", first), ("b", second)], leave_out: ["$comment"])
   expect started.bundle() fails Refusal { reason: :ambiguous(_, _), .. }
   expect started.supply(site + "a", tree(second)) fails Refusal { reason: :supplied_twice, .. }
 }
 
 fn are_same(listed: [Text], own: Dialect, first: Str, second: Str) -> Bool {
-  var started = translated(listed, own, :draft2020, first)
+  var started = bundler_of([("root", first)], own, :draft2020, listed)
   started.supply(site + "root", tree(second)) catch Refusal { reason: :supplied_twice, .. } {
     return false
   }

@@ -12,25 +12,24 @@ pub fn sorted(take value: Tree) -> Tree {
   value
 }
 
-// Starts from the first document, and supplies the others in the order given.
-pub fn bundler_of(documents: [(Str, Str)]) -> Bundler {
-  var started = Bundler.new(site + documents[0].0, tree(documents[0].1))
+// Starts from the first document, and supplies the others in the order given. `own` is the root's
+// draft if it declares none, and `into` is the bundle's.
+pub fn bundler_of(
+  documents: [(Str, Str)],
+  own: Dialect = :draft2020,
+  into: Dialect? = none,
+  leave_out: [Text] = [],
+) -> Bundler {
+  var started = Bundler.new(site + documents[0].0, tree(documents[0].1), own, into, leave_out)
   for (name, source) in documents[1..] { started.supply(site + name, tree(source)) }
   started
 }
 
-// The same for a bundle in the draft `into`. Each document declares the draft that it comes with.
-pub fn mixed(into: Dialect?, documents: [(Str, Dialect, Str)]) -> Bundler {
-  trees = documents.map(((_, dialect, source)) => declaring(dialect, source))
-  var started = Bundler.new(site + documents[0].0, trees[0], bundle_dialect: into)
-  for i in 1..documents.size { started.supply(site + documents[i].0, trees[i]) }
-  started
-}
-
-pub fn declaring(dialect: Dialect, source: Str) -> Tree {
+// Adds a `$schema` to a schema's source.
+pub fn declaring(dialect: Dialect, source: Str) -> Text {
   var schema = tree(source)
   _ = schema.put("$schema", :text(dialect.uri))
-  schema
+  schema.json()
 }
 
 // Returns a bundle's schema without the `$schema` that every one has.

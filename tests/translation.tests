@@ -1,6 +1,6 @@
 // Bundles whose sources are older than they are.
-import bundler { Budget, Bundle, Bundler, Dialect, Refusal }
-import ./sites { body_of, declaring, mixed, origin, site, tree }
+import bundler { Budget, Bundler, Dialect, Refusal }
+import ./sites { body_of, bundler_of, declaring, origin, site, tree }
 
 test "draft 4's bounds are respelled, and its const is left out" {
   old = `
@@ -8,16 +8,17 @@ test "draft 4's bounds are respelled, and its const is left out" {
      "exclusiveMaximum": false, "const": 1}
     `
   root = `{"properties": {"price": {"$ref": "old"}}}`
-  bundle = mixed(none, [("root", :draft2020, root), ("old", :draft4, old)]).bundle()
+  bundle =
+    bundler_of([("root", declaring(:draft2020, root)), ("old", declaring(:draft4, old))]).bundle()
   expect body_of(bundle)
     == tree(`{"properties": {"price": {"type": "number", "exclusiveMinimum": 0, "maximum": 9}}}`)
   expect origin(bundle, "/properties/price/exclusiveMinimum") == "old#/minimum"
 }
 
 test "a list of items is renamed, and pointers go by the source" {
-  bundle = mixed(none, [
-    ("root", :draft2020, `{"anyOf": [{"$ref": "pair"}, {"$ref": "pair#/items/0"}]}`),
-    ("pair", :draft7, `{"items": [{"type": "string"}], "additionalItems": false}`),
+  bundle = bundler_of([
+    ("root", declaring(:draft2020, `{"anyOf": [{"$ref": "pair"}, {"$ref": "pair#/items/0"}]}`)),
+    ("pair", declaring(:draft7, `{"items": [{"type": "string"}], "additionalItems": false}`)),
   ]).bundle()
 
   expect body_of(bundle) == tree(
@@ -28,8 +29,9 @@ test "a list of items is renamed, and pointers go by the source" {
 }
 
 test "a copy that's inlined under a renamed keyword is traced to its own source" {
-  root = `{"items": [{"$ref": "a"}], "additionalItems": {"$ref": "a"}}`
-  bundle = mixed(:draft2020, [("root", :draft7, root), ("a", :draft6, `{"items": [{}]}`)]).bundle()
+  root = declaring(:draft7, `{"items": [{"$ref": "a"}], "additionalItems": {"$ref": "a"}}`)
+  a = declaring(:draft6, `{"items": [{}]}`)
+  bundle = bundler_of([("root", root), ("a", a)], into: :draft2020).bundle()
   at = each("/items", "/prefixItems/0")
   expect origin(bundle, at) == "a" and origin(bundle, "{at}/prefixItems/0") == "a#/items/0"
 }
@@ -37,7 +39,7 @@ test "a copy that's inlined under a renamed keyword is traced to its own source"
 test "dependencies splits from 2019-09 on" {
   dependencies = `"dependencies": {"card": ["cvv"], "gift": {"required": ["note"]}}}`
   root = `{"id": "urn:shop:card#", ` + dependencies
-  bundle = mixed(:draft2019, [("root", :draft4, root[..])]).bundle()
+  bundle = bundler_of([("root", declaring(:draft4, root))], into: :draft2019).bundle()
   expect bundle.schema == tree(`
     {"$schema": "https://json-schema.org/draft/2019-09/schema", "$id": "urn:shop:card",
      "dependentRequired": {"card": ["cvv"]}, "dependentSchemas": {"gift": {"required": ["note"]}}}
@@ -45,7 +47,7 @@ test "dependencies splits from 2019-09 on" {
   expect origin(bundle, "/dependentRequired/card/0") == "root#/dependencies/card/0"
   expect origin(bundle, "/dependentSchemas") == "root#/dependencies"
   expect origin(bundle, "/$id") is none
-  expect body_of(mixed(:draft7, [("root", :draft4, root[..])]).bundle())
+  expect body_of(bundler_of([("root", declaring(:draft4, root))], into: :draft7).bundle())
     == tree(`{"$id": "urn:shop:card", ` + dependencies)
 }
 
@@ -58,7 +60,8 @@ test "only a translated root's id loses its fragment" {
     (Dialect.draft7, `{"$id": "a#b"}`, `{"$id": "a#b"}`),
   )
 
-  expect body_of(mixed(:draft7, [("root", own, source)]).bundle()) == tree(expected)
+  expect body_of(bundler_of([("root", declaring(own, source))], into: :draft7).bundle())
+    == tree(expected)
 }
 
 test "what's beside an older $ref isn't asked for, and doesn't keep it from being an alias" {
@@ -67,7 +70,7 @@ test "what's beside an older $ref isn't asked for, and doesn't keep it from bein
      "b": {"$ref": "#/definitions/S", "maxLength": 1, "description": "B"}},
      "definitions": {"S": {"type": "string", "deprecated": "soon"}}}
     `
-  started = mixed(:draft2020, [("root", :draft7, root)])
+  started = bundler_of([("root", declaring(:draft7, root))], into: :draft2020)
   expect started.needs().is_empty()
   expect body_of(started.bundle()) == tree(`
     {"properties": {"a": {"type": "string"}, "b": {"$ref": "#/$defs/S", "description": "B"}},
@@ -78,7 +81,8 @@ test "what's beside an older $ref isn't asked for, and doesn't keep it from bein
 test "a remark stays if only later drafts would object to its value" {
   old = `{"type":"string","deprecated":"Use total"}`
   root = `{"properties":{"a":{"$ref":"old"}}}`
-  expect body_of(mixed(none, [("r", :draft7, root), ("old", :draft4, old)]).bundle())
+  started = bundler_of([("r", declaring(:draft7, root)), ("old", declaring(:draft4, old))])
+  expect body_of(started.bundle())
     == tree(`{"properties":{"a":{"type":"string","deprecated":"Use total"}}}`)
 }
 
@@ -91,13 +95,14 @@ test "each goes from the first draft that has it" {
     (Dialect.draft2020, `{}`),
   )
 
-  expect body_of(mixed(into, [("r", :draft4, root)]).bundle()) == tree(expected)
+  expect body_of(bundler_of([("r", declaring(:draft4, root))], into: into).bundle())
+    == tree(expected)
 }
 
 test "the budget measures the translated JSON" {
-  started = mixed(none, [
-    ("root", :draft2020, `{"not": {"$ref": "one"}}`),
-    ("one", :draft7, `{"items": [{}]}`),
+  started = bundler_of([
+    ("root", declaring(:draft2020, `{"not": {"$ref": "one"}}`)),
+    ("one", declaring(:draft7, `{"items": [{}]}`)),
   ])
 
   expect body_of(started.bundle(Budget { max_size: 20 })) == tree(`{"not": {"prefixItems": [{}]}}`)
@@ -106,11 +111,9 @@ test "the budget measures the translated JSON" {
 }
 
 test "an older root can borrow a newer schema, if the caller names its draft" {
-  bundle = mixed(:draft2020, [
-    ("root", :draft7, `{"items": [{"$ref": "new"}]}`),
-    ("new", :draft2020, `{"type": "null"}`),
-  ]).bundle()
-
+  root = declaring(:draft7, `{"items": [{"$ref": "new"}]}`)
+  new = declaring(:draft2020, `{"type": "null"}`)
+  bundle = bundler_of([("root", root), ("new", new)], into: :draft2020).bundle()
   expect body_of(bundle) == tree(`{"prefixItems": [{"type": "null"}]}`)
 }
 
@@ -119,7 +122,7 @@ test "ids are read in the draft that a document is supplied as, and data isn't t
     {"definitions": {"N": {"id": "#n", "$id": "elsewhere",
      "properties": {"const": {"enum": [{"items": [1]}]}}}}}
     `)
-  var as_draft4 = mixed(none, [("root", :draft2020, `{"items": {"$ref": "lib#n"}}`)])
+  var as_draft4 = bundler_of([("root", declaring(:draft2020, `{"items": {"$ref": "lib#n"}}`))])
   var with_no_draft = copy as_draft4
 
   as_draft4.supply(site + "lib", lib, :draft4)
@@ -138,27 +141,25 @@ test "a document with no draft is in the root document's, and not the bundle's" 
 }
 
 test "each part of a document is translated from the nearest $schema" {
-  inner = declaring(:draft6, `{"const": 3, "if": {}}`).json()
-  outer = declaring(:draft4, `{"const": 2, "items": [{"const": 2}, @]}`.replace("@", inner)).json()
+  inner = declaring(:draft6, `{"const": 3, "if": {}}`)
+  outer = declaring(:draft4, `{"const": 2, "items": [{"const": 2}, @]}`.replace("@", inner))
   root = `{"const": 1, "not": @, "if": {"$ref": "#/not/items/0"}}`.replace("@", outer)
-  expect body_of(mixed(none, [("root", :draft2020, root[..])]).bundle())
+  expect body_of(bundler_of([("root", declaring(:draft2020, root))]).bundle())
     == tree(`{"const": 1, "not": {"prefixItems": [{}, {"const": 3}]}, "if": {}}`)
-}
-
-fn as_2020(own: Dialect, source: Str) -> Bundle {
-  mixed(:draft2020, [("root", own, source)]).bundle(Budget { max_size: 0 })
 }
 
 test "a reference may point into a left-out keyword, and names go by the source" {
   root = `{"items": [{"$ref": "#/if"}, {}], "if": {"not": {"$ref": "#/items/1"}}}`
-  expect body_of(as_2020(:draft4, root)) == tree(`
+  started = bundler_of([("root", declaring(:draft4, root))], into: :draft2020)
+  expect body_of(started.bundle(Budget { max_size: 0 })) == tree(`
     {"prefixItems": [{"$ref": "#/$defs/if"}, {}],
      "$defs": {"if": {"not": {"$ref": "#/$defs/items_1"}}, "items_1": {}}}
     `)
 }
 
 fn refused_at(own: Dialect, source: Str) -> Text? {
-  _ = as_2020(own, source) catch Refusal(refusal) { return refusal.at.pointer }
+  started = bundler_of([("root", declaring(own, source))], into: :draft2020)
+  _ = started.bundle(Budget { max_size: 0 }) catch Refusal(refusal) { return refusal.at.pointer }
   none
 }
 
@@ -197,5 +198,6 @@ test "it still counts among definitions, in what stays, and where its own draft 
 
 test "a reference in a left-out keyword is refused if an id there could send it elsewhere" {
   root = `{"not": {"$ref": "#/if"}, "if": {"id": "v2/", "not": {"$ref": "a"}}}`
-  expect as_2020(:draft4, root) fails Refusal { reason: :uncertain_id("v2/"), .. }
+  started = bundler_of([("root", declaring(:draft4, root))], into: :draft2020)
+  expect started.bundle() fails Refusal { reason: :uncertain_id("v2/"), .. }
 }

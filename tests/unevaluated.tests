@@ -1,7 +1,7 @@
 // 2019-09's `unevaluatedItems` takes no account of `contains`, and 2020-12's does.
 import bundler { Bundler, Dialect, Refusal }
 import ./keywords { slots }
-import ./sites { body_of, mixed, site, tree }
+import ./sites { body_of, bundler_of, declaring, site, tree }
 
 const contains = `{"contains": {"type": "string"}}`
 
@@ -10,10 +10,6 @@ fn closed(member: Str) -> Text {
   var root = tree("\{{member.replace("@", `{"$ref": "has"}`)}}")
   if root.get("unevaluatedItems") is none { _ = root.put("unevaluatedItems", :bool(false)) }
   root.json()
-}
-
-fn as_2020(root: Str, has: Str, its_dialect: Dialect = :draft2019) -> Bundler {
-  mixed(:draft2020, [("root", :draft2019, root), ("has", its_dialect, has)])
 }
 
 fn clash_in(started: Bundler) -> Text? {
@@ -25,36 +21,52 @@ fn clash_in(started: Bundler) -> Text? {
 }
 
 test "it's refused if it would see a contains on the same array, and not on an item" {
-  expect clash_in(as_2020(closed(`"allOf": [@]`), contains)) == "root sees has"
-  expect clash_in(as_2020(closed(`"contains": @`), `{}`)) == "root sees root"
-  expect body_of(as_2020(closed(`"items": [@]`), contains).bundle())
+  (member, has, seen) = each((`"allOf": [@]`, contains, "has"), (`"contains": @`, `{}`, "root"))
+  same_array = bundler_of([("root", closed(member)), ("has", has)], :draft2019, :draft2020)
+  expect clash_in(same_array) == "root sees {seen}"
+
+  item = bundler_of([("root", closed(`"items": [@]`)), ("has", contains)], :draft2019, :draft2020)
+  expect body_of(item.bundle())
     == tree(`{"prefixItems": [{"contains": {"type": "string"}}], "unevaluatedItems": false}`)
 }
 
 test "it sees through just the keywords that pass on what they evaluated" {
-  for (at, member) in slots {
-    expect (clash_in(as_2020(closed(member), contains)) is not none)
-      == (at is "/allOf/0" | "/anyOf/1" | "/oneOf/0" | "/if" | "/contains")
+  others: List<Text> = [`"$ref": "has"`, `"if": {}, "then": @`, `"if": {}, "else": @`]
+  for (at, member) in slots + others.map(member => ("other", member)) {
+    started = bundler_of([("root", closed(member)), ("has", contains)], :draft2019, :draft2020)
+    expect clash_in(started) == match at {
+      "/allOf/0" | "/anyOf/1" | "/oneOf/0" | "/if" | "other" => "root sees has"
+      "/contains" => "root sees root"
+      else => none
+    }
   }
-
-  member = each(`"$ref": "has"`, `"if": {}, "then": @`, `"if": {}, "else": @`)
-  expect clash_in(as_2020(closed(member), contains)) == "root sees has"
 }
 
 test "it sees a contains of any draft, unless translation leaves that out" {
   dialect = each(Dialect.all)
-  root = closed(`"allOf": [@]`)
-  expect (clash_in(as_2020(root, contains, dialect)) is none) == (dialect is :draft4)
+  beside_reference = `{"$ref": "#/$defs/a", "$defs": {"a": {}}, @}`
+  (has, place, first) = each(
+    (contains, "has", Dialect.draft6),
+    (beside_reference.replace("@", `"contains": {}`), "has", Dialect.draft2019),
+    (
+      beside_reference.replace("@", `"allOf": [{"contains": {}}]`),
+      "has#/allOf/0",
+      Dialect.draft2019,
+    ),
+  )
 
-  beside = each(`"contains": {}`, `"allOf": [{"contains": {}}]`)
-  has = `{"$ref": "#/$defs/a", "$defs": {"a": {}}, @}`.replace("@", beside)
-  expect (clash_in(as_2020(root, has, dialect)) is none) == (dialect is :draft4 | :draft6 | :draft7)
+  root = closed(`"allOf": [@]`)
+  started = bundler_of([("root", root), ("has", declaring(dialect, has))], :draft2019, :draft2020)
+  expect clash_in(started) == if Int(dialect) < Int(first) { none } else { "root sees {place}" }
 }
 
 test "it's followed through aliases and loops, and refused where it's written" {
   root = `{"items": [@], "$defs": {"a": {"contains": {}}}}`.replace("@", closed(`"anyOf": [@]`))
-  expect clash_in(as_2020(root, `{"$ref": "root#/$defs/a"}`)) == "root#/items/0 sees root#/$defs/a"
-  expect clash_in(as_2020(root, `{"allOf": [{"$ref": "root#/items/0"}]}`)) is none
+  alias = bundler_of([("root", root), ("has", `{"$ref": "root#/$defs/a"}`)], :draft2019, :draft2020)
+  expect clash_in(alias) == "root#/items/0 sees root#/$defs/a"
+
+  back = `{"allOf": [{"$ref": "root#/items/0"}]}`
+  expect bundler_of([("root", root), ("has", back)], :draft2019, :draft2020).bundle() succeeds
 }
 
 test "one that isn't translated from 2019-09 is never refused, nor is a property of that name" {
@@ -64,7 +76,10 @@ test "one that isn't translated from 2019-09 is never refused, nor is a property
     (Dialect.draft7, Dialect.draft2020),
   )
 
-  root = closed(`"allOf": [@]`)
-  expect clash_in(mixed(into, [("root", own, root[..]), ("has", :draft2019, contains)])) is none
-  expect clash_in(as_2020(`{"properties": {"unevaluatedItems": {}, "contains": {}}}`, `{}`)) is none
+  root = declaring(own, closed(`"allOf": [@]`))
+  has = declaring(:draft2019, contains)
+  expect bundler_of([("root", root), ("has", has)], into: into).bundle() succeeds
+
+  property = `{"properties": {"unevaluatedItems": {}, "contains": {}}}`
+  expect bundler_of([("root", property)], :draft2019, :draft2020).bundle() succeeds
 }
