@@ -2,7 +2,7 @@
 import bundler { Budget, Bundle, Bundler, Dialect, Location, Refusal }
 import json { Tree }
 import random { Rng }
-import ./sites { body_of, bundler_of, declaring, site, sorted, tree }
+import ./sites { body_of, bundler_of, declaring, refusal_of, site, sorted, tree }
 
 const no_inlining = Budget { max_size: 0 }
 
@@ -13,8 +13,9 @@ test "an id stands for a document that isn't supplied, and is ambiguous once tha
   expect body_of(bundler_of([root, a]).bundle())
     == tree(`{"allOf": [{"type": "null"}, {"type": "null"}]}`)
   expect bundler_of([root, b]).needs().map(request => request.address) == [site + "a"]
-  expect outcome_of(bundler_of(each([root, a, b], [root, b, a])))
-    == "root#/allOf/1: this could mean either a or b"
+
+  started = bundler_of(each([root, a, b], [root, b, a]))
+  expect refusal_of(() => started.bundle()) == "root#/allOf/1: this could mean either a or b"
 }
 
 test "a name doesn't depend on whether a document came before the one that embeds it" {
@@ -76,7 +77,8 @@ test "an id with a fragment doesn't stand for its document" {
 
   var started = bundler_of([("r", root)])
   expect started.needs().map(request => request.address) == [site + "t"]
-  expect outcome_of(started) == "r#/properties/b: this needs t, which hasn't been supplied"
+  expect refusal_of(() => started.bundle())
+    == "r#/properties/b: this needs t, which hasn't been supplied"
   started.supply(site + "t", tree(`{"type":"string"}`))
   expect body_of(started.bundle()) == expected
   expect body_of(bundler_of([("r", root), ("t", t)]).bundle()) == expected
@@ -111,7 +113,7 @@ test "references to anchors, and from inside it, still go by such an id" {
     == tree(`{"not": {"if": @, "then": @}, "if": @}`.replace("@", inner))
 
   started.supply(site + "v2/t", tree(declaring(:draft7, `{}`)))
-  expect outcome_of(started) == "r#/if: this could mean either r#/not or v2/t"
+  expect refusal_of(() => started.bundle()) == "r#/if: this could mean either r#/not or v2/t"
 }
 
 test "a # at the end of an id doesn't make a copy into another schema" {
@@ -221,9 +223,12 @@ test "an id that's ignored beside a $ref may still be spelled in any way" {
   expect started.supply(site + each("b", "c"), spelled) succeeds
 }
 
+// Returns all that a caller can see of the bundle, or else its refusal.
 fn outcome_of(started: Bundler) -> Text {
-  bundle = started.bundle(no_inlining) catch e { return "{e}".replace(site, "") }
-  "{bundle.schema.json()} from {bundle.origins}"
+  refusal_of(() => started.bundle(no_inlining)) else {
+    bundle = started.bundle(no_inlining)
+    "{bundle.schema.json()} from {bundle.origins}"
+  }
 }
 
 const addresses: List<Text> = ["a", "b", "c", "d"]

@@ -1,29 +1,22 @@
 // Which draft a schema is read in, and which one the bundle is in.
-import bundler { Bundler, Dialect, Refusal }
-import ./sites { body_of, bundler_of, declaring, site, tree }
+import bundler { Dialect, Refusal }
+import ./sites { body_of, bundler_of, declaring, refusal_of, site, tree }
 
-// Says where a newer schema is refused, and which draft it's in.
-fn too_new(started: Bundler) -> Text {
-  _ = started.bundle() catch Refusal { at, reason: :newer_dialect(dialect) } {
-    return "{at} {dialect.name}".replace(site, "")
-  }
-
-  "none"
-}
+const in_2019 = "this schema's draft, {Dialect.draft2019.uri}, is newer than the bundle's"
+const in_2020 = "this schema's draft, {Dialect.draft2020.uri}, is newer than the bundle's"
 
 test "a schema that's newer than the bundle is refused, with its place and its draft" {
   (reference, place) = each(("new", "new"), ("new#a", "new#/if"), ("new#/not", "new#/not"))
   root = `{"items": [{"$ref": "TO"}]}`.replace("TO", reference)
   new = `{"type": "null", "if": {"$anchor": "a"}, "not": false}`
-  expect too_new(bundler_of([
-    ("root", declaring(:draft7, root)),
-    ("new", declaring(:draft2020, new)),
-  ])) == "{place} draft2020"
+  started = bundler_of([("root", declaring(:draft7, root)), ("new", declaring(:draft2020, new))])
+  expect refusal_of(() => started.bundle()) == "{place}: {in_2020}"
 }
 
 test "so is a newer subschema, or a root that's newer than the draft that's named" {
   root = `{"not": @}`.replace("@", declaring(:draft2019, `{}`))
-  expect too_new(bundler_of([("root", declaring(:draft7, root))])) == "root#/not draft2019"
+  started = bundler_of([("root", declaring(:draft7, root))])
+  expect refusal_of(() => started.bundle()) == "root#/not: {in_2019}"
   expect bundler_of([("root", declaring(:draft7, `{}`))], into: :draft6) fails Refusal {
     reason: :newer_dialect(:draft7),
     ..,
@@ -47,8 +40,8 @@ test "the nearest $schema counts, under any keyword and with or without an id" {
   inner = declaring(:draft2019, each(`{"not": {}}`, `{"$id": "b", "not": {}}`))
   lib = holder.replace("@", inner)
   root = `{"$ref": "lib#AT/not"}`.replace("AT", at)
-  expect too_new(bundler_of([("root", declaring(:draft7, root)), ("lib", declaring(:draft7, lib))]))
-    == "lib#{at}/not draft2019"
+  started = bundler_of([("root", declaring(:draft7, root)), ("lib", declaring(:draft7, lib))])
+  expect refusal_of(() => started.bundle()) == "lib#{at}/not: {in_2019}"
 }
 
 test "a property that's called $schema declares nothing" {
@@ -61,7 +54,8 @@ test "a document that declares no draft is in the one that's given, or else the 
   given: Dialect? = each(none, some(Dialect.draft2019))
   is_declared = each(false, true)
   started.supply(site + "a", tree(if is_declared { declaring(:draft7, `{}`) } else { `{}` }), given)
-  expect too_new(started) == if given is none or is_declared { "none" } else { "a draft2019" }
+  expect refusal_of(() => started.bundle())
+    == if given is none or is_declared { none } else { "a: {in_2019}" }
 }
 
 test "the same text in two drafts is two different schemas" {

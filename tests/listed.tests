@@ -1,8 +1,8 @@
 // Bundles that leave out the keywords that the caller lists.
-import bundler { Budget, Bundler, Dialect, Refusal }
+import bundler { Budget, Dialect, Refusal }
 import json { Tree }
 import ./keywords { slots }
-import ./sites { body_of, bundler_of, origin, site, tree }
+import ./sites { body_of, bundler_of, origin, refusal_of, site, tree }
 
 test "a listed keyword goes from every document, and from the map" {
   root = `{"title": "Order", "$comment": "Not final", "properties": {"total": {"$ref": "money"}}}`
@@ -112,35 +112,30 @@ test "nothing that the list leaves out is refused" {
   expect body_of(started.bundle()) == tree(`{}`)
 }
 
-// Says which keyword the bundle can't do without, and where.
-fn needed(started: Bundler, budget: Budget = Budget {}) -> Text? {
-  _ = started.bundle(budget) catch Refusal { at, reason: :needed_keyword(keyword) } {
-    return "{keyword} at {at}".replace(site, "")
-  }
-
-  none
-}
+const could_change = "could change what the bundle accepts"
 
 test "a keyword that can affect a verdict is refused where it's reached, and only there" {
   root = `{"not": {"$ref": "a#/$defs/b"}, "contentSchema": {"type": "null"}}`
   a = ("a", `{"type": "object", "$defs": {"b": {"minimum": 1}}}`)
   documents = [("root", root), a]
-  expect needed(bundler_of(documents, leave_out: [each("minimum", "m*")]))
-    == "minimum at a#/$defs/b"
-  expect needed(bundler_of(documents, leave_out: ["$ref"])) == "$ref at root#/not"
-  expect needed(bundler_of([("root", `{"$ref": "a"}`), a], leave_out: ["$ref"])) == "$ref at root"
-  expect needed(bundler_of(documents, leave_out: ["*"])) == "not at root"
-  expect needed(bundler_of(documents, leave_out: ["type", "contentSchema"])) is none
+  (entry, expected) = each(
+    ("minimum", "a#/$defs/b: leaving out minimum"),
+    ("m*", "a#/$defs/b: leaving out minimum"),
+    ("$ref", "root#/not: leaving out $ref"),
+    ("*", "root: leaving out not"),
+  )
+
+  started = bundler_of(documents, leave_out: [entry])
+  expect refusal_of(() => started.bundle()) == "{expected} {could_change}"
+
+  alias = bundler_of([("root", `{"$ref": "a"}`), a], leave_out: ["$ref"])
+  expect refusal_of(() => alias.bundle()) == "root: leaving out $ref {could_change}"
+  expect bundler_of(documents, leave_out: ["type", "contentSchema"]).bundle() succeeds
 }
 
 test "that refusal comes before any request, and names the keyword" {
-  _ = bundler_of([("root", `{"not": {"$ref": "a"}}`)], leave_out: ["not"])
-      .needs() catch Refusal(refusal) {
-    expect "{refusal}" == "{site}root: leaving out not could change what the bundle accepts"
-    return
-  }
-
-  panic("it wasn't refused")
+  started = bundler_of([("root", `{"not": {"$ref": "a"}}`)], leave_out: ["not"])
+  expect refusal_of(() => started.needs()) == "root: leaving out not {could_change}"
 }
 
 test "it's refused just in the drafts that act on it" {
@@ -155,7 +150,7 @@ test "it's refused just in the drafts that act on it" {
   into = each(Dialect.all[Int(own)..])
   started = bundler_of([("root", "\{\"{keyword}\": {value}}")], own, into, [keyword])
   if Int(first) <= Int(own) <= Int(last) {
-    expect needed(started) == "{keyword} at root"
+    expect refusal_of(() => started.bundle()) == "root: leaving out {keyword} {could_change}"
   } else {
     expect body_of(started.bundle()) == tree(`{}`)
   }
@@ -165,7 +160,8 @@ test "it just goes beside an older $ref, or if translation leaves it out anyway"
   root = `{"not": {"$ref": "#/definitions/a", "maxLength": 1}, "definitions": {"a": {}}}`
   started = bundler_of([("root", root)], :draft7, each(Dialect.all[2..]), ["maxLength"])
   expect body_of(started.bundle()) == tree(`{"not": {}}`)
-  expect needed(bundler_of([("root", root)], leave_out: ["maxLength"])) == "maxLength at root#/not"
+  expect refusal_of(() => bundler_of([("root", root)], leave_out: ["maxLength"]).bundle())
+    == "root#/not: leaving out maxLength {could_change}"
 
   idle = `{"additionalItems": false, "exclusiveMinimum": false}`
   expect body_of(bundler_of([("root", idle)], :draft4, :draft2020, ["a*", "e*"]).bundle())
@@ -188,13 +184,14 @@ test "a renamed keyword is refused under either name" {
     "dependentSchemas",
   )
 
-  expect needed(bundler_of([("root", root)], :draft4, :draft2020, [keyword])) == "{keyword} at root"
+  started = bundler_of([("root", root)], :draft4, :draft2020, [keyword])
+  expect refusal_of(() => started.bundle()) == "root: leaving out {keyword} {could_change}"
 }
 
 test "the bundle's $schema is refused, unless it has none" {
   entry = each("$schema", "$*", "*")
-  expect needed(bundler_of([("root", `{"$comment": "a"}`)], leave_out: [entry]))
-    == "$schema at root"
+  started = bundler_of([("root", `{"$comment": "a"}`)], leave_out: [entry])
+  expect refusal_of(() => started.bundle()) == "root: leaving out $schema {could_change}"
   expect bundler_of([("root", `true`)], leave_out: [entry]).bundle().schema == :bool(true)
 }
 
@@ -203,11 +200,10 @@ test "its list of definitions is refused just if one is left after inlining" {
     each((Dialect.draft7, "definitions", "$defs"), (Dialect.draft2020, "$defs", "definitions"))
   root = `{"not": {"$ref": "#/@/a"}, "@": {"a": {}}}`.replace("@", each(own, other))
   no_inlining = Budget { max_size: 0 }
-  expect body_of(bundler_of([("root", root)], dialect, dialect, [own]).bundle())
-    == tree(`{"not": {}}`)
-  expect needed(bundler_of([("root", root)], dialect, dialect, [own]), no_inlining)
-    == "{own} at root"
-  expect needed(bundler_of([("root", root)], dialect, dialect, [other]), no_inlining) is none
+  started = bundler_of([("root", root)], dialect, dialect, [own])
+  expect body_of(started.bundle()) == tree(`{"not": {}}`)
+  expect refusal_of(() => started.bundle(no_inlining)) == "root: leaving out {own} {could_change}"
+  expect bundler_of([("root", root)], dialect, dialect, [other]).bundle(no_inlining) succeeds
 }
 
 test "its id goes under either name, and still says where references lead" {

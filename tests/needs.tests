@@ -1,13 +1,8 @@
 import bundler { Bundler, Refusal }
-import ./sites { bundler_of, site, tree }
+import ./sites { bundler_of, refusal_of, site, tree }
 
-fn needed(started: Bundler) -> List<Text> {
+fn requested(started: Bundler) -> List<Text> {
   started.needs().map(request => request.address.replace(site, ""))
-}
-
-fn refusal_of(documents: [(Str, Str)]) -> Text {
-  _ = bundler_of(documents).needs() catch e { return "{e}".replace(site, "") }
-  "none"
 }
 
 test "documents are asked for as references reach them, once each" {
@@ -20,15 +15,15 @@ test "documents are asked for as references reach them, once each" {
         `,
     ),
   ])
-  expect needed(started) == ["money", "v1/user"]
+  expect requested(started) == ["money", "v1/user"]
   expect "{started.needs()[0].wanted_by}" == site + "v1/order#/allOf/0"
 
   started.supply(site + "v1/user", tree(`{"$defs": {"a": {"$ref": "address"}}}`))
-  expect needed(started) == ["money", "v1/address"]
+  expect requested(started) == ["money", "v1/address"]
 
   started.supply(site + "money", tree(`true`))
   started.supply(site + "v1/address", tree(`{"items": {"$ref": "order"}}`))
-  expect needed(started).is_empty()
+  expect requested(started).is_empty()
 }
 
 test "nothing is asked for on behalf of data or unused definitions" {
@@ -36,29 +31,29 @@ test "nothing is asked for on behalf of data or unused definitions" {
     {"$defs": {"a": {"$ref": "a"}, "b": {"$dynamicRef": "#b"}}, "const": {"$ref": "b"},
      "examples": [{"$ref": "c"}], "properties": {"$ref": {"default": {"$ref": "d"}}}}
     `
-  expect needed(bundler_of([("root", root), ("unused", `{"$ref": "e"}`)])).is_empty()
+  expect requested(bundler_of([("root", root), ("unused", `{"$ref": "e"}`)])).is_empty()
 }
 
 test "a reference is relative to the nearest id" {
   root = `{"$id": "a/", "not": {"$id": "b/", "items": {"$ref": "c"}}, "if": {"$ref": "d"}}`
-  expect needed(bundler_of([("root", root)])) == ["a/b/c", "a/d"]
+  expect requested(bundler_of([("root", root)])) == ["a/b/c", "a/d"]
 }
 
 test "a document that's known by its id isn't asked for" {
   documents = [("root", `{"not": {"$ref": "urn:example:a"}}`), ("a", `{"$id": "urn:example:a"}`)]
-  expect needed(bundler_of(documents[..1])) == ["urn:example:a"]
-  expect needed(bundler_of(documents)).is_empty()
+  expect requested(bundler_of(documents[..1])) == ["urn:example:a"]
+  expect requested(bundler_of(documents)).is_empty()
 }
 
 test "a fragment picks the root" {
-  expect needed(bundler_of([("a#/if", `{"if": {"$ref": "b"}, "then": {"$ref": "c"}}`)])) == ["b"]
+  expect requested(bundler_of([("a#/if", `{"if": {"$ref": "b"}, "then": {"$ref": "c"}}`)])) == ["b"]
 }
 
 test "a loop of aliases is refused" {
   why = "this alias leads back to itself, and never to a schema"
-  expect refusal_of([("a", `{"$ref": "#"}`)]) == "a: {why}"
+  expect refusal_of(() => bundler_of([("a", `{"$ref": "#"}`)]).needs()) == "a: {why}"
   documents = [("a", `{"not": {"$ref": "b"}}`), ("b", `{"$ref": "c"}`), ("c", `{"$ref": "b"}`)]
-  expect refusal_of(documents) == "b: {why}"
+  expect refusal_of(() => bundler_of(documents).needs()) == "b: {why}"
 }
 
 test "an alias in another dialect is refused, even where only its anchor is named" {
@@ -66,24 +61,30 @@ test "an alias in another dialect is refused, even where only its anchor is name
     {"not": {"$ref": "#b"},
      "$defs": {"b": {"$anchor": "b", "$schema": "urn:mine", "$ref": "#/$defs/c"}, "c": {}}}
     `
-  expect refusal_of([("a", root)])
+  expect refusal_of(() => bundler_of([("a", root)]).needs())
     == "a#/$defs/b: a bundle has one dialect, and this schema is in another, urn:mine"
 }
 
 test "what can't be bundled is refused, with its place" {
-  expect refusal_of([("a", `{"not": {"$ref": 5}}`)]) == "a#/not: 5 isn't a valid URI"
-  expect refusal_of([("a", `{"not": {"$ref": "http://["}}`)])
-    == "a#/not: http://[ isn't a valid URI"
-  expect refusal_of([("a", `{"properties": {"$ref": "b"}}`)])
-    == "a#/properties: a $ref can only stand where a schema does"
-  expect refusal_of([
-    ("a", each(`{"not": {"$dynamicRef": "#b"}}`, `{"not": {"$recursiveRef": "#"}}`)),
-  ]) == "a#/not: a dynamic reference might mean something else in a bundle"
-  expect refusal_of([("a", `{"$schema": "urn:mine"}`)])
-    == "a: urn:mine isn't draft 4, 6, 7, 2019-09 or 2020-12 of JSON Schema"
-  expect refusal_of([("a", `{"not": {"$schema": "urn:mine"}}`)])
-    == "a#/not: a bundle has one dialect, and this schema is in another, urn:mine"
-  expect refusal_of([("a", `[]`)]) == "a: this reference leads to something that isn't a schema"
+  dynamic = "a#/not: a dynamic reference might mean something else in a bundle"
+  (root, expected) = each(
+    (`{"not": {"$ref": 5}}`, "a#/not: 5 isn't a valid URI"),
+    (`{"not": {"$ref": "http://["}}`, "a#/not: http://[ isn't a valid URI"),
+    (`{"properties": {"$ref": "b"}}`, "a#/properties: a $ref can only stand where a schema does"),
+    (`{"not": {"$dynamicRef": "#b"}}`, dynamic),
+    (`{"not": {"$recursiveRef": "#"}}`, dynamic),
+    (
+      `{"$schema": "urn:mine"}`,
+      "a: urn:mine isn't draft 4, 6, 7, 2019-09 or 2020-12 of JSON Schema",
+    ),
+    (
+      `{"not": {"$schema": "urn:mine"}}`,
+      "a#/not: a bundle has one dialect, and this schema is in another, urn:mine",
+    ),
+    (`[]`, "a: this reference leads to something that isn't a schema"),
+  )
+
+  expect refusal_of(() => bundler_of([("a", root)]).needs()) == expected
 }
 
 test "an address has to be absolute, and name a whole document" {

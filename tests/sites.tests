@@ -1,10 +1,12 @@
 // Helpers for tests whose documents are all on one site.
-import bundler { Bundle, Bundler, Dialect }
+import bundler { Bundle, Bundler, Dialect, Refusal }
 import json { Tree }
 
 pub const site = "https://x.test/"
 
-pub fn tree(source: Str) -> Tree { json.parse(source).tree() }
+pub fn tree(source: Str) -> Tree {
+  json.parse(source).tree() catch e { panic("a test's source is JSON: {e}") }
+}
 
 // Puts members in order of their names, so that `==` compares trees as JSON does.
 pub fn sorted(take value: Tree) -> Tree {
@@ -41,4 +43,10 @@ pub fn body_of(bundle: Bundle) -> Tree {
 
 pub fn origin(bundle: Bundle, at: Str) -> Text? {
   bundle.origin_of(at).map(location => "{location}".replace(site, ""))
+}
+
+// Returns the sentence that a call is refused with, or none if it succeeds.
+pub fn refusal_of<T>(call: fn() -> T fails Refusal) -> Text? {
+  _ = call() catch refusal { return "{refusal}".replace(site, "") }
+  none
 }

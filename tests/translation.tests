@@ -1,6 +1,6 @@
 // Bundles whose sources are older than they are.
 import bundler { Budget, Bundler, Dialect, Refusal }
-import ./sites { body_of, bundler_of, declaring, origin, site, tree }
+import ./sites { body_of, bundler_of, declaring, origin, refusal_of, site, tree }
 
 test "draft 4's bounds are respelled, and its const is left out" {
   old = `
@@ -157,20 +157,26 @@ test "a reference may point into a left-out keyword, and names go by the source"
     `)
 }
 
-fn refused_at(own: Dialect, source: Str) -> Text? {
-  started = bundler_of([("root", declaring(own, source))], into: :draft2020)
-  _ = started.bundle(Budget { max_size: 0 }) catch Refusal(refusal) { return refusal.at.pointer }
-  none
+test "a refusal points into the source, and not into its translation" {
+  (own, root, at) = each(
+    (Dialect.draft2019, `{"items": [{"$recursiveRef": "#"}]}`, "root#/items/0"),
+    (Dialect.draft7, `{"items": [{"$schema": "urn:mine"}]}`, "root#/items/0"),
+    (Dialect.draft7, `{"dependencies": {"$ref": "a"}}`, "root#/dependencies"),
+    (Dialect.draft7, `{"dependencies": {"a": {"$ref": "gone"}}}`, "root#/dependencies/a"),
+    (Dialect.draft7, `{"$ref": "#", "type": "null"}`, "root"),
+  )
+
+  started = bundler_of([("root", declaring(own, root))], into: :draft2020)
+  expect refusal_of(() => started.bundle()) is some(refusal) and refusal.starts_with("{at}: ")
 }
 
-test "a refusal points into the source, and nothing that's left out is refused" {
-  expect refused_at(:draft2019, `{"items": [{"$recursiveRef": "#"}]}`) == "/items/0"
-  expect refused_at(:draft7, `{"items": [{"$schema": "urn:mine"}]}`) == "/items/0"
-  expect refused_at(:draft7, `{"dependencies": {"$ref": "a"}}`) == "/dependencies"
-  expect refused_at(:draft7, `{"dependencies": {"a": {"$ref": "gone"}}}`) == "/dependencies/a"
-  expect refused_at(:draft7, `{"$ref": "#", "type": "null"}`) == ""
-  expect refused_at(:draft7, `{"$dynamicRef": "#a", "dependentSchemas": {"$ref": "a"}}`) is none
-  expect refused_at(:draft7, `{"additionalItems": {"$ref": "gone"}}`) is none
+test "nothing that translation leaves out is refused" {
+  root = each(
+    `{"$dynamicRef": "#a", "dependentSchemas": {"$ref": "a"}}`,
+    `{"additionalItems": {"$ref": "gone"}}`,
+  )
+
+  expect bundler_of([("root", declaring(:draft7, root))], into: :draft2020).bundle() succeeds
 }
 
 test "an id or an anchor names nothing if it's ignored and left out" {
@@ -181,7 +187,8 @@ test "an id or an anchor names nothing if it's ignored and left out" {
   )
 
   root = `{"not": {"$ref": "TO"}, @}`.replace("@", ignored).replace("TO", each("a", "#a"))
-  expect refused_at(:draft7, root) == "/not"
+  started = bundler_of([("root", declaring(:draft7, root))], into: :draft2020)
+  expect refusal_of(() => started.bundle()) is some(refusal) and refusal.starts_with("root#/not: ")
 }
 
 test "it still counts among definitions, in what stays, and where its own draft reads it" {
@@ -193,7 +200,7 @@ test "it still counts among definitions, in what stays, and where its own draft 
   )
 
   root = `{"not": {"$ref": "TO"}, @}`.replace("@", searched).replace("TO", each("a", "#a"))
-  expect refused_at(:draft7, root) is none
+  expect bundler_of([("root", declaring(:draft7, root))], into: :draft2020).bundle() succeeds
 }
 
 test "a reference in a left-out keyword is refused if an id there could send it elsewhere" {

@@ -1,9 +1,10 @@
 // 2019-09's `unevaluatedItems` takes no account of `contains`, and 2020-12's does.
-import bundler { Bundler, Dialect, Refusal }
+import bundler { Dialect }
 import ./keywords { slots }
-import ./sites { body_of, bundler_of, declaring, site, tree }
+import ./sites { body_of, bundler_of, declaring, refusal_of, tree }
 
 const contains = `{"contains": {"type": "string"}}`
+const would_see = "in 2020-12, this unevaluatedItems would see the contains at"
 
 // Makes a root with `unevaluatedItems` and this member, whose `@` refers to the document `has`.
 fn closed(member: Str) -> Text {
@@ -12,18 +13,10 @@ fn closed(member: Str) -> Text {
   root.json()
 }
 
-fn clash_in(started: Bundler) -> Text? {
-  _ = started.bundle() catch Refusal { at, reason: :sees_contains(seen) } {
-    return "{at} sees {seen}".replace(site, "")
-  }
-
-  none
-}
-
 test "it's refused if it would see a contains on the same array, and not on an item" {
   (member, has, seen) = each((`"allOf": [@]`, contains, "has"), (`"contains": @`, `{}`, "root"))
   same_array = bundler_of([("root", closed(member)), ("has", has)], :draft2019, :draft2020)
-  expect clash_in(same_array) == "root sees {seen}"
+  expect refusal_of(() => same_array.bundle()) == "root: {would_see} {seen}"
 
   item = bundler_of([("root", closed(`"items": [@]`)), ("has", contains)], :draft2019, :draft2020)
   expect body_of(item.bundle())
@@ -34,9 +27,9 @@ test "it sees through just the keywords that pass on what they evaluated" {
   others: List<Text> = [`"$ref": "has"`, `"if": {}, "then": @`, `"if": {}, "else": @`]
   for (at, member) in slots + others.map(member => ("other", member)) {
     started = bundler_of([("root", closed(member)), ("has", contains)], :draft2019, :draft2020)
-    expect clash_in(started) == match at {
-      "/allOf/0" | "/anyOf/1" | "/oneOf/0" | "/if" | "other" => "root sees has"
-      "/contains" => "root sees root"
+    expect refusal_of(() => started.bundle()) == match at {
+      "/allOf/0" | "/anyOf/1" | "/oneOf/0" | "/if" | "other" => "root: {would_see} has"
+      "/contains" => "root: {would_see} root"
       else => none
     }
   }
@@ -57,13 +50,14 @@ test "it sees a contains of any draft, unless translation leaves that out" {
 
   root = closed(`"allOf": [@]`)
   started = bundler_of([("root", root), ("has", declaring(dialect, has))], :draft2019, :draft2020)
-  expect clash_in(started) == if Int(dialect) < Int(first) { none } else { "root sees {place}" }
+  expect refusal_of(() => started.bundle())
+    == if Int(dialect) < Int(first) { none } else { "root: {would_see} {place}" }
 }
 
 test "it's followed through aliases and loops, and refused where it's written" {
   root = `{"items": [@], "$defs": {"a": {"contains": {}}}}`.replace("@", closed(`"anyOf": [@]`))
   alias = bundler_of([("root", root), ("has", `{"$ref": "root#/$defs/a"}`)], :draft2019, :draft2020)
-  expect clash_in(alias) == "root#/items/0 sees root#/$defs/a"
+  expect refusal_of(() => alias.bundle()) == "root#/items/0: {would_see} root#/$defs/a"
 
   back = `{"allOf": [{"$ref": "root#/items/0"}]}`
   expect bundler_of([("root", root), ("has", back)], :draft2019, :draft2020).bundle() succeeds
