@@ -12,7 +12,7 @@ test "a star at the end matches any ending" {
   expect matches(["*"], each("", "é"))
 }
 
-test "a star anywhere else is an ordinary character" {
+test "a star that isn't at the end is an ordinary character" {
   expect matches(["a*b"], "a*b") and not matches(["a*b", "*b"], each("ab", "acb", "a*bc"))
   expect matches(["a**"], "a*b") and not matches(["a**"], "ab")
 }

@@ -25,7 +25,7 @@ test "names that clash take on as much of their addresses as tells them apart" {
     == ["v1_user_Id", "v2_user_Id", "order_Id"]
 }
 
-test "the root document keeps its names" {
+test "the root document's definitions get the first pick of names" {
   expect names_of(["a#/$defs/Id", "root#/$defs/Id"]) == ["a_Id", "Id"]
 }
 
@@ -34,7 +34,7 @@ test "a replacement never takes a name that something else has" {
     == ["x.test_a_Id", "b_Id", "a_Id"]
 }
 
-test "those with the same words are numbered" {
+test "definitions whose addresses have the same words are numbered" {
   expect names_of(["a?v=3", "a?v=1", "a?v=2", "a_2"]) == ["a_4", "a", "a_3", "a_2"]
 }
 

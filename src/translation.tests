@@ -50,7 +50,7 @@ test "an ignored keyword goes once the bundle's draft would act on it" {
   expect kept(:draft7, :draft2020, schema) == "const if x-note"
 }
 
-test "so does one beside a $ref" {
+test "a keyword beside a $ref goes once the bundle's draft would act on it" {
   schema = `{"$ref": "a", "$id": "b", "maxLength": 1, "dependencies": {"a": []}, "format": "c"}`
   expect kept(:draft4, :draft7, schema) == "$ref maxLength dependencies format"
   expect kept(:draft7, :draft2019, schema) == "$ref format"

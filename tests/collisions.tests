@@ -35,7 +35,7 @@ test "a name doesn't depend on whether a document came before the one that embed
     == bundler_of([root, n, m]).bundle(no_inlining).schema
 }
 
-test "nor does it where the embedding document has the same id in two places" {
+test "a name doesn't depend on order, even if an embedding document has one id twice" {
   root = ("root", `{"allOf": [{"$ref": "b#/not"}, {"$ref": "n#/if"}]}`)
   b = ("b", `{"not": {"$id": "urn:same", "type": "null"}}`)
   n = (
@@ -84,7 +84,7 @@ test "an id with a fragment doesn't stand for its document" {
   expect body_of(bundler_of([("r", root), ("t", t)]).bundle()) == expected
 }
 
-test "nor does it stand for a pointer in its document" {
+test "an id with a fragment doesn't stand for a pointer in its document" {
   root = `{"properties":{"a":{"$id":"t#a","items":{"type":"null"}},"b":{"$ref":"t#/items"}}}`
   var started = bundler_of([("r", declaring(:draft7, root))])
   expect started.needs().map(request => request.address) == [site + "t"]
@@ -93,7 +93,7 @@ test "nor does it stand for a pointer in its document" {
     == tree(`{"properties":{"a":{"items":{"type":"null"}},"b":{"type":"string"}}}`)
 }
 
-test "it does name its anchor, and an empty fragment counts as none" {
+test "an id with a fragment names its anchor, and an empty fragment counts as none" {
   (id, reference) = each(("t#a", "t#a"), ("t#", "t"))
   root = `{"properties":{"a":{"$id":"ID","type":"null"},"b":{"$ref":"TO"}}}`
   started = bundler_of([("r", declaring(:draft7, root.replace("ID", id).replace("TO", reference)))])
@@ -102,7 +102,7 @@ test "it does name its anchor, and an empty fragment counts as none" {
     == tree(`{"properties":{"a":{"type":"null"},"b":{"type":"null"}}}`)
 }
 
-test "references to anchors, and from inside it, still go by such an id" {
+test "an id with a fragment is the base of the anchors and references below it" {
   root = `
     {"not": {"$id": "v2/t#a", "if": {"$id": "#b", "title": "inner"}, "then": {"$ref": "TO"}},
      "if": {"$ref": "v2/t#b"}}

@@ -13,7 +13,7 @@ test "a schema that's newer than the bundle is refused, with its place and its d
   expect refusal_of(() => started.bundle()) == "{place}: {in_2020}"
 }
 
-test "so is a newer subschema, or a root that's newer than the draft that's named" {
+test "a subschema or a root that's newer than the bundle is refused" {
   root = `{"not": @}`.replace("@", declaring(:draft2019, `{}`))
   started = bundler_of([("root", declaring(:draft7, root))])
   expect refusal_of(() => started.bundle()) == "root#/not: {in_2019}"

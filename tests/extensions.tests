@@ -15,7 +15,7 @@ test "a reference isn't bundled as if an id under an unknown keyword weren't the
   expect started.bundle() fails Refusal { reason: :uncertain_id("v2/"), .. }
 }
 
-test "nor is it where two ids together would send it elsewhere" {
+test "a reference is refused if two ids under an unknown keyword together would redirect it" {
   root = `{"$ref":"#/c/a","c":{"a":{"$id":"a/i","items":{"$id":"b/j","items":{"$ref":"../x"}}}}}`
   others = [("x", `{"const":1}`), ("a/x", `{"const":2}`)]
   expect bundler_of([("r", root)] + others).bundle() fails Refusal {
@@ -46,7 +46,7 @@ fn bundled(keyword: Str, start: Str, id: Str, level: Int, reference: Str) -> Tre
   bundle.schema
 }
 
-test "a reference is refused just where it matters whether such an id counts" {
+test "a reference is refused just where it matters whether an id under an unknown keyword counts" {
   start = each("", "/not", "/not/not")
   id = each("#c", "c", "v2/c")
   level = each(0..3)
@@ -85,7 +85,7 @@ fn meaning_of(address: Str, keyword: Str, ids: [Text], reference: Str) -> Text? 
   origin(started.bundle(), "/not/not/not")
 }
 
-test "that holds for any number of ids, whichever of them a validator counts" {
+test "a reference is refused just if some of the ids under an unknown keyword would redirect it" {
   address = each("api", "v1/api")
   reference = each("b", "../b", "../../b", "%2E./b", "/b", "#/if", "#/then", "#/else")
   choices: List<Text> = ["", "#c", "api", "/api#c", "/c?d/e", "v2/c", "../c"]

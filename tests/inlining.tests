@@ -104,7 +104,7 @@ test "what one definition saves can pay for another, whichever comes first" {
   expect schema.json().size == 222 and schema.get("$defs") is none
 }
 
-test "so can the list of definitions, if it goes" {
+test "the bytes of $defs itself can pay for inlining, if it goes" {
   started = x_then_y(["b", "c", "d", "e", "f"])
   expect started.bundle(Budget { max_size: 0 }).schema.json().size == 296
 
@@ -116,7 +116,7 @@ test "so can the list of definitions, if it goes" {
   expect only_y.get("$defs") == tree(`{"x":{"type":"string","format":"date-time"}}`)
 }
 
-test "that's counted to the byte, whatever the list is called" {
+test "what's saved when $defs or definitions goes is counted to the byte" {
   root = `{"allOf": [{"$ref": "x"}, {"$ref": "x"}]}`
   dialect = each(Dialect.all)
   x = "\{\"title\": \"{"a".repeat(100)}\"}"
@@ -134,7 +134,7 @@ test "definitions that double at every step stay within the budget" {
   expect inlined(source, Budget { ..unlimited, max_growth: 10_000 }).json().size <= plain + 10_000
 }
 
-test "so do those that would be too large for any number to measure" {
+test "definitions that would be too large for any number to measure stay within the budget" {
   source = chain(each(7, 8, 20), each(300, 1000))
   plain = inlined(source, Budget { max_size: 0 }).json().size
   expect inlined(source, Budget { ..unlimited, max_growth: 10_000 }).json().size <= plain + 10_000

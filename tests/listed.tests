@@ -35,7 +35,7 @@ test "a schema that's left with only its $ref is an alias" {
   expect body_of(bundler_of(documents, leave_out: ["desc*ion"]).bundle()) == whole
 }
 
-test "such an alias is followed at the root too, and refused in a loop" {
+test "an alias that the list makes is followed at the root, and refused in a loop" {
   root = `{"$ref": "a", "title": "Root"}`
   expect bundler_of([("root", root), ("a", `false`)], leave_out: ["title"]).bundle().schema
     == :bool(false)
@@ -43,7 +43,7 @@ test "such an alias is followed at the root too, and refused in a loop" {
     .bundle() fails Refusal { reason: :alias_loop, .. }
 }
 
-test "the budget measures what's written" {
+test "the budget doesn't count a listed keyword" {
   nil = `{"type": "null", "examples": [null]}`
   started =
     bundler_of([("root", `{"not": {"$ref": "nil"}}`), ("nil", nil)], leave_out: ["examples"])
@@ -52,20 +52,20 @@ test "the budget measures what's written" {
     == tree(`{"not": {"$ref": "#/$defs/nil"}, "$defs": {"nil": {"type": "null"}}}`)
 }
 
-test "it goes from a translated schema" {
+test "a listed keyword goes from a translated schema" {
   root = `{"title": "Pair", "items": [{"title": "First", "minimum": 0, "exclusiveMinimum": true}]}`
   expect body_of(bundler_of([("root", root)], :draft4, :draft2020, ["title"]).bundle())
     == tree(`{"prefixItems": [{"exclusiveMinimum": 0}]}`)
 }
 
-test "what only it leads to isn't asked for" {
+test "what only a listed keyword leads to isn't asked for" {
   root = `{"type": "string", "contentSchema": {"$ref": "gone"}}`
   started = bundler_of([("root", root)], leave_out: ["contentSchema"])
   expect started.needs().is_empty()
   expect body_of(started.bundle()) == tree(`{"type": "string"}`)
 }
 
-test "it goes under any keyword, in any draft" {
+test "a listed keyword goes from every kind of subschema, in any draft" {
   dialect = each(Dialect.all)
   for (_, member) in slots {
     root = "\{{member.replace("@", `{"title": "a", "x-b": 1, "type": "null"}`)}}"
@@ -114,7 +114,7 @@ test "nothing that the list leaves out is refused" {
 
 const could_change = "could change what the bundle accepts"
 
-test "a keyword that can affect a verdict is refused where it's reached, and only there" {
+test "a listed keyword that can affect a verdict is refused where it's reached, and only there" {
   root = `{"not": {"$ref": "a#/$defs/b"}, "contentSchema": {"type": "null"}}`
   a = ("a", `{"type": "object", "$defs": {"b": {"minimum": 1}}}`)
   documents = [("root", root), a]
@@ -133,12 +133,12 @@ test "a keyword that can affect a verdict is refused where it's reached, and onl
   expect bundler_of(documents, leave_out: ["type", "contentSchema"]).bundle() succeeds
 }
 
-test "that refusal comes before any request, and names the keyword" {
+test "a listed keyword that's needed is refused by name, before any request" {
   started = bundler_of([("root", `{"not": {"$ref": "a"}}`)], leave_out: ["not"])
   expect refusal_of(() => started.needs()) == "root: leaving out not {could_change}"
 }
 
-test "it's refused just in the drafts that act on it" {
+test "a listed keyword is refused just in the drafts that act on it" {
   (keyword, value, first, last) = each(
     ("const", `1`, Dialect.draft6, Dialect.draft2020),
     ("if", `{}`, Dialect.draft7, Dialect.draft2020),
@@ -156,7 +156,7 @@ test "it's refused just in the drafts that act on it" {
   }
 }
 
-test "it just goes beside an older $ref, or if translation leaves it out anyway" {
+test "a listed keyword just goes beside an older $ref, or if translation leaves it out anyway" {
   root = `{"not": {"$ref": "#/definitions/a", "maxLength": 1}, "definitions": {"a": {}}}`
   started = bundler_of([("root", root)], :draft7, each(Dialect.all[2..]), ["maxLength"])
   expect body_of(started.bundle()) == tree(`{"not": {}}`)
@@ -168,7 +168,7 @@ test "it just goes beside an older $ref, or if translation leaves it out anyway"
     == tree(`{}`)
 }
 
-test "a renamed keyword is refused under either name" {
+test "a renamed keyword is refused if either of its names is listed" {
   root = `
     {"items": [{}], "additionalItems": false, "minimum": 0, "exclusiveMinimum": true,
      "dependencies": {"a": ["b"], "c": {}}}
@@ -188,14 +188,14 @@ test "a renamed keyword is refused under either name" {
   expect refusal_of(() => started.bundle()) == "root: leaving out {keyword} {could_change}"
 }
 
-test "the bundle's $schema is refused, unless it has none" {
+test "listing $schema is refused, unless the bundle has none" {
   entry = each("$schema", "$*", "*")
   started = bundler_of([("root", `{"$comment": "a"}`)], leave_out: [entry])
   expect refusal_of(() => started.bundle()) == "root: leaving out $schema {could_change}"
   expect bundler_of([("root", `true`)], leave_out: [entry]).bundle().schema == :bool(true)
 }
 
-test "its list of definitions is refused just if one is left after inlining" {
+test "listing the bundle's $defs is refused just if a definition is left after inlining" {
   (dialect, own, other) =
     each((Dialect.draft7, "definitions", "$defs"), (Dialect.draft2020, "$defs", "definitions"))
   root = `{"not": {"$ref": "#/@/a"}, "@": {"a": {}}}`.replace("@", each(own, other))
@@ -206,7 +206,7 @@ test "its list of definitions is refused just if one is left after inlining" {
   expect bundler_of([("root", root)], dialect, dialect, [other]).bundle(no_inlining) succeeds
 }
 
-test "its id goes under either name, and still says where references lead" {
+test "the root's id goes if either name is listed, and still says where references lead" {
   root = `{"id": "v2/", "not": {"$ref": "a"}}`
   var started = bundler_of([("root", root)], :draft4, :draft7, [each("id", "$id")])
   started.supply(site + "v2/a", tree(`{}`))
@@ -217,7 +217,7 @@ test "its id goes under either name, and still says where references lead" {
   expect body_of(bundler_of(both, leave_out: ["id"]).bundle()) == tree(`{"$id": "a"}`)
 }
 
-test "ids and anchors in it count just if its own draft reads them" {
+test "ids and anchors in a listed keyword count just if its own draft reads them" {
   (keyword, value, reference) = each(
     ("contentSchema", `{"$id": "a"}`, "a"),
     ("contentSchema", `{"$id": "#a"}`, "#a"),
@@ -239,7 +239,7 @@ test "listing ids or definitions hides none of them" {
   expect body_of(started.bundle()) == tree(`{"not": {}}`)
 }
 
-test "a bad id that it hides is passed over, and one that could redirect a reference isn't" {
+test "a bad id that the list hides is passed over, and one that could redirect a reference isn't" {
   bad = `{"if": {"$id": "https://[a"}}`
   expect bundler_of([("root", bad)], :draft6) fails Refusal { reason: :bad_uri(_), .. }
   expect body_of(bundler_of([("root", bad)], :draft6, :draft6, ["if"]).bundle()) == tree(`{}`)
@@ -251,7 +251,7 @@ test "a bad id that it hides is passed over, and one that could redirect a refer
   }
 }
 
-test "a resource that it hides is still read in its own draft" {
+test "a resource that the list hides is still read in its own draft" {
   old = `{"$schema": "http://json-schema.org/draft-04/schema#", "id": "a", "const": 1}`
   root = `{"not": {"$ref": "#/dependencies/a"}, "dependencies": {"a": @}}`.replace("@", old)
   expect body_of(bundler_of([("root", root)], leave_out: ["dependencies"]).bundle())
@@ -276,7 +276,7 @@ fn are_same(listed: [Text], own: Dialect, first: Str, second: Str) -> Bool {
   true
 }
 
-test "the list plays no part in that, however the ids under it are spelled" {
+test "the list doesn't change which sources are the same, however the ids it hides are spelled" {
   sources = [
     `{}`,
     `{"$id": "a"}`,

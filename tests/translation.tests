@@ -86,7 +86,7 @@ test "a remark stays if only later drafts would object to its value" {
     == tree(`{"properties":{"a":{"type":"string","deprecated":"Use total"}}}`)
 }
 
-test "each goes from the first draft that has it" {
+test "an ignored keyword with a bad value goes from the first draft that has the keyword" {
   root = `{"readOnly":"admins","deprecated":"Use total","prefixItems":"x"}`
   (into, expected) = each(
     (Dialect.draft6, root),
@@ -191,7 +191,7 @@ test "an id or an anchor names nothing if it's ignored and left out" {
   expect refusal_of(() => started.bundle()) is some(refusal) and refusal.starts_with("root#/not: ")
 }
 
-test "it still counts among definitions, in what stays, and where its own draft reads it" {
+test "an id counts among definitions, in a keyword that stays, and where its own draft reads it" {
   searched = each(
     `"$defs": {"b": {"$id": "TO"}}`,
     `"if": {"$ref": "#", "definitions": {"b": {"$id": "TO"}}}`,

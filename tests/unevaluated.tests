@@ -13,7 +13,7 @@ fn closed(member: Str) -> Text {
   root.json()
 }
 
-test "it's refused if it would see a contains on the same array, and not on an item" {
+test "unevaluatedItems is refused if it would see a contains on its array, and not on an item" {
   (member, has, seen) = each((`"allOf": [@]`, contains, "has"), (`"contains": @`, `{}`, "root"))
   same_array = bundler_of([("root", closed(member)), ("has", has)], :draft2019, :draft2020)
   expect refusal_of(() => same_array.bundle()) == "root: {would_see} {seen}"
@@ -23,7 +23,7 @@ test "it's refused if it would see a contains on the same array, and not on an i
     == tree(`{"prefixItems": [{"contains": {"type": "string"}}], "unevaluatedItems": false}`)
 }
 
-test "it sees through just the keywords that pass on what they evaluated" {
+test "unevaluatedItems sees through just the keywords that pass on what they evaluated" {
   others: List<Text> = [`"$ref": "has"`, `"if": {}, "then": @`, `"if": {}, "else": @`]
   for (at, member) in slots + others.map(member => ("other", member)) {
     started = bundler_of([("root", closed(member)), ("has", contains)], :draft2019, :draft2020)
@@ -35,7 +35,7 @@ test "it sees through just the keywords that pass on what they evaluated" {
   }
 }
 
-test "it sees a contains of any draft, unless translation leaves that out" {
+test "unevaluatedItems sees a contains of any draft, unless translation leaves that out" {
   dialect = each(Dialect.all)
   beside_reference = `{"$ref": "#/$defs/a", "$defs": {"a": {}}, @}`
   (has, place, first) = each(
@@ -54,7 +54,7 @@ test "it sees a contains of any draft, unless translation leaves that out" {
     == if Int(dialect) < Int(first) { none } else { "root: {would_see} {place}" }
 }
 
-test "it's followed through aliases and loops, and refused where it's written" {
+test "unevaluatedItems sees through aliases and loops, and is refused where it's written" {
   root = `{"items": [@], "$defs": {"a": {"contains": {}}}}`.replace("@", closed(`"anyOf": [@]`))
   alias = bundler_of([("root", root), ("has", `{"$ref": "root#/$defs/a"}`)], :draft2019, :draft2020)
   expect refusal_of(() => alias.bundle()) == "root#/items/0: {would_see} root#/$defs/a"
@@ -63,7 +63,7 @@ test "it's followed through aliases and loops, and refused where it's written" {
   expect bundler_of([("root", root), ("has", back)], :draft2019, :draft2020).bundle() succeeds
 }
 
-test "one that isn't translated from 2019-09 is never refused, nor is a property of that name" {
+test "unevaluatedItems isn't refused unless it's a keyword that's translated from 2019-09" {
   (own, into) = each(
     (Dialect.draft2019, Dialect.draft2019),
     (Dialect.draft2020, Dialect.draft2020),
