@@ -4,27 +4,13 @@ the verdicts that its sources do in theirs. The sources use any keyword that the
 whether or not it means anything there."""
 import functools
 import itertools
-import json
-import os
 import random
-import subprocess
-import sys
-import tempfile
-from pathlib import Path
 
-try:
-    import jsonschema
-except ImportError:
-    Path(os.environ["SKIP_FILE"]).write_text("Python's jsonschema isn't installed")
-    sys.exit(0)
+from support import Verdicts, import_or_skip, run_demo, uri_of, valid_bundle, validators_by_draft
 
-DRAFTS = {
-    "draft4": jsonschema.Draft4Validator,
-    "draft6": jsonschema.Draft6Validator,
-    "draft7": jsonschema.Draft7Validator,
-    "draft2019": jsonschema.Draft201909Validator,
-    "draft2020": jsonschema.Draft202012Validator,
-}
+jsonschema = import_or_skip("jsonschema")
+
+DRAFTS = validators_by_draft()
 PAIRS = list(itertools.combinations(DRAFTS, 2))
 FILES = ["0", "1", "2"]
 LEAVES = [
@@ -44,6 +30,7 @@ KEYWORDS = """
 ODD_VALUES = [None, True, -1, 0, 1.5, "a", [], ["a"], ["a", "a"], [{}], {}, {"a": 1}, {"a": []},
               {"a": True}, {"type": "any"}, {"items": [{}]}]
 rng = random.Random(1)
+verdicts = Verdicts()
 
 
 def is_allowed(draft, schema):
@@ -98,18 +85,13 @@ def random_instance(depth):
 
 def bundle_of(sources, into):
     """`sources` has each file's draft and schema. Returns None if unevaluatedItems is refused."""
-    for file, (draft, schema) in sources.items():
-        uri = DRAFTS[draft].META_SCHEMA["$schema"]
-        Path(scratch, file).write_text(json.dumps({"$schema": uri, **schema}))
-    run = subprocess.run([demo, scratch, FILES[0], into], capture_output=True, text=True)
+    documents = {file: {"$schema": uri_of(DRAFTS[draft]), **schema}
+                 for file, (draft, schema) in sources.items()}
+    run = run_demo(documents, FILES[0], into)
     if "would see the contains" in run.stderr:
         assert (sources[FILES[0]][0], into) == ("draft2019", "draft2020"), sources
         return None
-    assert run.returncode == 0, (run.stderr, sources)
-    bundle = json.loads(run.stdout)
-    assert jsonschema.validators.validator_for(bundle) is DRAFTS[into]
-    DRAFTS[into].check_schema(bundle)
-    return bundle
+    return valid_bundle(run, DRAFTS[into], sources)
 
 
 def validator_of(sources):
@@ -134,41 +116,32 @@ def compare(drafts, into):
     bundle = bundle_of(sources, into)
     if bundle is None:
         return
-    before, after = validator_of(sources), DRAFTS[into](bundle)
-    for instance in [random_instance(2) for _ in range(30)]:
-        verdict = before.is_valid(instance)
-        assert after.is_valid(instance) == verdict, (sources, bundle, instance)
-        verdicts[verdict] += 1
+    instances = [random_instance(2) for _ in range(30)]
+    verdicts.compare(validator_of(sources), DRAFTS[into](bundle), instances, sources)
 
 
-with tempfile.TemporaryDirectory() as scratch:
-    demo = f"{scratch}/demo"
-    subprocess.run(["stet", "build", "demo/main.stet", "-o", demo], check=True)
-    verdicts = {True: 0, False: 0}
+for own, into in PAIRS * 40:
+    compare([own] * 3, into)
+    others = [older for older, newer in PAIRS if newer == into]
+    compare(rng.sample([own, into, rng.choice(others)], 3), into)
 
-    for own, into in PAIRS * 40:
-        compare([own] * 3, into)
-        others = [older for older, newer in PAIRS if newer == into]
-        compare(rng.sample([own, into, rng.choice(others)], 3), into)
+verdicts.check_mix(4000)
 
-    print(verdicts)
-    assert min(verdicts.values()) > 4000, "the instances should be a mix of valid and invalid ones"
+# Each keyword gets each odd value: alone, beside a $ref, and inside a keyword that's ignored.
+odd = []
+for keyword, value in itertools.product(KEYWORDS, ODD_VALUES):
+    member = {keyword: value}
+    odd += [member, {"$ref": "/1", **member}, {"contentSchema": member},
+            {"$ref": "/1", "contains": member}]
+for own, pairs in itertools.groupby(PAIRS, lambda pair: pair[0]):
+    root = {"allOf": [schema for schema in odd if is_allowed(own, schema)]}
+    for _, into in pairs:
+        bundle = bundle_of({"0": (own, root), "1": (own, {})}, into)
 
-    # Each keyword gets each odd value: alone, beside a $ref, and inside a keyword that's ignored.
-    odd = []
-    for keyword, value in itertools.product(KEYWORDS, ODD_VALUES):
-        member = {keyword: value}
-        odd += [member, {"$ref": "/1", **member}, {"contentSchema": member},
-                {"$ref": "/1", "contains": member}]
-    for own, pairs in itertools.groupby(PAIRS, lambda pair: pair[0]):
-        root = {"allOf": [schema for schema in odd if is_allowed(own, schema)]}
-        for _, into in pairs:
-            bundle = bundle_of({"0": (own, root), "1": (own, {})}, into)
-
-            # A keyword that only later drafts have is kept, whatever its value. Anchors never are.
-            drafts = list(DRAFTS)[:list(DRAFTS).index(into) + 1]
-            later = [keyword for keyword in KEYWORDS
-                     if keyword not in ["$defs", "const"] and not keyword.lower().endswith("anchor")
-                     and all(allows_anything(draft, keyword) for draft in drafts)]
-            for source, copy in zip(root["allOf"], bundle["allOf"], strict=True):
-                assert all(keyword in copy for keyword in later if keyword in source), (into, source)
+        # A keyword that only later drafts have is kept, whatever its value. Anchors never are.
+        drafts = list(DRAFTS)[:list(DRAFTS).index(into) + 1]
+        later = [keyword for keyword in KEYWORDS
+                 if keyword not in ["$defs", "const"] and not keyword.lower().endswith("anchor")
+                 and all(allows_anything(draft, keyword) for draft in drafts)]
+        for source, copy in zip(root["allOf"], bundle["allOf"], strict=True):
+            assert all(keyword in copy for keyword in later if keyword in source), (into, source)

@@ -3,35 +3,23 @@
 as for the documents that it was made from. The bundles come from the demo."""
 import itertools
 import json
-import os
 import posixpath
 import random
-import subprocess
-import sys
-import tempfile
-from pathlib import Path
 
-try:
-    import jsonschema
-    import referencing
-    import referencing.jsonschema
-except ImportError:
-    Path(os.environ["SKIP_FILE"]).write_text("Python's jsonschema isn't installed")
-    sys.exit(0)
+from support import Verdicts, import_or_skip, run_demo, uri_of, valid_bundle, validators_by_draft
 
-DRAFTS = [
-    jsonschema.Draft4Validator,
-    jsonschema.Draft6Validator,
-    jsonschema.Draft7Validator,
-    jsonschema.Draft201909Validator,
-    jsonschema.Draft202012Validator,
-]
+jsonschema = import_or_skip("jsonschema")
+referencing = import_or_skip("referencing")
+specification_with = import_or_skip("referencing.jsonschema").specification_with
+
+DRAFTS = list(validators_by_draft().values())
 FILES = ["root.json", "v1/a.json", "v2/a.json"]
 NAMES = {"A": "A", "B": "B", "c/d e": "c~1d%20e"}
 PLACES = [(file, name) for file in FILES for name in [None, *NAMES]]
 LEAVES = [{}, {"type": "object"}, {"type": "array"}, {"minimum": 1}, {"required": ["a"]},
           {"maxItems": 1}, {"enum": [0, {"$ref": "data"}]}]
 rng = random.Random(1)
+verdicts = Verdicts()
 
 
 def has_id(place):
@@ -114,33 +102,16 @@ def random_instance(depth):
     return {key: random_instance(depth - 1) for key in ["a", "b", "$ref"] if rng.random() < 0.5}
 
 
-def bundle_of(documents):
-    folder = Path(tempfile.mkdtemp(dir=scratch))
-    for file, document in documents.items():
-        (folder / file).parent.mkdir(exist_ok=True)
-        (folder / file).write_text(json.dumps(document))
-    run = subprocess.run([demo, folder, "root.json"], capture_output=True, text=True)
-    assert run.returncode == 0, (run.stderr, documents)
-    return json.loads(run.stdout)
-
-
 def compare(draft, documents, instances):
-    bundle = bundle_of(documents)
-    assert jsonschema.validators.validator_for(bundle) is draft
-    draft.check_schema(bundle)
-
-    specification = referencing.jsonschema.specification_with(uri_of(draft))
+    bundle = valid_bundle(run_demo(documents, "root.json"), draft, documents)
+    specification = specification_with(uri_of(draft))
     registry = referencing.Registry().with_resources(
         (f"file:///{file}", specification.create_resource(document))
         for file, document in documents.items())
     before = draft({"$ref": "file:///root.json"}, registry=registry)
     after = draft(bundle, registry=referencing.Registry())
-    for instance in instances:
-        if is_misjudged(draft, bundle, instance):
-            continue
-        verdict = before.is_valid(instance)
-        assert after.is_valid(instance) == verdict, (documents, bundle, instance)
-        verdicts[verdict] += 1
+    judged = [instance for instance in instances if not is_misjudged(draft, bundle, instance)]
+    verdicts.compare(before, after, judged, documents)
 
 
 def is_misjudged(draft, bundle, instance):
@@ -150,34 +121,24 @@ def is_misjudged(draft, bundle, instance):
             and "unevaluatedProperties" in json.dumps(bundle) and "$ref" in json.dumps(instance))
 
 
-def uri_of(draft):
-    return draft.META_SCHEMA["$schema"]
+for has_names, draft in itertools.product([False, True], DRAFTS * 60):
+    documents = {}
+    for place, (file, name) in enumerate(PLACES):
+        schema = random_schema(draft, place, 2, has_names)
+        if has_names:
+            schema = named(draft, place, schema)
+        if name:
+            documents[file]["definitions"][name] = schema
+        else:
+            documents[file] = {"$schema": uri_of(draft), **schema, "definitions": {}}
+    compare(draft, documents, [random_instance(3) for _ in range(30)])
 
+# The older drafts' own schemas are real documents, with ids, recursion and unused parts.
+for draft in DRAFTS[:3]:
+    root = {"$schema": uri_of(draft), "items": {"$ref": "meta.json"}}
+    schemas = [random_schema(draft, 0, 2) for _ in range(50)]
+    mistakes = [{"not": {"type": "nothing"}}, {"allOf": []}, {"maxItems": -1}]
+    compare(draft, {"root.json": root, "meta.json": draft.META_SCHEMA},
+            [[schema] for schema in schemas + mistakes])
 
-with tempfile.TemporaryDirectory() as scratch:
-    demo = f"{scratch}/demo"
-    subprocess.run(["stet", "build", "demo/main.stet", "-o", demo], check=True)
-    verdicts = {True: 0, False: 0}
-
-    for has_names, draft in itertools.product([False, True], DRAFTS * 60):
-        documents = {}
-        for place, (file, name) in enumerate(PLACES):
-            schema = random_schema(draft, place, 2, has_names)
-            if has_names:
-                schema = named(draft, place, schema)
-            if name:
-                documents[file]["definitions"][name] = schema
-            else:
-                documents[file] = {"$schema": uri_of(draft), **schema, "definitions": {}}
-        compare(draft, documents, [random_instance(3) for _ in range(30)])
-
-    # The older drafts' own schemas are real documents, with ids, recursion and unused parts.
-    for draft in DRAFTS[:3]:
-        root = {"$schema": uri_of(draft), "items": {"$ref": "meta.json"}}
-        schemas = [random_schema(draft, 0, 2) for _ in range(50)]
-        mistakes = [{"not": {"type": "nothing"}}, {"allOf": []}, {"maxItems": -1}]
-        compare(draft, {"root.json": root, "meta.json": draft.META_SCHEMA},
-                [[schema] for schema in schemas + mistakes])
-
-    print(verdicts)
-    assert min(verdicts.values()) > 2000, "the instances should be a mix of valid and invalid ones"
+verdicts.check_mix(2000)
