@@ -1,5 +1,5 @@
 import bundler { Budget, Bundle, Bundler, Refusal }
-import ./sites { body_of, bundler_of, origin, site, tree }
+import ./sites { body_of, bundler_of, origin, refusal_of, site, tree }
 
 // Inlining is off here, so that each definition can be seen under its name.
 fn bundle_of(documents: [(Str, Str)]) -> Bundle {
@@ -66,6 +66,26 @@ test "an older draft is kept, and documents that declare none are read in it" {
     `)
   expect Bundler.new(site, tree(`{}`), :draft7).bundle().schema
     == tree(`{"$schema": "http://json-schema.org/draft-07/schema#"}`)
+}
+
+test "a definition that's named after its file leaves off a YAML extension" {
+  bundle = bundle_of([
+    ("r", `{"allOf":[{"$ref":"user.yaml"},{"$ref":"tag.schema.yml"}]}`),
+    ("user.yaml", `{"type":"object"}`),
+    ("tag.schema.yml", `{"type":"string"}`),
+  ])
+
+  expect body_of(bundle) == tree(`
+    {"allOf":[{"$ref":"#/$defs/user"},{"$ref":"#/$defs/tag"}],
+     "$defs":{"user":{"type":"object"},"tag":{"type":"string"}}}
+    `)
+}
+
+test "the fragment #/ points to the member with an empty name, and not to the top" {
+  expect refusal_of(() => bundle_of([("r", `{"not":{"$ref":"#/"}}`)]))
+    == "r#/not: there's nothing at r#/"
+  expect body_of(bundler_of([("r", `{"not":{"$ref":"#/"},"":{"type":"null"}}`)]).bundle())
+    == tree(`{"not":{"type":"null"},"":{"type":"null"}}`)
 }
 
 test "an odd name is escaped in its references and its origins" {

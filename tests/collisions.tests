@@ -155,6 +155,12 @@ test "copies are one schema, however they spell their id and dialect" {
   }
 }
 
+test "a document that writes 1.0 for 1 is a different document" {
+  var started = bundler_of([("r", `{}`), ("c", `{"const":1}`)])
+  expect refusal_of(() => started.supply(site + "c", tree(`{"const":1.0}`)))
+    == "c: a different document was already supplied at this address"
+}
+
 test "a document that changes a schema called id is a different document" {
   integer = tree(`{"id":{"type":"integer"}}`)
   var started = bundler_of([("r", declaring(:draft4, `{"items":{"$ref":"c#/id"}}`))])

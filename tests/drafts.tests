@@ -58,6 +58,24 @@ test "a document that declares no draft is in the one that's given, or else the 
     == if given is none or is_declared { none } else { "a: {in_2019}" }
 }
 
+test "a document that declares no draft doesn't take that of its referrer" {
+  (given, expected) = each(
+    (none, `{"prefixItems":[{"dependencies":{"a":["b"]}}]}`),
+    (some(Dialect.draft7), `{"prefixItems":[{"dependentRequired":{"a":["b"]}}]}`),
+  )
+
+  old = declaring(:draft7, `{"items":[{"$ref":"part"}]}`)
+  var started = bundler_of([("r", `{"$ref":"old"}`), ("old", old)])
+  started.supply(site + "part", tree(`{"dependencies":{"a":["b"]}}`), given)
+  expect body_of(started.bundle()) == tree(expected)
+}
+
+test "the $schema that names no particular draft counts as none" {
+  root = `{"$schema":"http://json-schema.org/schema#","items":[{"type":"null"}]}`
+  expect body_of(bundler_of([("r", root)], :draft7, :draft2020).bundle())
+    == tree(`{"prefixItems":[{"type":"null"}]}`)
+}
+
 test "the same text in two drafts is two different schemas" {
   var started = bundler_of([("root", declaring(:draft7, `{"not": {"$ref": "urn:a"}}`))])
   document = tree(`{"$id": "urn:a"}`)

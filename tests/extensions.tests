@@ -2,7 +2,7 @@
 // on whether an id counts there.
 import bundler { Bundler, Location, Refusal }
 import json { Tree }
-import ./sites { bundler_of, origin, site, tree }
+import ./sites { body_of, bundler_of, origin, site, tree }
 
 test "a reference isn't bundled as if an id under an unknown keyword weren't there" {
   started = bundler_of([
@@ -26,6 +26,14 @@ test "a reference is refused if two ids under an unknown keyword together would 
   absolute = root.replace("../x", "https://x.test/x")
   expect bundler_of([("r", absolute[..])] + others).bundle().schema.get("$defs")
     == tree(`{"a": {"items": {"items": {"const": 1}}}}`)
+}
+
+test "under an unknown keyword, a reference to the id above it asks for that document" {
+  var started = bundler_of([("r", `{"not":{"$ref":"#/c"},"c":{"$id":"b","items":{"$ref":"b"}}}`)])
+  expect started.needs().map(request => request.address) == [site + "b"]
+  started.supply(site + "b", tree(`{"type":"null"}`))
+  expect body_of(started.bundle())
+    == tree(`{"not":{"items":{"type":"null"}},"c":{"$id":"b","items":{"$ref":"b"}}}`)
 }
 
 // The id goes at one of the numbers. `KEPT` is the keyword that the schema is kept under.

@@ -1,5 +1,5 @@
 import bundler { Bundler, Refusal }
-import ./sites { bundler_of, refusal_of, site, tree }
+import ./sites { body_of, bundler_of, refusal_of, site, tree }
 
 fn requested(started: Bundler) -> List<Text> {
   started.needs().map(request => request.address.replace(site, ""))
@@ -24,6 +24,21 @@ test "documents are asked for as references reach them, once each" {
   started.supply(site + "money", tree(`true`))
   started.supply(site + "v1/address", tree(`{"items": {"$ref": "order"}}`))
   expect requested(started).is_empty()
+}
+
+test "a missing document is wanted by the first reference to it, and refused there" {
+  started = bundler_of([("r", `{"then":{"$ref":"a"},"if":{"$ref":"a"}}`)])
+  expect requested(started) == ["a"]
+  expect "{started.needs()[0].wanted_by}" == site + "r#/then"
+  expect refusal_of(() => started.bundle()) == "r#/then: this needs a, which hasn't been supplied"
+}
+
+test "addresses that differ in their escapes are different documents" {
+  var started = bundler_of([("r", `{"allOf":[{"$ref":"~a"},{"$ref":"%7Ea"}]}`)])
+  expect requested(started) == ["%7Ea", "~a"]
+  started.supply(site + "~a", tree(`{"const":1}`))
+  started.supply(site + "%7Ea", tree(`{"const":2}`))
+  expect body_of(started.bundle()) == tree(`{"allOf":[{"const":1},{"const":2}]}`)
 }
 
 test "nothing is asked for on behalf of data or unused definitions" {
