@@ -155,6 +155,19 @@ test "copies are one schema, however they spell their id and dialect" {
   }
 }
 
+test "copies differ if they spell an inner anchor's id, or an inner $schema, in two ways" {
+  (alone, embedded) = each(
+    (`{"$id": "#a"}`, `{"$id": "e#a"}`),
+    (declaring(:draft7, `{}`), `{"$schema": "http://json-schema.org/draft-07/schema"}`),
+  )
+
+  root = `{"allOf": [{"$ref": "e"}, {"$ref": "f"}]}`
+  e = `{"items": @}`.replace("@", alone)
+  f = `{"definitions": {"e": {"$id": "e", "items": @}}}`.replace("@", embedded)
+  expect refusal_of(() => bundler_of([("r", root), ("e", e), ("f", f)], :draft7).bundle())
+    == "r#/allOf/0: this could mean either e or f#/definitions/e"
+}
+
 test "a document that writes 1.0 for 1 is a different document" {
   var started = bundler_of([("r", `{}`), ("c", `{"const":1}`)])
   expect refusal_of(() => started.supply(site + "c", tree(`{"const":1.0}`)))

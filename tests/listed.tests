@@ -267,6 +267,17 @@ test "sources that differ only in a listed keyword are still different schemas" 
   expect started.supply(site + "a", tree(second)) fails Refusal { reason: :supplied_twice, .. }
 }
 
+test "copies with hidden ids differ if one's document also hides an id that isn't a URI" {
+  (id, expected) =
+    each(("ok", none), ("1:a", some("r#/allOf/0: this could mean either e or f#/$defs/e")))
+
+  root = `{"allOf": [{"$ref": "e"}, {"$ref": "f"}]}`
+  e = `{"$id": "e", "dependencies": {"a": {"$id": "h"}}}`
+  f = `{"$defs": {"e": @}, "dependencies": {"b": {"$id": "ID"}}}`.replace("@", e).replace("ID", id)
+  started = bundler_of([("r", root), ("e", e), ("f", f)], leave_out: ["dependencies"])
+  expect refusal_of(() => started.bundle()) == expected
+}
+
 fn are_same(listed: [Text], own: Dialect, first: Str, second: Str) -> Bool {
   var started = bundler_of([("root", first)], own, :draft2020, listed)
   started.supply(site + "root", tree(second)) catch Refusal { reason: :supplied_twice, .. } {
@@ -293,6 +304,10 @@ test "the list doesn't change which sources are the same, however the ids it hid
     `{"$id": "a", "$schema": "urn:mine"}`,
     `{"$id": "v2/", "not": {"$id": "a"}}`,
     `{"$id": "/v2/", "not": {"$id": "/v2/a"}}`,
+    `{"$id": "v2/", "not": true}`,
+    `{"if": {"$id": "a"}, "not": {"$id": "b"}}`,
+    `{"not": {"$id": "b"}, "if": {"$id": "a"}}`,
+    `{"if": {"$id": "b"}, "not": {"$id": "a"}}`,
   ].map(inner => "\{\"contentSchema\": {inner}}")
 
   entry = each("contentSchema", "title", "$id")
