@@ -3,11 +3,12 @@
 import json { Tree }
 import ./address { Target }
 import ./dialect { Dialect }
+import ./identity { Identity }
 import ./listing
 import ./location { Location }
 import ./pointer
 import ./refusal { Refusal }
-import ./resources { Identity, Resource }
+import ./resources { Resource }
 import ./translation { Translation }
 
 // A place in a resource, and not in one that's embedded in it. So each schema has just one Place,
@@ -33,9 +34,8 @@ pub type Catalog {
   homes: Map<Size, List<Location>> = Map(),
 }
   // Each resource is among those that its id names, however many others have that id.
-  claim every number, identity in @resources.keys() {
-    @names(identity.id, number)
-      and if @resources.value_at(number).claims_id { @claims(identity.id, number) }
+  claim every number, key in @resources.keys() {
+    @names(key.id, number) and if @resources.value_at(number).claims_id { @claims(key.id, number) }
   }
 
 pub fn Catalog.new(dialect: Dialect, listed: [Text]) -> Catalog { Catalog { dialect, listed } }
@@ -95,7 +95,7 @@ pub fn Catalog.add(edit self, address: Str, document: Tree, default_dialect: Dia
 fn Catalog.known_top(self, take found: List<Resource>) -> Size? {
   var numbers = List<Size>()
   for resource in take found {
-    numbers.push(try @resources.position(resource.renumbered(numbers).identity()))
+    numbers.push(try @resources.position(identity.of(resource.renumbered(numbers))))
   }
 
   numbers.last()
@@ -109,8 +109,8 @@ fn Catalog.register(edit self, take resource: Resource) -> Size {
   // One copy's claim counts, even if the copy that's kept makes none.
   claim if (old resource).claims_id { @claims((old resource).id, result) }
 
-  identity = resource.identity()
-  number = @resources.position(identity) else @resources.size
+  key = identity.of(resource)
+  number = @resources.position(key) else @resources.size
   if resource.claims_id { @claimed.get_or_insert(resource.id, Set()).add(number) }
   if number < @resources.size {
     kept = @resources.value_at(number).home
@@ -122,7 +122,7 @@ fn Catalog.register(edit self, take resource: Resource) -> Size {
   }
 
   @named.get_or_insert(resource.id, Set()).add(number)
-  _ = @resources.put(identity, resource)
+  _ = @resources.put(key, resource)
   number
 }
 

@@ -71,7 +71,7 @@ spec fn is_ignored(dialect: Dialect, schema: Tree, name: Str) -> Bool {
 
 // Whether a keyword that its own draft ignores would take effect in the bundle's, under any name,
 // or have a value that isn't allowed there.
-pub spec fn is_shed(translation: Translation, schema: Tree, name: Str) -> Bool {
+pub spec fn is_dropped_as_harmful(translation: Translation, schema: Tree, name: Str) -> Bool {
   translation.is_needed()
     and is_known_by(translation.into, name)
     and (is_ignored(translation.own, schema, name) or name == "writeOnly")
@@ -81,7 +81,7 @@ pub spec fn is_shed(translation: Translation, schema: Tree, name: Str) -> Bool {
 }
 
 // Whether the caller listed a keyword, and it can go.
-pub spec fn is_omitted(translation: Translation, schema: Tree, name: Str) -> Bool {
+pub spec fn is_dropped_as_listed(translation: Translation, schema: Tree, name: Str) -> Bool {
   is_listed(translation.listed, name) and not takes_effect(translation.own, schema, name)
 }
 
@@ -118,7 +118,11 @@ pub spec data Written { name: Text, role: Role, value: Tree }
 
 spec fn unless_gone(translation: Translation, schema: Tree, name: Str, role: Role) -> Written? {
   value = try schema.member_named(name)
-  if is_shed(translation, schema, name) or is_omitted(translation, schema, name) { return none }
+  if is_dropped_as_harmful(translation, schema, name)
+      or is_dropped_as_listed(translation, schema, name) {
+    return none
+  }
+
   Written { name, role, value }
 }
 

@@ -328,7 +328,7 @@ fn Search.check(self, place: Place, schema: Tree) {
   :object(fields) = schema else return
   translation = @catalog.translation(place)
   for i, keyword in fields.names {
-    if translation.sheds(schema, keyword) or translation.omits(schema, keyword) { continue }
+    if translation.drops(schema, keyword) { continue }
 
     // Its target depends on the borders between documents, which a bundle doesn't have.
     if keyword is "$dynamicRef" | "$recursiveRef" {

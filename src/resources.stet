@@ -2,6 +2,7 @@
 import json { Tree }
 import ./address { Target }
 import ./dialect { Dialect }
+import ./identity { Contents }
 import ./location { Location }
 import ./pointer
 import ./refusal { Refusal }
@@ -21,57 +22,8 @@ pub data Resource {
   anchors: Map<Text, Set<Text>> = Map(),
   // The number of the resource at each pointer, for those that are directly inside this one.
   embedded: Map<Text, Size> = Map(),
-  // Its JSON in sorted order, after `drop_spellings`. Each resource that it embeds is reduced to
-  // whether that claims its id.
-  contents: Text = "",
-}
-
-// Two resources with one identity mean the same, wherever they were found.
-pub data Identity {
-  id: Text,
-  dialect: Dialect,
-  other_dialect: Text?,
-  anchors: List<Text>,
-  embedded: List<(Text, Size)>,
-  contents: Text,
-}
-
-// The resources that it embeds have to be numbered so that copies share a number.
-pub fn Resource.identity(self) -> Identity {
-  Identity {
-    id: @id,
-    dialect: @dialect,
-    other_dialect: @other_dialect,
-    // The id that was taken out of its contents may have had an anchor in it.
-    anchors: @own_anchors(),
-    embedded: @embedded.map((at, number) => (copy at, number)).sorted(),
-    contents: @contents,
-  }
-}
-
-fn Resource.own_anchors(self) -> List<Text> {
-  @anchors.keys().filter(anchor => @anchors[anchor].has(""))
-}
-
-// Takes out of the resource's schema what its identity has in one spelling. Any other value under
-// those names stays, since a reference may point into it.
-fn Resource.drop_spellings(self, edit schema: Tree) {
-  if schema.get("$schema") is some(:text(_)) { _ = schema.remove("$schema") }
-
-  keyword = @dialect.id_keyword()
-  if @dialect.id_of(schema) is not none {
-    _ = schema.remove(keyword)
-    return
-  }
-
-  // An id beside a `$ref` isn't in the identity, but a root passes it on to the bundle.
-  written = schema.get(keyword)?.as_text() else return
-  ignored = address.resolve(@id, written) else return
-  if ignored == Target { address: @id, fragment: "" } {
-    _ = schema.remove(keyword)
-  } else {
-    _ = schema.put(keyword, :text("{ignored.address}#{ignored.fragment}"))
-  }
+  // What its copies have in common, besides the fields above.
+  contents: Contents = Contents {},
 }
 
 // Replaces the number of each resource that it embeds with the one at that position in `numbers`.
@@ -96,25 +48,54 @@ pub fn find_all(
   top = Resource { id, home, dialect, other_dialect: none }
   _ = scan.add(top, document)
 
+  with_no_list = if scan.has_hidden {
+    find_with_no_list(top, document, bundle_dialect)
+  } else {
+    Map()
+  }
+
+  // Each is cut out before the one around it, so no part of the document is gone over twice.
   var rest = copy document
-  if scan.has_hidden { scan.respell_hidden(top, edit rest) }
-
-  // Each is cut out before the one around it, so no part of the document is written twice.
   for edit resource in scan.found {
-    stub = Tree.bool(resource.claims_id)
-    var own = rest.edit_at(pointer.steps(resource.home.pointer), part => replace(edit part, stub))
-      else panic("a resource is a part of its document")
-    resource.drop_spellings(edit own)
-    own.sort()
-    resource.contents = own.json()
-
-    // Few have another `$schema`, and the walk would cost the rest a pointer for every value.
-    if resource.contents.contains(`"$schema"`) {
-      find_dialects(own, "", resource.dialect, false, edit resource.inner_dialects)
-    }
+    own = identity.cut_out(resource, edit rest, resource.home.pointer)
+    resource.inner_dialects = inner_dialects_of(own, resource.dialect)
+    resource.contents = identity.contents_of(resource, own, with_no_list)
   }
 
   scan.found
+}
+
+// Returns the resources that a document would have with no list, by their pointers. If one has a
+// bad id, the document would have been refused, and never compared, so it returns none of them.
+fn find_with_no_list(
+  top: Resource,
+  document: Tree,
+  bundle_dialect: Dialect,
+) -> Map<Text, Resource> {
+  var scan = Scan { bundle_dialect, listed: [] }, found = Map<Text, Resource>()
+  _ = scan.add(top, document) catch Refusal(_) { return found }
+  for resource in take scan.found { _ = found.put(copy resource.home.pointer, resource) }
+  found
+}
+
+fn inner_dialects_of(schema: Tree, own: Dialect) -> Map<Text, Dialect> {
+  var found = Map<Text, Dialect>()
+
+  // Few have another `$schema`, and the search would cost the rest a pointer for every value.
+  if schema is :object(fields) and fields.values.any(has_schema_member) {
+    find_dialects(schema, "", own, false, edit found)
+  }
+
+  found
+}
+
+// Whether there's a member called `$schema` anywhere in a value.
+fn has_schema_member(value: Tree) -> Bool {
+  match value {
+    :list(items) => items.any(has_schema_member)
+    :object(fields) => value.get("$schema") is not none or fields.values.any(has_schema_member)
+    else => false
+  }
 }
 
 // Records each pointer at which the draft changes. It looks under unknown keywords too, since a
@@ -160,39 +141,6 @@ type Scan {
   has_hidden: Bool = false,
 }
 
-// Gives one spelling to the id and `$schema` of each resource that the list hides. Those stay in
-// the contents of another, whose copies mustn't differ where they wouldn't with no list.
-fn Scan.respell_hidden(self, top: Resource, edit document: Tree) {
-  var whole = Scan { bundle_dialect: @bundle_dialect, listed: [] }
-
-  // With no list, a bad id would have had the document refused, and never compared.
-  _ = whole.add(top, document) catch Refusal(_) { return }
-
-  counted = Set.of(@found.map(resource => copy resource.home.pointer))
-  for resource in whole.found {
-    if counted.has(resource.home.pointer) { continue }
-    _ = document.edit_at(pointer.steps(resource.home.pointer), part => {
-      if part.get("$schema") is none | some(:text(_)) {
-        _ = part.put("$schema", :text(resource.other_dialect else resource.dialect.uri))
-      }
-
-      id = "{resource.id} {resource.claims_id} {resource.own_anchors()}"
-      part.put(resource.dialect.id_keyword(), :text(id))
-    }) else panic("a resource is a part of its document")
-  }
-}
-
-// Whether the ids and anchors in a keyword count.
-fn Scan.enters(edit self, own: Dialect, schema: Tree, keyword: Str) -> Bool {
-  // This is judged with no list, which could otherwise make two different sources the same.
-  translation = Translation { own, into: @bundle_dialect }
-  if translation.sheds(schema, keyword) { return false }
-
-  is_hidden = Translation { ..translation, listed: @listed }.hides_ids(schema, keyword)
-  if is_hidden { @has_hidden = true }
-  not is_hidden
-}
-
 fn Scan.add(edit self, take resource: Resource, schema: Tree) -> Size {
   other_dialect = other_dialect_of(schema, resource.other_dialect)
   resource.other_dialect = other_dialect
@@ -217,12 +165,19 @@ fn Scan.visit(
   own: Dialect,
   inherited: Text?,
 ) {
-  for anchor in own.anchors_of(schema, keyword => @enters(own, schema, keyword)) {
+  translation = Translation { own, into: @bundle_dialect, listed: @listed }
+  for anchor in own.anchors_of(schema, keyword => translation.ids_in(schema, keyword) is :counted) {
     resource.anchors.get_or_insert(anchor, Set()).add(at)
   }
 
+  subschemas = own.subschemas(schema, keyword => {
+    ids = translation.ids_in(schema, keyword)
+    if ids is :hidden { @has_hidden = true }
+    ids is :counted
+  })
+
   other_dialect = other_dialect_of(schema, inherited)
-  for inner in own.subschemas(schema, keyword => @enters(own, schema, keyword)) {
+  for inner in subschemas {
     inner_at = at + inner.at
     home = resource.home.below(inner_at)
     dialect = own.unless_declared_by(inner.schema)

@@ -1,5 +1,13 @@
 // Says what becomes of each member of a schema in the bundle. Nothing is rewritten in the sources,
 // so pointers go on meaning what they did.
+//
+// A keyword that means nothing in its own draft is *ignored*. That alone doesn't make it go. It's
+// *dropped* if it's *harmful* in the bundle's draft, or if it's *listed* and can be spared.
+//
+// Other modules ask one of three questions:
+// - `members`: what does the copy have? That's what isn't dropped, as the bundle's draft spells it.
+// - `drops`: can a keyword be passed over, without following or refusing what's in it?
+// - `ids_in`: can a reference name the ids in a keyword? Some count although it's dropped.
 import json { Tree }
 import ./dialect { Dialect, Entries, Role }
 import ./drafts { source_of }
@@ -91,9 +99,8 @@ fn Translation.fate(self, parent: Role, object: Tree, name: Str, role: Role, val
     return if entries.include(value) { :stays } else { :left_out }
   }
 
-  if role is :definitions | :header or @omits(object, name) { return :left_out }
-  if not @is_needed() { return :stays }
-  if @sheds(object, name) { :left_out } else { @respelling(object, name) }
+  if role is :definitions | :header or @drops(object, name) { return :left_out }
+  if @is_needed() { @respelling(object, name) } else { :stays }
 }
 
 // Covers the keywords that a later draft writes in another way.
@@ -122,15 +129,20 @@ fn Translation.passes(self, dialect: Dialect) -> Bool {
   @own.is_before(dialect) and not @into.is_before(dialect)
 }
 
-// Whether a keyword has to go because it meant nothing, and would do harm in the bundle's draft.
-pub fn Translation.sheds(self, schema: Tree, name: Str) -> Bool {
-  claim result == drafts.is_shed(self, schema, name)
+// Whether a keyword goes with all that's in it, for either reason.
+pub fn Translation.drops(self, schema: Tree, name: Str) -> Bool {
+  @drops_as_listed(schema, name) or @drops_as_harmful(schema, name)
+}
+
+// Whether a keyword is ignored, and the bundle's draft would act on it or reject its value.
+fn Translation.drops_as_harmful(self, schema: Tree, name: Str) -> Bool {
+  claim result == drafts.is_dropped_as_harmful(self, schema, name)
 
   if not @is_needed() { return false }
   keyword = vocabulary.find(name) else return false
 
   // Some copies of draft 7's own schema lack `writeOnly`, and so let it have any value.
-  if not @ignores(schema, name) and name != "writeOnly" { return false }
+  if not @is_ignored(schema, name) and name != "writeOnly" { return false }
 
   // One that only its own draft has would take effect under its new name.
   would_take_effect = keyword.has_effect
@@ -140,21 +152,35 @@ pub fn Translation.sheds(self, schema: Tree, name: Str) -> Bool {
 }
 
 // Whether a keyword goes because the caller listed it. One that can affect a verdict never does.
-pub fn Translation.omits(self, schema: Tree, name: Str) -> Bool {
-  claim result == drafts.is_omitted(self, schema, name)
+fn Translation.drops_as_listed(self, schema: Tree, name: Str) -> Bool {
+  claim result == drafts.is_dropped_as_listed(self, schema, name)
 
   if not listing.matches(@listed, name) { return false }
   keyword = vocabulary.find(name) else return true
-  not keyword.has_effect or @ignores(schema, name)
+  not keyword.has_effect or @is_ignored(schema, name)
 }
 
-// Whether the ids and anchors in a keyword name nothing because it's listed. As with one that's
-// shed, that's so if it's another draft's keyword, or is ignored beside a `$ref`.
-pub fn Translation.hides_ids(self, schema: Tree, name: Str) -> Bool {
-  listing.matches(@listed, name) and vocabulary.find(name) is not none and @ignores(schema, name)
+// What becomes of the ids and anchors in a keyword.
+pub type Ids =
+  | counted  // A reference can name them.
+  | void     // They name nothing, whatever the list has.
+  | hidden   // They name nothing, but would be counted if there were no list.
+
+// Ids stop counting only in a keyword that's both ignored and dropped. Where its own draft reads
+// them, the sources' references may rely on them, even if the keyword is listed.
+pub fn Translation.ids_in(self, schema: Tree, name: Str) -> Ids {
+  // Harm is judged with no list, which could otherwise make ids count by taking a bad value away.
+  if Translation { own: @own, into: @into }.drops_as_harmful(schema, name) { return :void }
+
+  // The vocabulary lacks `$defs` and `definitions`, whose ids always count.
+  is_hidden = listing.matches(@listed, name)
+    and vocabulary.find(name) is not none
+    and @is_ignored(schema, name)
+  if is_hidden { :hidden } else { :counted }
 }
 
-fn Translation.ignores(self, schema: Tree, name: Str) -> Bool {
+// Whether a schema's own draft lacks a keyword, or passes over it because it's beside a `$ref`.
+fn Translation.is_ignored(self, schema: Tree, name: Str) -> Bool {
   keyword = vocabulary.find(name) else return true
   not keyword.is_in(@own) or (name != "$ref" and @own.ignores_siblings(schema))
 }
@@ -169,10 +195,11 @@ pub fn Translation.allows(self, schema: Tree, name: Str) -> Bool {
     :object(fields) = inner else return inner is :bool(_)
     nested = Translation { ..self, own: @own.unless_declared_by(inner) }
 
-    // An ignored keyword is judged when its own turn comes, and then it alone is left out.
+    // Only what's sure to be copied can spoil the value. This doesn't ask `drops`, since an ignored
+    // keyword is judged when its own turn comes, and then it alone is left out.
     fields.names.all(
-      each => nested.ignores(inner, each)
-        or nested.omits(inner, each)
+      each => nested.is_ignored(inner, each)
+        or nested.drops_as_listed(inner, each)
         or nested.respelling(inner, each) is :left_out
         or nested.allows(inner, each)
     )

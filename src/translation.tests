@@ -71,6 +71,22 @@ test "an ignored annotation stays just if its value is allowed" {
   expect kept(:draft7, :draft2020, "\{\"{name}\": {bad}}") == ""
 }
 
+test "ids stop counting only in a keyword that's both ignored and dropped" {
+  (own, name, is_dropped, ids) = each(
+    (Dialect.draft4, "if", true, Ids.void),
+    (Dialect.draft7, "contentSchema", true, Ids.hidden),
+    (Dialect.draft2019, "contentSchema", true, Ids.counted),
+    (Dialect.draft2019, "dependencies", true, Ids.void),
+    (Dialect.draft2020, "dependencies", false, Ids.counted),
+    (Dialect.draft7, "$defs", true, Ids.counted),
+  )
+
+  translation = Translation { own, into: :draft2020, listed: ["if", "contentSchema", "$defs"] }
+  schema = tree(`{"if": {}, "contentSchema": {}, "dependencies": {"a": 1}, "$defs": {}}`)
+  expect translation.drops(schema, name) == is_dropped
+  expect translation.ids_in(schema, name) == ids
+}
+
 const unchanged = Translation { own: :draft2020, into: :draft2020 }
 
 expect unchanged.is_bare_reference(tree(`{"$id": "a", "$ref": "b", "$defs": {}}`))

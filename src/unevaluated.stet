@@ -58,5 +58,5 @@ fn applied_with(catalog: Catalog, place: Place, schema: Tree) -> List<Applied> {
 }
 
 fn keeps(translation: Translation, schema: Tree, keyword: Str) -> Bool {
-  schema.get(keyword) is not none and not translation.sheds(schema, keyword)
+  schema.get(keyword) is not none and not translation.drops(schema, keyword)
 }
