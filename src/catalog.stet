@@ -150,7 +150,7 @@ fn Catalog.resource(self, place: Place) -> read Resource {
   @resources.value_at(place.resource)
 }
 
-fn Catalog.top_of(self, resource: Size) -> Place {
+pub fn Catalog.top_of(self, resource: Size) -> Place {
   Place { resource, dialect: @resources.value_at(resource).dialect }
 }
 
@@ -275,70 +275,6 @@ fn Catalog.check_age(self, place: Place) {
 // Refuses a keyword that the bundle needs, if the caller wants it left out.
 pub fn Catalog.check_unlisted(self, place: Place, keyword: Str) {
   if listing.matches(@listed, keyword) { fail @refusal(place, :needed_keyword(keyword)) }
-}
-
-// Refuses a reference that would lead elsewhere if any of the ids between it and the top of its
-// resource counted. They're under an unknown keyword, where a validator may count all, some or
-// none.
-pub fn Catalog.check_base(self, source: Place, reference: Str, target: Target) {
-  ids = @uncounted_ids(source)
-  culprit = if address.is_local(reference) {
-    // A pointer that finds nothing below the id has only one meaning.
-    ids.first_where(each => {
-      not target.is_pointer() or pointer.find(each.schema, target.fragment) is not none
-    })?.id
-  } else {
-    first_to_redirect(ids, @base(source), reference, target)
-  }
-
-  if culprit is some(id) { fail @refusal(source, :uncertain_id(id)) }
-}
-
-// `base` is what the id would give if it alone counted.
-data Uncounted { id: Str, base: Text, schema: read Tree }
-
-// Returns the ids that could begin a resource between the top of a place's own and that place.
-fn Catalog.uncounted_ids(self, place: Place) -> List<Uncounted> {
-  from self
-
-  top = @top_of(place.resource)
-  var value: read Tree = @schema(top), own = top.dialect
-  var found = List<Uncounted>(), has_other_base = false
-  for step in pointer.steps(place.pointer) {
-    value = pointer.step_into(value, step) else panic("a Place is made from a schema")
-    own = own.unless_declared_by(value)
-    id = own.id_of(value) else continue
-    if address.is_local(id) { continue }
-    named = address.resolve(@base(place), id) else continue
-
-    // Inside `a`, the id `a#b` is just an anchor.
-    if named.address != @base(place) { has_other_base = true }
-    if has_other_base or named.fragment.is_empty() {
-      found.push(Uncounted { id, base: named.address, schema: value })
-    }
-  }
-
-  found
-}
-
-// Returns the first id that changes a reference's target, alone or with some of those before it.
-//
-// Ids that each leave it alone can only change it together if it climbs past the top of the site,
-// and they go too deep for that. So of all the bases that they could give, the deepest will do.
-fn first_to_redirect(ids: [Uncounted], base: Str, reference: Str, target: Target) -> Str? {
-  from ids
-
-  var deepest = "{base}"
-  for each in ids {
-    if address.resolve(each.base, reference) != target { return each.id }
-    if not address.may_climb(reference) { continue }
-
-    inner = address.resolve(deepest, each.id)?.address else continue
-    if address.resolve(inner, reference) != target { return each.id }
-    if address.depth(inner) > address.depth(deepest) { deepest = inner }
-  }
-
-  none
 }
 
 pub fn Catalog.refusal(self, place: Place, take reason: refusal.Reason) -> Refusal {

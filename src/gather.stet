@@ -9,6 +9,7 @@ import ./drafts
 import ./location { Location }
 import ./meaning { is_movable, referent_of, schema_at, stands_for }
 import ./pointer
+import ./uncounted
 import ./unevaluated
 
 // The root, or a schema that a reference leads to. It's never just an alias for another.
@@ -310,7 +311,7 @@ fn Search.referent(edit self, place: Place, schema: Tree) -> Place? {
   target = address.resolve(@catalog.base(place), written)
     else fail @catalog.refusal(place, :bad_uri(written))
 
-  @catalog.check_base(place, written, target)
+  uncounted.check(@catalog, place, written, target)
   found = @catalog.find(place, target)
   if found is none and not @missing.has(target.address) {
     @missing[target.address] = @catalog.location(place)
