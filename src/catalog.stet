@@ -3,6 +3,7 @@
 import json { Tree }
 import ./address { Target }
 import ./dialect { Dialect }
+import ./directory { Directory }
 import ./identity { Identity }
 import ./listing
 import ./location { Location }
@@ -26,36 +27,17 @@ pub type Catalog {
   // A resource's number is its position here.
   resources: Map<Identity, Resource> = Map(),
   documents: Map<Text, Document> = Map(),
-  // The resources that each URI names, as an address or as an id. Its anchors are sought in these.
-  named: Map<Text, Set<Size>> = Map(),
-  // Those of them that claim the whole URI. It, or a pointer in it, can only mean one of these.
-  claimed: Map<Text, Set<Size>> = Map(),
+  directory: Directory = Directory.new(),
   // Where the copies of each resource are.
   homes: Map<Size, List<Location>> = Map(),
 }
   // Each resource is among those that its id names, however many others have that id.
   claim every number, key in @resources.keys() {
-    @names(key.id, number) and if @resources.value_at(number).claims_id { @claims(key.id, number) }
+    @directory.names(key.id, number)
+      and if @resources.value_at(number).claims_id { @directory.claims(key.id, number) }
   }
 
 pub fn Catalog.new(dialect: Dialect, listed: [Text]) -> Catalog { Catalog { dialect, listed } }
-
-spec fn Catalog.names(self, uri: Str, resource: Size) -> Bool {
-  @named.get(uri) is some(claimants) and claimants.has(resource)
-}
-
-spec fn Catalog.claims(self, uri: Str, resource: Size) -> Bool {
-  @claimed.get(uri) is some(claimants) and claimants.has(resource)
-}
-
-spec fn Catalog.keeps_names_of(self, earlier: Catalog) -> Bool {
-  every uri: Text {
-    every resource: Size {
-      (if earlier.names(uri, resource) { @names(uri, resource) })
-        and if earlier.claims(uri, resource) { @claims(uri, resource) }
-    }
-  }
-}
 
 // Adds a document, and returns the place of its top. A refusal changes nothing.
 pub fn Catalog.add(edit self, address: Str, document: Tree, default_dialect: Dialect) -> Place {
@@ -63,9 +45,9 @@ pub fn Catalog.add(edit self, address: Str, document: Tree, default_dialect: Dia
   claim @listed == old @listed and @dialect == old @dialect
 
   // A later document never takes a URI away from an earlier one.
-  claim @keeps_names_of(old self)
+  claim @directory.has_all_of(old @directory)
   claim if succeeds and not (old @documents).has(address) {
-    @names(address, result.resource) and @claims(address, result.resource)
+    @directory.names(address, result.resource) and @directory.claims(address, result.resource)
   }
 
   found = resources.find_all(address, document, default_dialect, @dialect, @listed)
@@ -76,7 +58,7 @@ pub fn Catalog.add(edit self, address: Str, document: Tree, default_dialect: Dia
 
   var numbers = List<Size>()
   for resource in take found {
-    invariant @keeps_names_of(old self)
+    invariant @directory.has_all_of(old @directory)
 
     home = resource.home
     number = @register(resource.renumbered(numbers))
@@ -86,8 +68,7 @@ pub fn Catalog.add(edit self, address: Str, document: Tree, default_dialect: Dia
 
   top = numbers[numbers.size - 1]
   @documents[address] = Document { tree: document, top }
-  @named.get_or_insert(address, Set()).add(top)
-  @claimed.get_or_insert(address, Set()).add(top)
+  @directory.add(address, top, is_claim: true)
   @top_of(top)
 }
 
@@ -104,14 +85,14 @@ fn Catalog.known_top(self, take found: List<Resource>) -> Size? {
 // Copies of one resource get one number. Otherwise the names would depend on whether the caller
 // supplied a document before or after another one that embeds it.
 fn Catalog.register(edit self, take resource: Resource) -> Size {
-  claim @keeps_names_of(old self)
+  claim @directory.has_all_of(old @directory)
 
   // One copy's claim counts, even if the copy that's kept makes none.
-  claim if (old resource).claims_id { @claims((old resource).id, result) }
+  claim if (old resource).claims_id { @directory.claims((old resource).id, result) }
 
   key = identity.of(resource)
   number = @resources.position(key) else @resources.size
-  if resource.claims_id { @claimed.get_or_insert(resource.id, Set()).add(number) }
+  @directory.add(resource.id, number, resource.claims_id)
   if number < @resources.size {
     kept = @resources.value_at(number).home
     if resource.home < kept and not @is_root_document(kept.document) {
@@ -121,7 +102,6 @@ fn Catalog.register(edit self, take resource: Resource) -> Size {
     return number
   }
 
-  @named.get_or_insert(resource.id, Set()).add(number)
   _ = @resources.put(key, resource)
   number
 }
@@ -215,22 +195,17 @@ fn Catalog.find_resource(self, source: Place, target: Target) -> Place? {
     every resource: Size {
       (result?.resource == resource)
         == if target.is_pointer() {
-          @claims(target.address, resource)
+          @directory.claims(target.address, resource)
         } else {
-          @names(target.address, resource)
+          @directory.names(target.address, resource)
         }
     }
   }
 
   // Files often share an id that was pasted into each, and `#/…` still means the file it's in.
   if target.address == @base(source) { return @top_of(source.resource) }
-  candidates = if target.is_pointer() {
-    @claimed.get(target.address)
-  } else {
-    @named.get(target.address)
-  }
-
-  @only_one(source, (try candidates).map(resource => @top_of(resource)))
+  candidates = try @directory.candidates(target)
+  @only_one(source, candidates.map(resource => @top_of(resource)))
 }
 
 fn Catalog.only_one(self, source: Place, candidates: [Place]) -> Place? {

@@ -62,7 +62,7 @@ pub fn contents_of(
       if resource.embedded.has(at) { continue }
 
       // The list hides whatever this one embeds, too.
-      inner = Resource { ..with_no_list.value_at(position), embedded: Map() }
+      inner = Resource { ..copy with_no_list.value_at(position), embedded: Map() }
 
       // allow(may-not-terminate): it only comes back here for a smaller part of the schema.
       contents = contents_of(inner, cut_out(inner, edit schema, at), with_no_list)
