@@ -85,7 +85,7 @@ pub fn Bundler.supply(edit self, uri: Str, document: Tree, default_dialect: Dial
 }
 
 // Makes the bundle. It fails as `needs` does, if any document is still needed, or if the bundle's
-// own `$schema` or list of definitions is among the keywords to leave out.
+// own `$schema`, `$defs` or `definitions` is among the keywords to leave out.
 pub fn Bundler.bundle(self, budget: Budget = Budget {}) -> Bundle fails Refusal {
   // Every reference in it resolves inside it.
   claim if succeeds { promise.is_self_contained(result.schema, @catalog.dialect) } by {

@@ -1,4 +1,6 @@
 // Writes gathered definitions out as one schema, and records where each part came from.
+//
+// The bundle's *defs* are its `$defs`, or in older drafts its `definitions`.
 part proofs/bundle
 
 import json { Tree }
@@ -24,7 +26,7 @@ pub type Bundle {
 }
 
 // Returns where the value at a JSON Pointer in the bundle was copied from. Returns none if there's
-// no such value, or if it's the bundle's own `$schema`, id or list of definitions.
+// no such value, or if it's the bundle's own `$schema`, id or defs.
 pub fn Bundle.origin_of(self, at: Str) -> Location? {
   if pointer.find(@schema, at) is none or @added.has(at) { return none }
 
@@ -52,56 +54,50 @@ pub fn write(catalog: Catalog, definitions: [Definition], id: Text?, budget: Bud
   dialect = catalog.dialect
 
   // Names are chosen before inlining, so that they're the same under any budget.
-  names = [""] + name_all(catalog, definitions[1..])
-  homes = [""] + names[1..].map(name => pointer.child("/{dialect.definitions_keyword}", name))
-  references = homes.map(home => pointer.to_reference(home))
-  plan = inlining.plan(
-    List.filled_by(definitions.size, i => Outline {
-      links: definitions[i].links,
-      extent: definitions[i].body.extent(references),
-      reference_size: bare_size(references[i]),
-      label_size: json.quote(names[i]).size + ":,".size,
-      level: pointer.depth(homes[i]),
-    }),
-    // The comma before it is counted with its last entry, which has none of its own.
-    json.quote(dialect.definitions_keyword).size + ":\{}".size,
-    budget,
-  )
+  layout = lay_out(catalog, definitions)
+  plan = inlining.plan(measure(definitions, layout), empty_defs_size(dialect), budget)
 
-  spec sources = sources_of(catalog, definitions, names, plan.referred_to)
-  prove references[0] == "#"
-  prove every i in 1..definitions.size { names_definition(references[i], dialect, names[i]) } by {
-    pointer.name_reads_back(names[i])
+  spec sources = sources_of(catalog, definitions, layout.names, plan.referred_to)
+  writer = Writer {
+    catalog,
+    definitions,
+    references: layout.references,
+    plan,
+    sources: proof_only(sources),
   }
 
-  writer = Writer { catalog, definitions, references, plan, sources: proof_only(sources) }
   var origins = Map<Text, Location>()
   top = writer.write(0, "", edit origins)
-  var listed = json.from_members([])
-  for i in 1..definitions.size {
-    invariant listed is :object(_)
-    invariant every j in 1..i {
-      if plan.referred_to.has(j) {
-        listed.member_named(names[j]) is some(copied)
-          and sources.is_copy_of(definitions[j].place, copied)
-      }
-    }
+  defs = writer.write_defs(layout, edit origins)
 
-    invariant every name: Text {
-      listed.member_named(name) is none
-        or any j in 1..i { plan.referred_to.has(j) and names[j] == name }
-    }
-
-    if plan.referred_to.has(i) {
-      _ = listed.put(names[i], writer.write(i, homes[i], edit origins))
-    }
-  }
-
-  schema = assemble(dialect, id, top, listed)
+  proof copy_has_nothing_added(sources, definitions[0].place, top)
+  schema = assemble(dialect, id, top, defs)
   prove sources.explain(schema, top)
 
   added: List<Text> = ["/$schema", "/{dialect.id_keyword()}", "/{dialect.definitions_keyword}"]
   Bundle { schema, origins, added }
+}
+
+// Where each definition goes if it isn't inlined. The first is the root, which has no name.
+data Layout { names: List<Text>, pointers: List<Text>, references: List<Text> }
+
+fn lay_out(catalog: Catalog, definitions: [Definition]) -> Layout {
+  proved require definitions.size > 0
+
+  claim result.names.size == result.pointers.size == result.references.size == definitions.size
+  claim are_distinct(result.names)
+  claim result.references[0] == "#"
+  claim every i in 1..definitions.size {
+    names_definition(result.references[i], catalog.dialect, result.names[i])
+  } by {
+    pointer.name_reads_back(result.names[i])
+  }
+
+  names = [""] + name_all(catalog, definitions[1..])
+  keyword = catalog.dialect.definitions_keyword
+  pointers = [""] + names[1..].map(name => pointer.child("/{keyword}", name))
+  references = pointers.map(at => pointer.to_reference(at))
+  Layout { names, pointers, references }
 }
 
 fn name_all(catalog: Catalog, definitions: [Definition]) -> List<Text> {
@@ -118,6 +114,22 @@ fn name_all(catalog: Catalog, definitions: [Definition]) -> List<Text> {
       first_home: first_homes[place.resource],
     }
   }))
+}
+
+fn measure(definitions: [Definition], layout: Layout) -> List<Outline> {
+  List.filled_by(definitions.size, i => Outline {
+    links: definitions[i].links,
+    extent: definitions[i].body.extent(layout.references),
+    reference_size: bare_size(layout.references[i]),
+    label_size: json.quote(layout.names[i]).size + ":,".size,
+    level: pointer.depth(layout.pointers[i]),
+  })
+}
+
+// Returns the bytes that the defs take beyond those of their entries. The comma before them is
+// counted with their last entry, which has none of its own.
+fn empty_defs_size(dialect: Dialect) -> Size {
+  json.quote(dialect.definitions_keyword).size + ":\{}".size
 }
 
 type Writer {
@@ -137,6 +149,23 @@ type Writer {
   claim every number, definition in @definitions {
     every link in definition.links { @plan.provides_for(link, number) }
   }
+
+// Returns an object with each definition that's still referred to, under its name.
+fn Writer.write_defs(self, layout: Layout, edit origins: Map<Text, Location>) -> Tree {
+  proved require layout.names.size == @definitions.size and are_distinct(layout.names)
+  claim @has_written(result, layout.names, @definitions.size)
+
+  var defs = json.from_members([])
+  for i in 1..@definitions.size {
+    invariant defs is :object(_) and @has_written(defs, layout.names, i)
+
+    if @plan.referred_to.has(i) {
+      _ = defs.put(layout.names[i], @write(i, layout.pointers[i], edit origins))
+    }
+  }
+
+  defs
+}
 
 // Returns a definition as it's to appear at the pointer `at`.
 fn Writer.write(self, number: Size, at: Str, edit origins: Map<Text, Location>) -> Tree {
@@ -204,7 +233,7 @@ fn Writer.write_part(
   tree
 }
 
-fn assemble(dialect: Dialect, id: Text?, top: Tree, take listed: Tree) -> Tree {
+fn assemble(dialect: Dialect, id: Text?, top: Tree, take defs: Tree) -> Tree {
   proved require every name: Text {
     if is_added(dialect, name) { top.member_named(name) is none }
   }
@@ -212,7 +241,7 @@ fn assemble(dialect: Dialect, id: Text?, top: Tree, take listed: Tree) -> Tree {
   claim if top is :object(_) {
     result.member_named("$schema") is some(:text(uri)) and uri == dialect.uri and every name: Text {
       (is_added(dialect, name) or result.member_named(name) == top.member_named(name))
-        and definition_in(result, dialect, name) == (old listed).member_named(name)
+        and definition_in(result, dialect, name) == (old defs).member_named(name)
     }
   } else {
     result == top
@@ -239,6 +268,6 @@ fn assemble(dialect: Dialect, id: Text?, top: Tree, take listed: Tree) -> Tree {
     _ = schema.put(keyword, fields.values[i])
   }
 
-  if listed != json.from_members([]) { _ = schema.put(dialect.definitions_keyword, listed) }
+  if defs != json.from_members([]) { _ = schema.put(dialect.definitions_keyword, defs) }
   schema
 }

@@ -1,4 +1,5 @@
-// Decides which definitions to write in place of the references to them.
+// Decides which definitions to write in place of the references to them. The others stay in
+// the bundle's *defs*, which are its `$defs`, or in older drafts its `definitions`.
 part proofs/inlining
 
 import graph { Components, Graph }
@@ -23,7 +24,8 @@ pub type Depth = Int where 0 <= it <= 10_000
 pub data Outline {
   links: List<Link>,
   extent: Extent,
-  // The size of a bare reference to it, and of the name and punctuation that list it.
+  // The size of a bare reference to it, and of the name and punctuation before and after it in the
+  // defs.
   reference_size: Size,
   label_size: Size,
   // The levels of nesting around it.
@@ -34,6 +36,8 @@ pub type Plan {
   is_inlined: List<Bool>,
   // The definitions that are still referred to after inlining.
   pub readonly referred_to: Set<Size>,
+  // Only the proof that writing ends reads these. A definition outranks each one that's inlined in
+  // it, so none can turn up inside itself.
   pub readonly ranks: List<Size>,
 }
   claim @ranks.size == @is_inlined.size
@@ -66,7 +70,7 @@ pub spec fn Plan.provides_for(self, link: Link, number: Int) -> Bool {
 spec data Account {
   // The bytes that are added where it takes the place of a bare reference.
   gains: List<Int>,
-  // The bytes that are saved by leaving it out of the list of definitions.
+  // The bytes that are saved by leaving it out of the defs.
   savings: List<Int>,
   // Its depth if it's inlined, counting what's inlined in it.
   depths: List<Int>,
@@ -121,15 +125,17 @@ spec fn is_within(outlines: [Outline], is_inlined: [Bool], budget: Budget, growt
   }
 }
 
-// Whether there would be a list of definitions with no inlining, and there's none now.
-spec fn Plan.drops_list(self) -> Bool {
+// Whether there would be defs with no inlining, and there are none now.
+spec fn Plan.drops_defs(self) -> Bool {
   @ranks.size > 1 and every number in @referred_to { number == 0 }
 }
 
-const above_all_labels: Size = 1 << 32
+// An inlined definition's rank is its component's label, which is above those of all that it refers
+// to. Any other may be recursive, and is never written inside another, so it outranks every u32.
+const highest_rank: Size = 1 << 32
 
-// `list_size` is the bytes that the list of definitions takes, beyond those of its entries.
-pub fn plan(outlines: [Outline], list_size: Size, budget: Budget) -> Plan {
+// `empty_defs_size` is the bytes that the defs take, beyond those of their entries.
+pub fn plan(outlines: [Outline], empty_defs_size: Size, budget: Budget) -> Plan {
   require has_every_target(outlines)
 
   claim result.ranks.size == outlines.size
@@ -141,7 +147,7 @@ pub fn plan(outlines: [Outline], list_size: Size, budget: Budget) -> Plan {
   }
 
   // It keeps to the budget, and really leaves out each definition whose bytes it counts as saved.
-  spec allowed = budget.max_growth + if result.drops_list() { list_size } else { 0 }
+  spec allowed = budget.max_growth + if result.drops_defs() { empty_defs_size } else { 0 }
   claim is_within(outlines, result.is_inlined, budget, allowed)
   claim every number in result.referred_to {
     any outline in outlines {
@@ -161,7 +167,12 @@ pub fn plan(outlines: [Outline], list_size: Size, budget: Budget) -> Plan {
   // first.
   var choice = choose(outlines, components, budget, limits_growth: false)
   var referred_to = targets_that_remain(outlines, choice.is_inlined)
-  saved = if outlines.size > 1 and referred_to.all(number => number == 0) { list_size } else { 0 }
+  saved = if outlines.size > 1 and referred_to.all(number => number == 0) {
+    empty_defs_size
+  } else {
+    0
+  }
+
   if choice.growth - saved > budget.max_growth {
     choice = choose(outlines, components, budget, limits_growth: true)
     referred_to = targets_that_remain(outlines, choice.is_inlined)
@@ -174,7 +185,7 @@ pub fn plan(outlines: [Outline], list_size: Size, budget: Budget) -> Plan {
     ranks: List.filled_by(outlines.size, i => if is_inlined[i] {
       Size(components.labels[i])
     } else {
-      above_all_labels
+      highest_rank
     }),
   }
 }
@@ -208,7 +219,7 @@ fn targets_that_remain(outlines: [Outline], is_inlined: [Bool]) -> Set<Size> {
   targets
 }
 
-// `growth` is in bytes, and counts the list of definitions as staying, even if it's left empty.
+// `growth` is in bytes, and counts the defs as staying, even if they're left empty.
 data Choice { is_inlined: List<Bool>, growth: i128 }
 
 // Goes from the definitions that refer to nothing up to the root, and inlines each one that fits in

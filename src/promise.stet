@@ -156,10 +156,10 @@ pub spec fn names_definition(reference: Str, dialect: Dialect, name: Str) -> Boo
   opaque
 
   at = pointer.named_by(reference) else return false
-  list = "/" + dialect.definitions_keyword + "/"
-  list.is_prefix_of(at)
-    and not at[list.size..].has('/')
-    and pointer.unescaped(at[list.size..]) == name
+  prefix = "/" + dialect.definitions_keyword + "/"
+  prefix.is_prefix_of(at)
+    and not at[prefix.size..].has('/')
+    and pointer.unescaped(at[prefix.size..]) == name
 }
 
 // Whether a reference in the bundle points to the copy of the schema at a place.

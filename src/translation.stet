@@ -131,6 +131,10 @@ fn Translation.passes(self, dialect: Dialect) -> Bool {
 
 // Whether a keyword goes with all that's in it, for either reason.
 pub fn Translation.drops(self, schema: Tree, name: Str) -> Bool {
+  claim result
+    == (drafts.is_dropped_as_listed(self, schema, name)
+      or drafts.is_dropped_as_harmful(self, schema, name))
+
   @drops_as_listed(schema, name) or @drops_as_harmful(schema, name)
 }
 

@@ -41,10 +41,10 @@ test "a reference under any keyword is asked for, and then rewritten or inlined"
     started.supply(site + "b", tree(`{"type": "null"}`))
     expect body_of(started.bundle()) == holding(member, `{"type": "null"}`)
 
-    list = if dialect is :draft2019 | :draft2020 { "$defs" } else { "definitions" }
+    defs = if dialect is :draft2019 | :draft2020 { "$defs" } else { "definitions" }
     expect body_of(started.bundle(Budget { max_size: 0 })) == holding(
-      member + `, "LIST": {"b": {"type": "null"}}`.replace("LIST", list),
-      `{"$ref": "#/LIST/b"}`.replace("LIST", list),
+      member + `, "DEFS": {"b": {"type": "null"}}`.replace("DEFS", defs),
+      `{"$ref": "#/DEFS/b"}`.replace("DEFS", defs),
     )
   }
 }

@@ -3,7 +3,7 @@ import bundler { Budget, Bundle, Bundler, Location, Refusal }
 import json { Tree }
 import random { Rng }
 import ./sites { sorted }
-import ./worlds { World, address_of, id_keyword, is_older, list_keyword, random_world }
+import ./worlds { World, address_of, id_keyword, is_older, defs_keyword, random_world }
 
 // Each seed makes ten worlds in one draft, and ten of mixed drafts.
 const mixtures: List<Bool> = List.filled(10, false) + List.filled(10, true)
@@ -108,7 +108,7 @@ fn trace_back(world: World, bundle: Bundle, at: Str, value: Tree) {
       else => source == value or (at.ends_with("/$ref") and origin.pointer.ends_with("/$ref"))
     }
   } else {
-    expect ["$schema", id_keyword(world.dialect), list_keyword(world.dialect)].has(at[1..])
+    expect ["$schema", id_keyword(world.dialect), defs_keyword(world.dialect)].has(at[1..])
   }
 
   match value {
@@ -148,7 +148,7 @@ test "inlining keeps to its budget, renames nothing and leaves recursion alone" 
     homes = nodes_in(world, plain)
     for at, number in nodes_in(world, bundle) {
       if homes.get(at) == number { continue }
-      expect at.count("/") > 2 or not at.starts_with("/{list_keyword(world.dialect)}/")
+      expect at.count("/") > 2 or not at.starts_with("/{defs_keyword(world.dialect)}/")
       expect not world.reached_from(number).has(number)
       expect value_at(bundle.schema, at).json().size <= budget.max_size
     }

@@ -42,7 +42,7 @@ pub fn id_keyword(dialect: Dialect) -> Str {
   if dialect is :draft4 { "id" } else { "$id" }
 }
 
-pub fn list_keyword(dialect: Dialect) -> Str {
+pub fn defs_keyword(dialect: Dialect) -> Str {
   if is_older(dialect) { "definitions" } else { "$defs" }
 }
 
@@ -64,7 +64,7 @@ fn World.must_choose(self, number: Int) -> Bool {
 
 pub fn World.pointer(self, node: Node) -> Text {
   if node.name is some(name) {
-    "/{list_keyword(@dialect_of(node))}/{escaped_names[name]}"
+    "/{defs_keyword(@dialect_of(node))}/{escaped_names[name]}"
   } else {
     ""
   }
@@ -184,7 +184,7 @@ fn World.written(self, number: Int, edit rng: Rng) -> Text {
     }
   }
 
-  members.push("\"{list_keyword(own)}\": \{{definitions.join(",")}}")
+  members.push("\"{defs_keyword(own)}\": \{{definitions.join(",")}}")
   "\{{members.join(",")}}"
 }
 

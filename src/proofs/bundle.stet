@@ -29,8 +29,57 @@ spec fn sources_of(
     range_list(1, names.size)[i - 1] == i and numbers.has(i) == kept.has(i)
   }
 
-  listed = numbers.map(i => Source { name: names[i], place: definitions[i].place })
-  Sources { catalog, root: definitions[0].place, definitions: listed }
+  sources = numbers.map(i => Source { name: names[i], place: definitions[i].place })
+  Sources { catalog, root: definitions[0].place, definitions: sources }
+}
+
+// The root's name isn't used, so another definition may have it.
+spec fn are_distinct(names: [Text]) -> Bool {
+  every i in 1..names.size {
+    every j in 1..i { names[i] != names[j] }
+  }
+}
+
+// Whether `defs` has a copy of each definition before `end` that's referred to, and nothing else.
+spec fn Writer.has_written(self, defs: Tree, names: [Text], end: Int) -> Bool {
+  require end <= names.size == @definitions.size
+
+  (every i in 1..end {
+    if @plan.referred_to.has(i) {
+      defs.member_named(names[i]) is some(copied)
+        and @sources.is_copy_of(@definitions[i].place, copied)
+    }
+  })
+    and every name: Text {
+      defs.member_named(name) is none
+        or any i in 1..end { @plan.referred_to.has(i) and names[i] == name }
+    }
+}
+
+// A copy has no `$schema`, id or defs of its own, so the bundle's take nothing's place.
+proof fn copy_has_nothing_added(sources: Sources, place: Place, copied: Tree) {
+  spec catalog = sources.catalog
+
+  require sources.is_copy_of(place, copied)
+
+  claim every name: Text {
+    if is_added(catalog.dialect, name) { copied.member_named(name) is none }
+  }
+
+  // It's a copy of the schema at that place, or of the one that's inlined there.
+  prove every source: Place {
+    every schema: Tree {
+      every name: Text {
+        if is_added(catalog.dialect, name)
+            and meaning.is_movable(catalog, source, schema)
+            and sources.is_member_copied(source, :schema, schema, copied, name) {
+          copied.member_named(name) is none
+        }
+      }
+    }
+  } by {
+    drafts.role_is_kept(catalog.translation(source), :schema, schema, name)
+  }
 }
 
 spec data Original { place: Place, role: Role, value: Tree }

@@ -14,7 +14,7 @@ pub proof fn faithful_is_self_contained(bundle: Tree, catalog: Catalog, root: Pl
   }
 }
 
-spec fn Sources.are_listed_in(self, bundle: Tree) -> Bool {
+spec fn Sources.are_defined_in(self, bundle: Tree) -> Bool {
   every source in @definitions {
     definition_in(bundle, @catalog.dialect, source.name) is not none
   }
@@ -28,7 +28,7 @@ proof fn explained_is_self_contained(bundle: Tree, sources: Sources, top: Tree) 
 }
 
 proof fn definition_stays_inside(bundle: Tree, sources: Sources, place: Place, copied: Tree) {
-  require sources.are_listed_in(bundle), sources.is_copy_of(place, copied)
+  require sources.are_defined_in(bundle), sources.is_copy_of(place, copied)
   claim stays_inside(bundle, sources.catalog.dialect, :schema, copied)
 
   if schema_at(sources.catalog, place) is some(value) {
@@ -48,7 +48,7 @@ proof fn copy_stays_inside(
     copied.weight(),
     if is_alias(sources.catalog.translation(place), value) { 2 } else { 1 },
   )
-  require sources.are_listed_in(bundle), sources.is_copy(place, role, value, copied)
+  require sources.are_defined_in(bundle), sources.is_copy(place, role, value, copied)
   claim stays_inside(bundle, sources.catalog.dialect, role, copied)
 
   catalog = sources.catalog
@@ -92,7 +92,8 @@ proof fn copied_member_stays_inside(
   name: Str,
 ) {
   decreases (copied.weight(), 0)
-  require sources.are_listed_in(bundle), sources.is_member_copied(place, role, object, copied, name)
+  require sources.are_defined_in(bundle),
+    sources.is_member_copied(place, role, object, copied, name)
   require role is :named_schemas(_) or is_movable(sources.catalog, place, object)
   claim member_stays_inside(bundle, sources.catalog.dialect, role, copied, name)
 
