@@ -150,7 +150,7 @@ The compiler proves these for every input, on every call that returns. They spea
 not of data.
 
 The first three are claims on `Bundler.bundle`, in bundler.stet. Their terms are defined in
-src/promise.stet, src/meaning.stet, src/drafts.stet and src/listing.stet, apart from the
+src/promise.stet, src/meaning.stet, src/translation_spec.stet and src/listing.stet, apart from the
 code that they check.
 
 1. **Every reference in the bundle resolves inside it.** It points to the top or to a definition

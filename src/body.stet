@@ -3,8 +3,8 @@
 import json { Tree }
 import ./catalog { Catalog, Place }
 import ./dialect { Role }
-import ./drafts { source_of }
 import ./meaning { is_alias, is_movable, place_of_item, place_of_member, leads_to }
+import ./translation_spec { source_of }
 
 // A `$ref` in a definition. `at` points to the schema that has it, and `target` is a definition's
 // number. It's bare if that schema says nothing else.

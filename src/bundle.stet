@@ -7,7 +7,6 @@ import json { Tree }
 import ./body { Body, Link, Member, bare_size }
 import ./catalog { Catalog, Place }
 import ./dialect { Dialect, Role }
-import ./drafts
 import ./gather { Definition }
 import ./inlining { Budget, Outline, Plan }
 import ./location { Location }
@@ -15,6 +14,7 @@ import ./meaning
 import ./names { Subject }
 import ./pointer
 import ./promise { Source, Sources, definition_in, is_added, names_definition }
+import ./translation_spec
 
 pub type Bundle {
   pub readonly schema: Tree,

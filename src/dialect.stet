@@ -1,5 +1,5 @@
-// What the bundler has to know about JSON Schema: where a schema keeps its subschemas, its
-// references and its names. It copies every other keyword without looking at it.
+// The five drafts, and where a schema in each keeps its subschemas, its references and its names.
+// vocabulary.stet knows the other keywords, and translation.stet decides which of them are copied.
 import json { Tree }
 import ./meaning
 import ./pointer
@@ -114,7 +114,7 @@ internal fn Dialect.member_role(self, parent: Role, name: Str) -> Role {
 }
 
 // `at` points from the parent to the subschema.
-internal data Subschema { at: Text, schema: read Tree, is_definition: Bool }
+internal data Subschema { at: Text, schema: read Tree }
 
 // Returns the values that stand where a schema's direct subschemas go, under the keywords that are
 // to be read.
@@ -126,17 +126,16 @@ internal fn Dialect.subschemas(self, schema: Tree, is_read: fn(Str) -> Bool) -> 
   for i, keyword in fields.names {
     if not is_read(keyword) { continue }
     role = @role(keyword)
-    is_definition = role is :definitions
     match fields.values[i] {
       :list(items) if role is :schemas => for index, item in items {
-        found.push(Subschema { at: "/{keyword}/{index}", schema: item, is_definition })
+        found.push(Subschema { at: "/{keyword}/{index}", schema: item })
       }
       :object(members) if role is :named_schemas(_) | :definitions => for j, name in members.names {
         at = pointer.child("/{keyword}", name)
-        found.push(Subschema { at, schema: members.values[j], is_definition })
+        found.push(Subschema { at, schema: members.values[j] })
       }
       :object(_) if role is :schemas =>
-        found.push(Subschema { at: "/{keyword}", schema: fields.values[i], is_definition })
+        found.push(Subschema { at: "/{keyword}", schema: fields.values[i] })
       else => {}
     }
   }

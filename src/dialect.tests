@@ -19,5 +19,4 @@ test "subschemas are found under keywords, and not in data" {
     `)
   found = Dialect.draft2020.subschemas(schema, _ => true)
   expect found.map(each => each.at) == ["/not", "/items/0", "/properties/a~1b", "/$defs/c"]
-  expect found.map(each => each.is_definition) == [false, false, false, true]
 }

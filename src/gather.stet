@@ -5,10 +5,10 @@ import ./address
 import ./body { Body, Link, Member }
 import ./catalog { Catalog, Place }
 import ./dialect { Role }
-import ./drafts
 import ./location { Location }
 import ./meaning { is_movable, referent_of, schema_at, stands_for }
 import ./pointer
+import ./translation_spec
 import ./uncounted
 import ./unevaluated
 
@@ -183,7 +183,7 @@ fn Search.read_members(
   claim if succeeds { result.all_distinct(member => member.name) }
   claim if succeeds and value is :object(_) {
     every name: Text {
-      drafts.source_of(@catalog.translation(place), role, value, name) is none
+      translation_spec.source_of(@catalog.translation(place), role, value, name) is none
         or any member in result { member.name == name }
     }
   }

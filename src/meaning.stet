@@ -5,10 +5,10 @@ import json { Tree }
 import ./address
 import ./catalog { Catalog, Place }
 import ./dialect { Dialect, Role }
-import ./drafts { source_of }
 import ./listing { is_listed }
 import ./pointer
 import ./translation { Translation }
+import ./translation_spec { source_of }
 
 // The role of a member of an object that has the role `parent`. This is written from the drafts,
 // apart from the code's own table, so that a slip in either one fails a proof.

@@ -4,12 +4,12 @@ part proofs/promise, proofs/unlisted
 import json { Tree }
 import ./catalog { Catalog, Place }
 import ./dialect { Dialect, Role }
-import ./drafts { source_of }
 import ./listing { is_listed }
 import ./meaning {
   is_alias, is_movable, leads_to, place_of_item, place_of_member, role_of, schema_at, stands_for,
 }
 import ./pointer
+import ./translation_spec { source_of }
 
 // Whether each reference in a bundle, under any keyword, points to its top or one of its
 // definitions. This looks only at the bundle, and at nothing that it was made from.

@@ -10,9 +10,9 @@
 // - `ids_in`: can a reference name the ids in a keyword? Some count although it's dropped.
 import json { Tree }
 import ./dialect { Dialect, Entries, Role }
-import ./drafts { source_of }
 import ./listing
 import ./meaning
+import ./translation_spec { source_of }
 import ./vocabulary
 
 // `own` is a schema's draft, and `into` is the bundle's. `listed` is what the caller wants left
@@ -132,15 +132,15 @@ fn Translation.passes(self, dialect: Dialect) -> Bool {
 // Whether a keyword goes with all that's in it, for either reason.
 pub fn Translation.drops(self, schema: Tree, name: Str) -> Bool {
   claim result
-    == (drafts.is_dropped_as_listed(self, schema, name)
-      or drafts.is_dropped_as_harmful(self, schema, name))
+    == (translation_spec.is_dropped_as_listed(self, schema, name)
+      or translation_spec.is_dropped_as_harmful(self, schema, name))
 
   @drops_as_listed(schema, name) or @drops_as_harmful(schema, name)
 }
 
 // Whether a keyword is ignored, and the bundle's draft would act on it or reject its value.
 fn Translation.drops_as_harmful(self, schema: Tree, name: Str) -> Bool {
-  claim result == drafts.is_dropped_as_harmful(self, schema, name)
+  claim result == translation_spec.is_dropped_as_harmful(self, schema, name)
 
   if not @is_needed() { return false }
   keyword = vocabulary.find(name) else return false
@@ -157,7 +157,7 @@ fn Translation.drops_as_harmful(self, schema: Tree, name: Str) -> Bool {
 
 // Whether a keyword goes because the caller listed it. One that can affect a verdict never does.
 fn Translation.drops_as_listed(self, schema: Tree, name: Str) -> Bool {
-  claim result == drafts.is_dropped_as_listed(self, schema, name)
+  claim result == translation_spec.is_dropped_as_listed(self, schema, name)
 
   if not listing.matches(@listed, name) { return false }
   keyword = vocabulary.find(name) else return true

@@ -3,7 +3,7 @@
 // aren't here, since a bundle drops them in any case.
 import json { Tree }
 import ./dialect { Dialect }
-import ./drafts
+import ./translation_spec
 
 pub data Keyword { first: Dialect, last: Dialect = :draft2020, has_effect: Bool, shape: Shape }
 
@@ -23,11 +23,12 @@ pub type Kind =
   | schema_or_names
 
 pub fn find(name: Str) -> Keyword? {
-  claim (result is not none) == drafts.is_keyword(name)
+  claim (result is not none) == translation_spec.is_keyword(name)
   claim every dialect: Dialect {
     if result is some(keyword) {
-      drafts.acts_on(dialect, name) == (keyword.is_in(dialect) and keyword.has_effect)
-        and drafts.only_notes(dialect, name) == (keyword.is_in(dialect) and not keyword.has_effect)
+      translation_spec.acts_on(dialect, name) == (keyword.is_in(dialect) and keyword.has_effect)
+        and translation_spec.only_notes(dialect, name)
+          == (keyword.is_in(dialect) and not keyword.has_effect)
     }
   }
 

@@ -1,4 +1,5 @@
-// Checks each rule in NOTES.md on random documents, against the graph that they were written from.
+// Checks bundles of random documents against the graphs that they were written from: their
+// references, requests, map and budget, and what order and a list of keywords do to them.
 import bundler { Budget, Bundle, Bundler, Location, Refusal }
 import json { Tree }
 import random { Rng }

@@ -78,7 +78,7 @@ proof fn copy_has_nothing_added(sources: Sources, place: Place, copied: Tree) {
       }
     }
   } by {
-    drafts.role_is_kept(catalog.translation(source), :schema, schema, name)
+    translation_spec.role_is_kept(catalog.translation(source), :schema, schema, name)
   }
 }
 
@@ -198,7 +198,7 @@ proof fn member_is_copied(
     member.is_read_from(sources.catalog, object.place, object.role, object.value)
   }
 
-  require drafts.source_of(translation, object.role, object.value, name) is none
+  require translation_spec.source_of(translation, object.role, object.value, name) is none
     or any member in members { member.name == name }
 
   claim sources.is_member_copied(object.place, object.role, object.value, tree, name)

@@ -98,7 +98,7 @@ proof fn copied_member_stays_inside(
   claim member_stays_inside(bundle, sources.catalog.dialect, role, copied, name)
 
   translation = sources.catalog.translation(place)
-  drafts.role_is_kept(translation, role, object, name)
+  translation_spec.role_is_kept(translation, role, object, name)
   if source_of(translation, role, object, name) is some(before)
       and before.role is :schema | :schemas | :named_schemas(_)
       and copied.member_named(name) is some(after)
