@@ -150,8 +150,8 @@ The compiler proves these for every input, on every call that returns. They spea
 not of data.
 
 The first three are claims on `Bundler.bundle`, in bundler.stet. Their terms are defined in
-src/promise.stet, src/meaning.stet, src/translation_spec.stet and src/listing.stet, apart from the
-code that they check.
+src/promise.stet, src/meaning.stet, src/translation_spec.stet and src/listing.stet, which don't share
+the code's lists of keywords.
 
 1. **Every reference in the bundle resolves inside it.** It points to the top or to a definition
    that's there. No anchor, dynamic reference or id below the top is left to send it elsewhere.
@@ -202,6 +202,6 @@ The proofs leave these jobs to the tests:
   skipped where it isn't installed.
 - Very large inputs are bundled and timed. 20,000 documents that are asked for together, 1,000 that
   are asked for one after another, 100,000 definitions and 10,000 levels of nesting each take under
-  two seconds, or about three with an id at every level. The time grows with the square of that
-  chain's length, and of the depth of nesting. Each keyword is compared with every entry of
-  `leave_out`, so those definitions are also timed with 100 entries.
+  two seconds. The time grows with the square of that chain's length, and of the depth of nesting.
+  Each keyword is compared with every entry of `leave_out`, so those definitions are also timed with
+  100 entries.

@@ -54,11 +54,10 @@ internal fn Dialect.id_of(self, schema: Tree) -> Str? {
 
 // Returns the names by which a fragment can refer to a schema. Older drafts write `"$id": "#name"`.
 internal fn Dialect.anchors_of(self, schema: Tree, is_read: fn(Str) -> Bool) -> List<Text> {
-  var anchors = ["$anchor", "$dynamicAnchor"].filter_map(word => if is_read(word) {
-    schema.get(word)?.as_text().map(name => "{name}")
-  } else {
-    none
-  })
+  var anchors = List<Text>()
+  for keyword in ["$anchor", "$dynamicAnchor"] {
+    if schema.get(keyword)?.as_text() is some(name) and is_read(keyword) { anchors.push(name) }
+  }
 
   if @id_of(schema) is some(id) and id.cut('#').1 is some(fragment) and not fragment.is_empty() {
     anchors.push(fragment.percent_decode() else fragment)

@@ -54,10 +54,16 @@ pub fn find_all(
     Map()
   }
 
-  // Each is cut out before the one around it, so no part of the document is gone over twice.
-  var rest = copy document
-  for edit resource in scan.found {
-    own = identity.cut_out(resource, edit rest, resource.home.pointer)
+  // From the top down, each is cut out of the one around it, so no part is gone over twice.
+  var schemas = List.filled(scan.found.size - 1, Tree.null)
+  schemas.push(document)
+  for i in reverse 0..scan.found.size {
+    var own = schemas.pop() else panic("each resource has a schema")
+    for at, inner in scan.found[i].embedded {
+      schemas[inner] = identity.cut_out(scan.found[inner], edit own, at)
+    }
+
+    edit resource = scan.found[i]
     resource.inner_dialects = inner_dialects_of(own, resource.dialect)
     resource.contents = identity.contents_of(resource, own, with_no_list)
   }

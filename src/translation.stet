@@ -129,8 +129,9 @@ fn Translation.passes(self, dialect: Dialect) -> Bool {
   @own.is_before(dialect) and not @into.is_before(dialect)
 }
 
-// Whether a keyword goes with all that's in it, for either reason.
-pub fn Translation.drops(self, schema: Tree, name: Str) -> Bool {
+// Whether a keyword goes with all that's in it, for either reason. It's inline because it's asked
+// of every keyword, each time that the root is searched.
+pub inline fn Translation.drops(self, schema: Tree, name: Str) -> Bool {
   claim result
     == (translation_spec.is_dropped_as_listed(self, schema, name)
       or translation_spec.is_dropped_as_harmful(self, schema, name))
