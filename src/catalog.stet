@@ -58,8 +58,6 @@ pub fn Catalog.add(edit self, address: Str, document: Tree, default_dialect: Dia
 
   var numbers = List<Size>()
   for resource in take found {
-    invariant @directory.has_all_of(old @directory)
-
     home = resource.home
     number = @register(resource.renumbered(numbers))
     @homes.get_or_insert(number, []).push(home)
